@@ -1,0 +1,34 @@
+import ./tickets { Pieces, Ticket }
+
+fn ticket(operator: Str, pieces: Pieces, paid_before: Pieces = 0) -> Ticket {
+  Ticket { row: 2, number: "1", operator, bundle: "101", step: "10", pieces, paid_before }
+}
+
+fn payable(limit: Pieces, tickets: [Ticket]) -> List<Int> {
+  Pool.settle(limit, tickets).outcomes.map(outcome => Int(outcome.payable))
+}
+
+test "a shared bundle is paid in full" {
+  expect payable(20, [ticket("A", 12), ticket("B", 8)]) == [12, 8]
+  expect payable(20, [ticket("A", 5), ticket("B", 8)]) == [5, 8]
+  expect payable(20, []).is_empty()
+}
+
+test "a dispute holds back only the contested pieces" {
+  expect payable(20, [ticket("A", 25)]) == [20]
+  expect payable(20, [ticket("A", 12), ticket("B", 10)]) == [10, 8]
+  expect payable(20, [ticket("A", 20), ticket("B", 3)]) == [17, 0]
+  expect payable(20, [ticket("A", 20), ticket("B", 20)]) == [0, 0]
+  expect payable(30, [ticket("A", 12), ticket("B", 12), ticket("C", 12)]) == [6, 6, 6]
+}
+
+test "an operator's own tickets don't contest each other" {
+  expect payable(20, [ticket("A", 20), ticket("A", 20)]) == [20, 0]
+  expect payable(20, [ticket("A", 6), ticket("B", 10), ticket("A", 6)]) == [6, 8, 4]
+}
+
+test "pieces from an earlier payday aren't paid again" {
+  expect payable(20, [ticket("A", 20, paid_before: 20), ticket("B", 20)]) == [0, 0]
+  expect payable(20, [ticket("A", 12, paid_before: 10), ticket("B", 8, paid_before: 8)]) == [2, 0]
+  expect payable(15, [ticket("A", 20, paid_before: 20), ticket("B", 1)]) == [0, 0]
+}

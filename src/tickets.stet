@@ -1,0 +1,16 @@
+// An operator's claim to have sewn one step on some pieces of a bundle.
+
+// Nine digits are far more than any bundle holds, and they let counts be added up safely.
+pub type Pieces = Int where 0 <= it <= 999_999_999
+
+pub data Ticket {
+  row: Int,  // This is the row that a spreadsheet shows it in.
+  number: Text,
+  operator: Text,
+  bundle: Text,
+  step: Text,
+  pieces: Pieces,
+  paid_before: Pieces = 0,  // These were paid on an earlier payday.
+} where paid_before <= pieces
+
+pub fn Ticket.unpaid(self) -> Pieces { @pieces - @paid_before }
