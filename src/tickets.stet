@@ -14,3 +14,8 @@ pub data Ticket {
 } where paid_before <= pieces
 
 pub fn Ticket.unpaid(self) -> Pieces { @pieces - @paid_before }
+
+// What a ticket claims to have done. Tickets compete for pieces only if their work is the same.
+pub data Work { bundle: Text, step: Text }
+
+pub fn Ticket.work(self) -> Work { Work { bundle: @bundle, step: @step } }

@@ -1,0 +1,33 @@
+import ./samples { bundle, records_of, ticket }
+
+// The pieces that are paid for each ticket, in the order of the tickets' rows.
+fn payable(records: Records, tickets: [Ticket]) -> List<Int> {
+  outcomes = settle(records, tickets).values().flat_map(pool => pool.outcomes)
+  outcomes.sorted_by(outcome => outcome.ticket.row).map(outcome => Int(outcome.payable))
+}
+
+test "a dispute doesn't touch other steps or bundles" {
+  records = records_of([bundle("101", 20), bundle("102", 20)])
+  expect payable(records, [
+    ticket(1, "A", "101", "10", 20),
+    ticket(2, "A", "101", "20", 20),
+    ticket(3, "A", "102", "10", 20),
+    ticket(4, "B", "101", "10", 5),
+  ]) == [15, 20, 20, 0]
+}
+
+test "a reject limits only the steps after it" {
+  var damaged = bundle("101", 20)
+  expect damaged.reject(1, 2)
+  expect payable(records_of([damaged]), [
+    ticket(1, "A", "101", "10", 20),
+    ticket(2, "B", "101", "20", 20),
+    ticket(3, "C", "101", "30", 20),
+  ]) == [20, 20, 18]
+}
+
+test "work that isn't in the records is held" {
+  records = records_of([bundle("101", 20)])
+  expect payable(records, [ticket(1, "A", "999", "10", 20), ticket(2, "A", "101", "40", 20)])
+    == [0, 0]
+}

@@ -1,0 +1,17 @@
+// Small records and tickets for the tests of several modules.
+import ./bundles { Bundle }
+import ./records { Records }
+import ./tickets { Pieces, Ticket }
+
+// A bundle that needs steps 10, 20 and 30, which pay Tk 1, 2 and 0.375 a piece.
+pub fn bundle(number: Str, cut: Pieces, final_count: Pieces? = none) -> Bundle {
+  Bundle.new(number, cut, [("10", 1), ("20", 2), ("30", 0.375)], final_count)
+}
+
+pub fn records_of(bundles: [Bundle]) -> Records {
+  Records { bundles: Map.of(bundles, each => (each.number, each)) }
+}
+
+pub fn ticket(number: Int, operator: Str, bundle_number: Str, step: Str, pieces: Pieces) -> Ticket {
+  Ticket { row: number + 1, number: "{number}", operator, bundle: bundle_number, step, pieces }
+}
