@@ -19,10 +19,39 @@ pub fn settle(records: Records, tickets: [Ticket]) -> Map<Work, Pool> {
     )
   }
 
+  // A step is never paid for more pieces than reached it, or a repair for more than was authorized.
+  claim every work, pool in result { is_not_overpaid(records, work, pool) }
+
   var pools = Map<Work, Pool>()
   for work, group in tickets.group_by(ticket => ticket.work()) {
     pools[work] = Pool.settle(records.allowance(work).pieces(), group)
   }
 
   pools
+}
+
+// This states the limits from the records' own fields, so that a slip in `Records.allowance` can't
+// hide. `total` counts the pieces that are paid on this payday and on earlier ones.
+spec fn is_within_records(records: Records, work: Work, total: Int) -> Bool {
+  match work.repair {
+    none => records.bundles.get(work.bundle) is some(bundle)
+      and any position in 0..bundle.steps.size {
+        bundle.steps[position].code == work.step
+          and total
+              + bundle.rejected_at_cutting
+              + bundle.steps[..position].sum(step => step.rejected_after)
+            <= bundle.cut
+      }
+    some(by) => records.repairs.get(by.number) is some(repair)
+      and repair.operator == by.operator
+      and repair.bundle == work.bundle
+      and repair.step == work.step
+      and total <= repair.pieces
+  }
+}
+
+spec fn is_not_overpaid(records: Records, work: Work, pool: Pool) -> Bool {
+  payable = pool.outcomes.sum(outcome => outcome.payable)
+  paid_before = pool.outcomes.sum(outcome => outcome.ticket.paid_before)
+  payable == 0 or is_within_records(records, work, payable + paid_before)
 }

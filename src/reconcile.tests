@@ -1,3 +1,4 @@
+import ./records { Repair }
 import ./samples { bundle, records_of, ticket }
 
 // The pieces that are paid for each ticket, in the order of the tickets' rows.
@@ -30,4 +31,30 @@ test "work that isn't in the records is held" {
   records = records_of([bundle("101", 20)])
   expect payable(records, [ticket(1, "A", "999", "10", 20), ticket(2, "A", "101", "40", 20)])
     == [0, 0]
+}
+
+// C may redo step 10 on 3 pieces of bundle 101.
+fn with_repair() -> Records {
+  var records = records_of([bundle("101", 20), bundle("102", 20)])
+  records.repairs["R1"] = Repair { operator: "C", bundle: "101", step: "10", pieces: 3, rate: 2 }
+  records
+}
+
+fn repair(original: Ticket, number: Str) -> Ticket { Ticket { ..original, repair: number } }
+
+test "an authorized repair is paid on top of the step, up to its pieces" {
+  sewn = ticket(1, "A", "101", "10", 20)
+  expect payable(with_repair(), [sewn, repair(ticket(2, "C", "101", "10", 3), "R1")]) == [20, 3]
+  expect payable(with_repair(), [sewn, repair(ticket(2, "C", "101", "10", 5), "R1")]) == [20, 3]
+}
+
+test "a repair that doesn't match its authorization is held, and holds up nobody else" {
+  expect payable(with_repair(), [
+    ticket(1, "A", "101", "10", 20),
+    repair(ticket(2, "C", "101", "10", 3), "R9"),
+    repair(ticket(3, "B", "101", "10", 3), "R1"),
+    repair(ticket(4, "C", "102", "10", 3), "R1"),
+    repair(ticket(5, "C", "101", "20", 3), "R1"),
+    repair(ticket(6, "C", "101", "10", 3), "R1"),
+  ]) == [20, 0, 0, 0, 0, 3]
 }

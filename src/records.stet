@@ -3,10 +3,14 @@ import ./bundles { Bundle }
 import ./money { Rate }
 import ./tickets { Pieces, Work }
 
-pub data Records { bundles: Map<Text, Bundle> = Map() }
+// A supervisor's authorization for one operator to redo a step on some pieces.
+pub data Repair { operator: Text, bundle: Text, step: Text, pieces: Pieces, rate: Rate }
+
+// Both are keyed by their numbers.
+pub data Records { bundles: Map<Text, Bundle> = Map(), repairs: Map<Text, Repair> = Map() }
 
 // Why the records allow nothing for some work.
-pub type Mismatch = unknown_bundle | step_not_required
+pub type Mismatch = unknown_bundle | step_not_required | unknown_repair | different_repair(Repair)
 
 pub type Allowance = allowed(pieces: Pieces, rate: Rate) | refused(Mismatch)
 
@@ -15,7 +19,32 @@ pub fn Allowance.pieces(self) -> Pieces {
 }
 
 pub fn Records.allowance(self, work: Work) -> Allowance {
+  if work.repair is some(by) {
+    repair = @repairs.get(by.number) else return :refused(:unknown_repair)
+    if repair.operator != by.operator or repair.bundle != work.bundle or repair.step != work.step {
+      return :refused(:different_repair(repair))
+    }
+
+    return :allowed(repair.pieces, repair.rate)
+  }
+
   bundle = @bundles.get(work.bundle) else return :refused(:unknown_bundle)
   position = bundle.position(work.step) else return :refused(:step_not_required)
   :allowed(bundle.reached(position), bundle.steps[position].rate)
+}
+
+// A step allows the same pieces at the same rate, whatever is rejected at it or after it, whatever
+// the final count is, and whatever repairs are authorized.
+pub proof fn later_events_are_ignored(before: Records, after: Records, work: Work, position: Int) {
+  require work.repair is none
+  require before.bundles.get(work.bundle) is some(a)
+    and after.bundles.get(work.bundle) is some(b)
+    and a.position(work.step) == position
+    and b.position(work.step) == position
+    and a.cut == b.cut
+    and a.rejected_at_cutting == b.rejected_at_cutting
+    and a.steps[..position] == b.steps[..position]
+    and a.steps[position].rate == b.steps[position].rate
+
+  claim before.allowance(work) == after.allowance(work)
 }

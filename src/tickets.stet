@@ -1,4 +1,4 @@
-// An operator's claim to have sewn one step on some pieces of a bundle.
+// An operator's claim to have sewn or repaired one step on some pieces of a bundle.
 
 // Nine digits are far more than any bundle holds, and they let counts be added up safely.
 pub type Pieces = Int where 0 <= it <= 999_999_999
@@ -10,12 +10,23 @@ pub data Ticket {
   bundle: Text,
   step: Text,
   pieces: Pieces,
+  repair: Text? = none,     // This is the authorization's number, if the ticket is for a repair.
   paid_before: Pieces = 0,  // These were paid on an earlier payday.
 } where paid_before <= pieces
 
 pub fn Ticket.unpaid(self) -> Pieces { @pieces - @paid_before }
 
 // What a ticket claims to have done. Tickets compete for pieces only if their work is the same.
-pub data Work { bundle: Text, step: Text }
+pub data Work { bundle: Text, step: Text, repair: RepairBy? = none }
 
-pub fn Ticket.work(self) -> Work { Work { bundle: @bundle, step: @step } }
+// The operator is part of it, so that a ticket which quotes someone else's repair can't hold it up.
+pub data RepairBy { number: Text, operator: Text }
+
+pub fn Ticket.work(self) -> Work {
+  claim result.bundle == @bundle and result.step == @step
+  claim (result.repair is none) == (@repair is none)
+  claim if result.repair is some(by) { @repair == by.number and by.operator == @operator }
+
+  repair = @repair.map(number => RepairBy { number, operator: @operator })
+  Work { bundle: @bundle, step: @step, repair }
+}
