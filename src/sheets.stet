@@ -1,0 +1,105 @@
+// Reads the rows and cells of the CSV files that clerks type.
+import csv
+import unicode
+import ./money { Rate, Taka }
+import ./tickets { Pieces }
+
+// Every column has to be there. If a misspelled `paid` were taken as absent, it would pay twice.
+pub table Sheet | columns: Str {
+  rates         | "style step rate"
+  bundles       | "bundle style pieces steps final"
+  rejects       | "bundle after pieces"
+  repairs       | "repair operator bundle step pieces rate"
+  tickets       | "ticket operator bundle step pieces repair paid"
+}
+
+pub fn Sheet.file_name(self) -> Text { "{@name}.csv" }
+
+pub data BadRow { message: Text }
+
+// All that's wrong in one file. Each message begins with where it is.
+pub data BadSheet { sheet: Sheet, messages: List<Text> }
+
+pub type Row { reader: read csv.Reader }
+
+// Passes each row that isn't blank to `handle`. It goes on past a bad row and fails at the end, so
+// that a clerk can mend them all at once.
+pub fn each_row(sheet: Sheet, text: Str, handle: fn(Row) fails BadRow) fails BadSheet {
+  var messages = List<Text>()
+  {
+    var reader = open(text)
+    for column in sheet.columns.words() {
+      if not reader.names.has(column) { messages.push("row 1: there's no column named {column}") }
+    }
+
+    has_columns = messages.is_empty()
+    while has_columns and reader.next() {
+      if reader.row.all(cell => unicode.trim(cell).is_empty()) { continue }
+      handle(Row { reader }) catch e { messages.push("row {reader.row_number}: {e.message}") }
+    }
+  } catch e {
+    messages.push("line {e.line}: {e.kind.message()}")
+  }
+
+  if not messages.is_empty() { fail BadSheet { sheet, messages } }
+}
+
+fn open(text: Str) -> csv.Reader {
+  var reader = csv.named_reader(text, ',')
+  reader.rename_columns(name => unicode.trim(name).lower_ascii())
+  reader
+}
+
+pub fn Row.number(self) -> Int { @reader.row_number }
+
+// Gives one spelling to a cell, whichever case it was typed in, and in Bengali or Western digits.
+fn Row.cell(self, column: Str) -> Text {
+  typed = unicode.trim(@reader.get(column) else panic("only a sheet's own columns are asked for"))
+  if typed.is_ascii() { return typed.upper_ascii() }
+
+  var text = ""
+  for char in unicode.nfc(unicode.upper(typed)).chars {
+    if unicode.digit_value(char) is some(digit) {
+      text.add_int(digit)
+    } else {
+      text.push_char(char)
+    }
+  }
+
+  text
+}
+
+pub fn Row.is_blank(self, column: Str) -> Bool { @cell(column).is_empty() }
+
+// Reads a name or a number that identifies something. The result is safe to print.
+pub fn Row.id(self, column: Str) -> Text {
+  text = @cell(column)
+  if text.is_empty() { fail BadRow { message: "{column} is blank" } }
+  for char in text.chars {
+    if char.is_unsafe_to_print() { fail BadRow { message: "{column} has a control character" } }
+  }
+
+  text
+}
+
+pub fn Row.pieces(self, column: Str, at_least: Pieces = 1) -> Pieces {
+  text = @id(column)
+  if text.parse_digits(10) is some(number)
+      and Pieces.of(number) is some(pieces)
+      and pieces >= at_least {
+    return pieces
+  }
+
+  fail BadRow {
+    message: "{column} is \"{text}\", but has to be a whole number from {at_least} to 999999999",
+  }
+}
+
+pub fn Row.rate(self, column: Str) -> Rate {
+  text = @id(column)
+  if Taka.read(text) is some(taka) and Rate.of(taka) is some(rate) { return rate }
+
+  fail BadRow {
+    message: "{column} is \"{text}\", but has to be 0 or more taka, with up to 4 decimal places",
+  }
+}
