@@ -1,0 +1,64 @@
+import ./tickets { Work }
+
+fn files(rates: Str = "", bundles: Str = "", rejects: Str = "", repairs: Str = "") -> Files {
+  Files {
+    rates: "style,step,rate\nPolo,10,1\nPolo,20,2\nTee,10,0.5\n{rates}",
+    bundles: "bundle,style,pieces,steps,final\n101,Polo,20,20 10,\n102,Tee,30,10,0\n{bundles}",
+    rejects: "bundle,after,pieces\n{rejects}",
+    repairs: "repair,operator,bundle,step,pieces,rate\n{repairs}",
+    tickets: "",
+  }
+}
+
+fn mistakes(given: Files) -> List<Text> {
+  _ = read_records(given) catch e { return e.messages }
+  []
+}
+
+test "a bundle has its own order of steps, and its style's rates" {
+  records = read_records(files(rejects: "101,20,1\n101,cutting,2\n101,20,3"))
+  expect records.allowance(Work { bundle: "101", step: "20" }) == :allowed(18, 2)
+  expect records.allowance(Work { bundle: "101", step: "10" }) == :allowed(14, 1)
+  expect records.allowance(Work { bundle: "102", step: "10" }) == :allowed(30, 0.5)
+  expect records.bundles["101"].final_count is none and records.bundles["102"].final_count == 0
+}
+
+test "a repair pays the step's rate unless it has its own" {
+  records = read_records(files(repairs: "R1,A,101,20,3,\nR2,A,101,20,3,0"))
+  expect records.repairs["R1"]
+    == Repair { operator: "A", bundle: "101", step: "20", pieces: 3, rate: 2 }
+  expect records.repairs["R2"].rate == 0
+}
+
+test "records that contradict each other are refused" {
+  expect mistakes(files(rates: "polo,10,3")) == ["row 5: style POLO already has a rate for step 10"]
+  expect mistakes(files(bundles: "101,Tee,5,10,\n103,Tee,5,10 20,\n104,Tee,5,10 10,\n105,Tee,5,,"))
+    == [
+      "row 4: bundle 101 is listed twice",
+      "row 5: style TEE has no rate for step 20",
+      "row 6: step 10 is listed twice",
+      "row 7: steps is blank",
+    ]
+  expect mistakes(files(rejects: "9,10,1\n102,20,1\n101,10,20\n101,20,1")) == [
+    "row 2: there's no bundle 9",
+    "row 3: bundle 102 has no step 20",
+    "row 5: bundle 101 has more rejects than its 20 pieces",
+  ]
+  expect mistakes(files(repairs: "R1,A,101,10,1,\nr1,B,101,10,1,\nR2,A,9,10,1,\nR3,A,102,20,1,"))
+    == [
+      "row 3: repair R1 is listed twice",
+      "row 4: there's no bundle 9",
+      "row 5: bundle 102 has no step 20",
+    ]
+}
+
+test "tickets are read with their rows" {
+  header = "ticket,operator,bundle,step,pieces,repair,paid\n"
+  plain = Ticket { row: 2, number: "7", operator: "A", bundle: "9", step: "10", pieces: 5 }
+  expect read_tickets("{header}7,a,9,10,5,,\n\n7,a,9,10,5,r1,4")
+    == [plain, Ticket { ..plain, row: 4, repair: "R1", paid_before: 4 }]
+  expect read_tickets("{header}7,A,9,10,5,,6") fails sheets.BadSheet {
+    messages: ["row 2: paid is more than pieces"],
+    ..,
+  }
+}
