@@ -3,3 +3,35 @@
 // Piece rates are often a fraction of a poisha, so amounts stay exact until an operator is paid.
 pub type Taka = Decimal(4)
 pub type Rate = Taka where it >= 0
+
+// An amount in whole poisha, which can be handed over.
+pub type Pay = Decimal(2)
+
+// An amount is above what a Taka holds, which is about 900 trillion.
+pub data TooMuchMoney {}
+
+pub fn worth(pieces: Int, rate: Rate) -> Taka {
+  claim if succeeds { result.units == pieces * rate.units }
+
+  Taka.units(pieces.checked_mul(rate.units) else fail TooMuchMoney {})
+}
+
+pub fn add(a: Taka, b: Taka) -> Taka { a.checked_add(b) else fail TooMuchMoney {} }
+
+// Rounds to the nearest poisha, and half a poisha goes to the operator.
+pub fn to_pay(amount: Taka) -> Pay {
+  Pay.from_decimal(amount, :half_up) else panic("an amount with fewer places always fits")
+}
+
+// Shows an amount exactly, with at least two decimal places.
+pub fn exact_text(amount: Taka) -> Text {
+  text = amount.text().with_commas()
+  text.trim_suffix("0").trim_suffix("0")
+}
+
+expect to_pay(0.125) == 0.13 and to_pay(0.1249) == 0.12
+
+expect [exact_text(1200), exact_text(0.5), exact_text(0.375), exact_text(0.0001)]
+  == ["1,200.00", "0.50", "0.375", "0.0001"]
+
+expect worth(999_999_999, 1_000_000) fails TooMuchMoney {}

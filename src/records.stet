@@ -18,6 +18,10 @@ pub fn Allowance.pieces(self) -> Pieces {
   if self is :allowed(pieces, _) { pieces } else { 0 }
 }
 
+pub fn Allowance.rate(self) -> Rate? {
+  if self is :allowed(_, rate) { rate } else { none }
+}
+
 pub fn Records.allowance(self, work: Work) -> Allowance {
   if work.repair is some(by) {
     repair = @repairs.get(by.number) else return :refused(:unknown_repair)

@@ -1,0 +1,89 @@
+// Turns settled tickets into each operator's pay.
+import ./money { Pay, Rate, Taka }
+import ./pools { Outcome, Pool }
+import ./records { Records }
+import ./tickets { Work }
+
+// A settled ticket and its rate. Work that the records don't allow has no rate, and no pay.
+pub data Line { outcome: Outcome, rate: Rate? }
+
+// Returns a line for each ticket, in the order of their rows.
+pub fn lines_of(records: Records, pools: Map<Work, Pool>) -> List<Line> {
+  var lines = List<Line>()
+  for work, pool in pools {
+    rate = records.allowance(work).rate()
+    for outcome in pool.outcomes { lines.push(Line { outcome, rate }) }
+  }
+
+  lines.sort_by_int(line => line.outcome.ticket.row)
+  lines
+}
+
+pub data Earnings {
+  sewn: Int = 0,
+  repaired: Int = 0,
+  pay: Pay = 0,
+  held: Int = 0,
+  held_worth: Pay = 0,
+  held_without_rate: Int = 0,  // These are among the held pieces, but add nothing to their worth.
+}
+
+// Adds up one operator's lines, and rounds only at the end.
+pub fn Earnings.of(lines: [Line]) -> Earnings {
+  // The pay is each payable piece at its rate, to the nearest poisha, whatever else is held.
+  claim if succeeds { -50 < result.pay.units * 100 - exact_units(lines) <= 50 }
+
+  var earnings = Earnings {}, earned: Taka = 0, held_worth: Taka = 0
+  for at, line in lines {
+    invariant earned.units == exact_units(lines[..at]) and earned >= 0
+
+    outcome = line.outcome
+    if outcome.ticket.repair is none {
+      earnings.sewn += outcome.payable
+    } else {
+      earnings.repaired += outcome.payable
+    }
+
+    earnings.held += outcome.held()
+    if line.rate is some(rate) {
+      earned = money.add(earned, money.worth(outcome.payable, rate))
+      held_worth = money.add(held_worth, money.worth(outcome.held(), rate))
+    } else {
+      earnings.held_without_rate += outcome.held()
+    }
+  }
+
+  Earnings { ..earnings, pay: money.to_pay(earned), held_worth: money.to_pay(held_worth) }
+}
+
+spec fn exact_units(lines: [Line]) -> Int {
+  lines.sum(line => if line.rate is some(rate) { line.outcome.payable * rate.units } else { 0 })
+}
+
+// Returns each operator's earnings, in the order of their card numbers or names.
+pub fn by_operator(lines: [Line]) -> List<(Text, Earnings)> {
+  groups = lines.group_by(line => line.outcome.ticket.operator)
+  operators = groups.keys().sorted_by(operator => listing_order(operator))
+  operators.map(operator => (operator, Earnings.of(groups[operator])))
+}
+
+// Puts OP9 before OP10, and names in alphabetical order.
+fn listing_order(id: Str) -> (Text, Int, Text) {
+  first_digit = id.bytes.find_where(byte => byte.is_digit()) else id.size
+  (Text(id[..first_digit]), id.size, Text(id))
+}
+
+// Adds up the rounded amounts, so that the total is the cash that's needed.
+pub fn total(all: [(Text, Earnings)]) -> Earnings {
+  var sum = Earnings {}
+  for (_, each) in all {
+    sum.sewn += each.sewn
+    sum.repaired += each.repaired
+    sum.pay = sum.pay.checked_add(each.pay) else fail money.TooMuchMoney {}
+    sum.held += each.held
+    sum.held_worth = sum.held_worth.checked_add(each.held_worth) else fail money.TooMuchMoney {}
+    sum.held_without_rate += each.held_without_rate
+  }
+
+  sum
+}

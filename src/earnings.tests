@@ -1,0 +1,38 @@
+import ./reconcile
+import ./samples { bundle, records_of, ticket }
+import ./tickets { Ticket }
+
+fn earnings_from(tickets: [Ticket]) -> List<(Text, Earnings)> {
+  records = records_of([bundle("101", 20), bundle("102", 20)])
+  by_operator(lines_of(records, reconcile.settle(records, tickets)))
+}
+
+test "the rest of an operator's pay goes through" {
+  expect earnings_from([
+    ticket(1, "A", "101", "10", 20),
+    ticket(2, "A", "101", "20", 12),
+    ticket(3, "B", "101", "20", 10),
+    ticket(4, "B", "999", "20", 7),
+  ])
+    == [
+      ("A", Earnings { sewn: 30, pay: 40, held: 2, held_worth: 4 }),
+      ("B", Earnings { sewn: 8, pay: 16, held: 9, held_worth: 4, held_without_rate: 7 }),
+    ]
+}
+
+test "pay is rounded once for each operator, and the total is what's handed out" {
+  all = earnings_from([
+    ticket(1, "A", "101", "30", 1),
+    ticket(2, "A", "102", "30", 1),
+    ticket(3, "B", "101", "30", 1),
+    ticket(4, "C", "101", "30", 1),
+  ])
+  expect all.map(((_, each)) => each.pay) == [0.75, 0.38, 0.38]
+  expect total(all) == Earnings { sewn: 4, pay: 1.51 }
+}
+
+test "operators are listed by number or name" {
+  tickets = ["OP10", "SUMI", "OP9", "12", "ANOWARA", "3"].map(id => ticket(1, id, "101", "10", 1))
+  expect earnings_from(tickets).map(((id, _)) => id)
+    == ["3", "12", "ANOWARA", "OP9", "OP10", "SUMI"]
+}
