@@ -1,1 +1,60 @@
-fn main() {}
+// piecework FOLDER
+//
+// Reads a payday's files from the folder, and prints the reconciliation. It changes no file.
+import cli
+import io
+import ./input { Files }
+import ./money
+import ./payday { Payday }
+import ./report
+import ./sheets { Sheet }
+
+// Reconciles piecework tickets with bundles. FOLDER has rates.csv, bundles.csv, rejects.csv,
+// repairs.csv and tickets.csv.
+data Options { folder: cli.File }
+
+Options is cli.Cli { folder as "FOLDER" }
+
+const bad_input: u8 = 2
+const output_lost: u8 = 3
+
+fn read_sheet(folder: Path, sheet: Sheet) -> Text { io.read_text("{folder}/{sheet.file_name()}") }
+
+fn read_files(folder: Path) -> Files {
+  Files {
+    rates: read_sheet(folder, :rates),
+    bundles: read_sheet(folder, :bundles),
+    rejects: read_sheet(folder, :rejects),
+    repairs: read_sheet(folder, :repairs),
+    tickets: read_sheet(folder, :tickets),
+  }
+}
+
+fn output_for(options: Options) -> Text {
+  report.full(Payday.of(read_files(options.folder.path())))
+}
+
+fn complain(message: Str) { io.print_error("piecework: {message}") }
+
+fn main() -> u8 {
+  options = cli.read<Options>("piecework") catch e { return cli.report(e) }
+  output = output_for(options) catch e {
+    match e {
+      io.Error(problem) => complain("{problem.unquoted()}")
+      sheets.BadSheet(bad) => for message in bad.messages {
+        complain("{bad.sheet.file_name()}, {message}")
+      }
+      money.TooMuchMoney(_) =>
+        complain("an amount is too large to add up, so check the rates and pieces")
+    }
+
+    return bad_input
+  }
+
+  io.with_stdout(print => print(output)) catch e {
+    complain("the output is incomplete: {e}")
+    return output_lost
+  }
+
+  0
+}

@@ -1,0 +1,2 @@
+bundle,after,pieces
+4127,30,2

@@ -1,0 +1,44 @@
+// These tests run the real main on a simulated machine, whose folder `day` has the example's files.
+import server/scenarios { CommandResult, run_command, write_file }
+
+const example = embed "../example/"
+const expected_report: Str = embed "../test/example.out"
+const ticket_header = "ticket,operator,bundle,step,pieces,repair,paid\n"
+
+fn with_example(scene: fn()) {
+  scenarios.run(main, autostart: false, () => {
+    for (name, contents) in example { write_file("day/{name}", contents) }
+    scene()
+  })
+}
+
+fn refusal(message: Str) -> CommandResult { CommandResult { exit_code: 2, stderr: message } }
+
+test "the example" with scenarios {
+  with_example(() => {
+    expect run_command("day") == CommandResult { stdout: expected_report }
+  })
+}
+
+test "bad input is refused, and nothing is printed" with scenarios {
+  with_example(() => {
+    expect run_command("night") == refusal("piecework: night/rates.csv: no such file or folder\n")
+
+    write_file("day/tickets.csv", "{ticket_header}1,,4127,10,20,,\n2,A,4127,10,20,,21\n")
+    expect run_command("day") == refusal(
+      "piecework: tickets.csv, row 2: operator is blank\n"
+        + "piecework: tickets.csv, row 3: paid is more than pieces\n"
+    )
+  })
+}
+
+test "an amount that can't be held is refused" with scenarios {
+  with_example(() => {
+    write_file(
+      "day/repairs.csv",
+      "repair,operator,bundle,step,pieces,rate\nR1,Shirin,4135,20,3,900000000000000",
+    )
+    expect run_command("day")
+      == refusal("piecework: an amount is too large to add up, so check the rates and pieces\n")
+  })
+}

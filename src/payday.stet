@@ -1,0 +1,16 @@
+// Everything that's worked out from the files, which each kind of output then shows a part of.
+import ./earnings { Line }
+import ./input { Files }
+import ./pools { Pool }
+import ./reconcile
+import ./records { Records }
+import ./tickets { Work }
+
+pub data Payday { records: Records, pools: Map<Work, Pool>, lines: List<Line> }
+
+pub fn Payday.of(files: Files) -> Payday {
+  records = input.read_records(files)
+  pools = reconcile.settle(records, input.read_tickets(files.tickets))
+  lines = earnings.lines_of(records, pools)
+  Payday { records, pools, lines }
+}
