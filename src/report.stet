@@ -2,9 +2,16 @@
 import unicode
 import ./earnings { Earnings }
 import ./payday { Payday }
+import ./pools { Pool }
+import ./records { Allowance }
+import ./tickets { Work }
 
 pub fn full(payday: Payday) -> Text {
-  section("EARNINGS", earnings_table(earnings.by_operator(payday.lines)))
+  [
+    section("EARNINGS", earnings_table(earnings.by_operator(payday.lines))),
+    section("DISPUTED TICKETS", disputes(payday).join("\n")),
+    section("SHARED BUNDLES AND REPAIRS, PAID IN FULL", shared_and_repaired(payday)),
+  ].join("\n")
 }
 
 fn section(title: Str, body: Str) -> Text {
@@ -36,4 +43,74 @@ fn earnings_row(label: Str, each: Earnings) -> List<Text> {
     each.held.with_commas(),
     each.held_worth.text().with_commas() + if each.held_without_rate > 0 { "+" } else { "" },
   ]
+}
+
+// Returns a paragraph for each dispute.
+fn disputes(payday: Payday) -> List<Text> {
+  var paragraphs = List<Text>()
+  for work, pool in payday.pools {
+    if pool.held() == 0 { continue }
+    reason = dispute_reason(work, pool, payday.records.allowance(work))
+    paragraphs.push("{describe(work)}: {reason}.\n{indented(tickets_table(pool))}")
+  }
+
+  paragraphs
+}
+
+fn describe(work: Work) -> Text {
+  repair = if work.repair is some(by) { ", repair {by.number}" } else { "" }
+  "Bundle {work.bundle}, step {work.step}{repair}"
+}
+
+fn pieces_text(count: Int) -> Text { count.with_noun("piece", "pieces") }
+
+fn dispute_reason(work: Work, pool: Pool, allowance: Allowance) -> Text {
+  match allowance {
+    :allowed(pieces, _) if work.repair is none =>
+      "{pieces_text(pool.claimed())} claimed, but {pieces} reached the step"
+    :allowed(pieces, _) => "{pieces_text(pool.claimed())} claimed, but {pieces} authorized"
+    :refused(:unknown_bundle) => "there's no such bundle"
+    :refused(:step_not_required) => "the bundle doesn't need this step"
+    :refused(:unknown_repair) => "no such repair was authorized"
+    :refused(:different_repair(repair)) =>
+      "this repair is for {repair.operator}, on bundle {repair.bundle}, step {repair.step}"
+  }
+}
+
+fn tickets_table(pool: Pool) -> Text {
+  var rows: List<List<Text>> = [
+    ["Ticket", "Operator", "Row", "Pieces", "Paid before", "Paid now", "Held"],
+  ]
+  for outcome in pool.outcomes {
+    ticket = outcome.ticket
+    counts: List<Int> = [
+      ticket.row,
+      ticket.pieces,
+      ticket.paid_before,
+      outcome.payable,
+      outcome.held(),
+    ]
+    labels: List<Text> = [ticket.number, ticket.operator]
+    rows.push(labels + counts.map(count => "{count}"))
+  }
+
+  unicode.format_table(rows, [:left, :left, :right, :right, :right, :right, :right])
+}
+
+fn indented(text: Str) -> Text { text.lines().map(line => "  {line}\n").join("") }
+
+// Lists the tickets that a clerk might take for conflicts, and that aren't.
+fn shared_and_repaired(payday: Payday) -> Text {
+  var text = ""
+  for work, pool in payday.pools {
+    if pool.held() > 0 or pool.outcomes.all(outcome => outcome.payable == 0) { continue }
+    first_operator = pool.outcomes[0].ticket.operator
+    is_shared = pool.outcomes.any(outcome => outcome.ticket.operator != first_operator)
+    if not is_shared and work.repair is none { continue }
+
+    shares = pool.outcomes.map(outcome => "{outcome.ticket.operator} {outcome.ticket.pieces}")
+    text.add("{describe(work)}: {shares.join(" + ")} of {pieces_text(pool.limit)}\n")
+  }
+
+  text
 }

@@ -1,5 +1,7 @@
 // Small records and tickets for the tests of several modules.
 import ./bundles { Bundle }
+import ./input { Files }
+import ./payday { Payday }
 import ./records { Records }
 import ./tickets { Pieces, Ticket }
 
@@ -14,4 +16,15 @@ pub fn records_of(bundles: [Bundle]) -> Records {
 
 pub fn ticket(number: Int, operator: Str, bundle_number: Str, step: Str, pieces: Pieces) -> Ticket {
   Ticket { row: number + 1, number: "{number}", operator, bundle: bundle_number, step, pieces }
+}
+
+// A payday with the rates of `bundle` above, under style P, and these rows in its files.
+pub fn payday_of(bundles: Str, tickets: Str, rejects: Str = "", repairs: Str = "") -> Payday {
+  Payday.of(Files {
+    rates: "style,step,rate\nP,10,1\nP,20,2\nP,30,0.375",
+    bundles: "bundle,style,pieces,steps,final\n{bundles}",
+    rejects: "bundle,after,pieces\n{rejects}",
+    repairs: "repair,operator,bundle,step,pieces,rate\n{repairs}",
+    tickets: "ticket,operator,bundle,step,pieces,repair,paid\n{tickets}",
+  })
 }

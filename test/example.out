@@ -5,3 +5,18 @@ NASRIN      44         0   66.00            2     3.00
 RAHIMA      74         0   62.90           20    17.00
 SHIRIN      61         3   42.60            0     0.00
 Total      241         3  248.00           24    23.00
+
+DISPUTED TICKETS
+Bundle 4127, step 10: 40 pieces claimed, but 20 reached the step.
+  Ticket  Operator  Row  Pieces  Paid before  Paid now  Held
+  501     RAHIMA      2      20            0        20     0
+  511     RAHIMA     12      20            0         0    20
+
+Bundle 4172, step 20: 22 pieces claimed, but 20 reached the step.
+  Ticket  Operator  Row  Pieces  Paid before  Paid now  Held
+  512     NASRIN     13      12            0        10     2
+  513     JAMAL      14      10            0         8     2
+
+SHARED BUNDLES AND REPAIRS, PAID IN FULL
+Bundle 4135, step 20: NASRIN 14 + JAMAL 10 of 24 pieces
+Bundle 4135, step 20, repair R1: SHIRIN 3 of 3 pieces
