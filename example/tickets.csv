@@ -14,3 +14,4 @@ ticket,operator,bundle,step,pieces,repair,paid
 513,Jamal,4172,20,10,,
 514,Shirin,4172,40,19,,
 515,Rahima,4180,10,30,,
+507,Jamal,4135,20,10,,

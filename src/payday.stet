@@ -4,13 +4,20 @@ import ./input { Files }
 import ./pools { Pool }
 import ./reconcile
 import ./records { Records }
+import ./repeats { Repeat }
 import ./tickets { Work }
 
-pub data Payday { records: Records, pools: Map<Work, Pool>, lines: List<Line> }
+pub data Payday {
+  records: Records,
+  pools: Map<Work, Pool>,
+  lines: List<Line>,
+  repeats: List<Repeat>,
+}
 
 pub fn Payday.of(files: Files) -> Payday {
   records = input.read_records(files)
-  pools = reconcile.settle(records, input.read_tickets(files.tickets))
+  entries = repeats.separate(input.read_tickets(files.tickets))
+  pools = reconcile.settle(records, entries.counted)
   lines = earnings.lines_of(records, pools)
-  Payday { records, pools, lines }
+  Payday { records, pools, lines, repeats: entries.repeats }
 }

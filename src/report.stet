@@ -10,6 +10,7 @@ pub fn full(payday: Payday) -> Text {
   [
     section("EARNINGS", earnings_table(earnings.by_operator(payday.lines))),
     section("DISPUTED TICKETS", disputes(payday).join("\n")),
+    section("TICKETS ENTERED TWICE, COUNTED ONCE", repeated_tickets(payday)),
     section("SHARED BUNDLES AND REPAIRS, PAID IN FULL", shared_and_repaired(payday)),
   ].join("\n")
 }
@@ -98,6 +99,15 @@ fn tickets_table(pool: Pool) -> Text {
 }
 
 fn indented(text: Str) -> Text { text.lines().map(line => "  {line}\n").join("") }
+
+fn repeated_tickets(payday: Payday) -> Text {
+  payday.repeats
+    .map(repeat => {
+      ticket = repeat.ticket
+      "Ticket {ticket.number} ({ticket.operator}): row {ticket.row} repeats row {repeat.counted_row}.\n"
+    })
+    .join("")
+}
 
 // Lists the tickets that a clerk might take for conflicts, and that aren't.
 fn shared_and_repaired(payday: Payday) -> Text {

@@ -17,6 +17,9 @@ Bundle 4172, step 20: 22 pieces claimed, but 20 reached the step.
   512     NASRIN     13      12            0        10     2
   513     JAMAL      14      10            0         8     2
 
+TICKETS ENTERED TWICE, COUNTED ONCE
+Ticket 507 (JAMAL): row 17 repeats row 8.
+
 SHARED BUNDLES AND REPAIRS, PAID IN FULL
 Bundle 4135, step 20: NASRIN 14 + JAMAL 10 of 24 pieces
 Bundle 4135, step 20, repair R1: SHIRIN 3 of 3 pieces
