@@ -1,15 +1,19 @@
 // Lays out a payday for the wage clerk to read.
 import unicode
 import ./earnings { Earnings }
+import ./money
 import ./payday { Payday }
 import ./pools { Pool }
 import ./records { Allowance }
 import ./tickets { Work }
+import ./unclaimed { Evidence, Gap }
 
 pub fn full(payday: Payday) -> Text {
+  gaps = unclaimed.gaps(payday.records, payday.pools)
   [
     section("EARNINGS", earnings_table(earnings.by_operator(payday.lines))),
     section("DISPUTED TICKETS", disputes(payday).join("\n")),
+    section("WORK DONE BUT NEVER CLAIMED", unclaimed_table(gaps)),
     section("TICKETS ENTERED TWICE, COUNTED ONCE", repeated_tickets(payday)),
     section("SHARED BUNDLES AND REPAIRS, PAID IN FULL", shared_and_repaired(payday)),
   ].join("\n")
@@ -99,6 +103,27 @@ fn tickets_table(pool: Pool) -> Text {
 }
 
 fn indented(text: Str) -> Text { text.lines().map(line => "  {line}\n").join("") }
+
+fn unclaimed_table(gaps: [Gap]) -> Text {
+  var rows: List<List<Text>> = [["Bundle", "Step", "Pieces", "Worth Tk", "Shown by"]]
+  for gap in gaps {
+    if gap.sewn == 0 { continue }
+    worth = money.to_pay(money.worth(gap.sewn, gap.rate)).text().with_commas()
+    rows.push([gap.work.bundle, gap.work.step, "{gap.sewn}", worth, evidence_text(gap.evidence)])
+  }
+
+  if rows.size == 1 { return "" }
+
+  unicode.format_table(rows, [:left, :left, :right, :right])
+}
+
+fn evidence_text(evidence: Evidence) -> Text {
+  match evidence {
+    :final_count => "the final count"
+    :later_step(step) => "the tickets for step {step}"
+    :rejects => "the rejects"
+  }
+}
 
 fn repeated_tickets(payday: Payday) -> Text {
   payday.repeats

@@ -17,6 +17,11 @@ Bundle 4172, step 20: 22 pieces claimed, but 20 reached the step.
   512     NASRIN     13      12            0        10     2
   513     JAMAL      14      10            0         8     2
 
+WORK DONE BUT NEVER CLAIMED
+Bundle  Step  Pieces  Worth Tk  Shown by
+4172    10        19     16.15  the final count
+4172    30        19     21.38  the final count
+
 TICKETS ENTERED TWICE, COUNTED ONCE
 Ticket 507 (JAMAL): row 17 repeats row 8.
 
