@@ -1,0 +1,47 @@
+expect is_one_slip("4127", each("4172", "1427", "4128", "427", "412", "41277", "04127", "41Z7"))
+expect not is_one_slip("4127", each("4127", "7124", "4238", "41", "412777", "1472", ""))
+expect is_one_slip("ক12", each("খ12", "12", "1ক2"))
+
+const alphabet: List<Text> = ["1", "2", "ক"]
+
+// Every number of up to four characters.
+fn small_numbers() -> List<Text> {
+  var all: List<Text> = [""], next = 0
+  while all[next].char_count() < 4 {
+    stem = all[next]
+    for letter in alphabet { all.push(stem + letter) }
+    next += 1
+  }
+
+  all
+}
+
+// Makes each slip in turn.
+fn slips_of(number: Str) -> Set<Text> {
+  parts: List<Text> = number.char_list().map(char => "{char}")
+  var slips = Set<Text>()
+  for at in 0..=parts.size {
+    before = parts[..at].join("")
+    for letter in alphabet { slips.add(before + letter + parts[at..].join("")) }
+    if at == parts.size { break }
+
+    after = parts[at + 1..].join("")
+    slips.add(before + after)
+    for letter in alphabet { slips.add(before + letter + after) }
+    if at + 1 < parts.size {
+      slips.add(before + parts[at + 1] + parts[at] + parts[at + 2..].join(""))
+    }
+  }
+
+  slips
+}
+
+test "the index finds just the numbers that a slip can make" {
+  known = small_numbers()
+  index = Index.of(known)
+  for typed in known {
+    slips = slips_of(typed)
+    expect index.near(typed)
+      == known.filter(number => number != typed and slips.has(number)).sorted()
+  }
+}
