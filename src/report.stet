@@ -1,5 +1,6 @@
 // Lays out a payday for the wage clerk to read.
 import unicode
+import ./corrections { Suggestion, Suggestions }
 import ./earnings { Earnings }
 import ./money
 import ./payday { Payday }
@@ -10,10 +11,12 @@ import ./unclaimed { Evidence, Gap }
 
 pub fn full(payday: Payday) -> Text {
   gaps = unclaimed.gaps(payday.records, payday.pools)
+  suggestions = corrections.suggest(payday, gaps)
+  short_counts = suggestions.for_gaps.map(each => suggestion_line("Suggestion", each)).join("")
   [
     section("EARNINGS", earnings_table(earnings.by_operator(payday.lines))),
-    section("DISPUTED TICKETS", disputes(payday).join("\n")),
-    section("WORK DONE BUT NEVER CLAIMED", unclaimed_table(gaps)),
+    section("DISPUTED TICKETS", disputes(payday, suggestions).join("\n")),
+    section("WORK DONE BUT NEVER CLAIMED", unclaimed_table(gaps) + short_counts),
     section("TICKETS ENTERED TWICE, COUNTED ONCE", repeated_tickets(payday)),
     section("SHARED BUNDLES AND REPAIRS, PAID IN FULL", shared_and_repaired(payday)),
   ].join("\n")
@@ -51,12 +54,17 @@ fn earnings_row(label: Str, each: Earnings) -> List<Text> {
 }
 
 // Returns a paragraph for each dispute.
-fn disputes(payday: Payday) -> List<Text> {
+fn disputes(payday: Payday, suggestions: Suggestions) -> List<Text> {
   var paragraphs = List<Text>()
   for work, pool in payday.pools {
     if pool.held() == 0 { continue }
     reason = dispute_reason(work, pool, payday.records.allowance(work))
-    paragraphs.push("{describe(work)}: {reason}.\n{indented(tickets_table(pool))}")
+    var details = tickets_table(pool)
+    for at, suggestion in suggestions.for_disputes[work] {
+      details.add(suggestion_line(if at == 0 { "Suggestion" } else { "Or" }, suggestion))
+    }
+
+    paragraphs.push("{describe(work)}: {reason}.\n{indented(details)}")
   }
 
   paragraphs
@@ -100,6 +108,18 @@ fn tickets_table(pool: Pool) -> Text {
   }
 
   unicode.format_table(rows, [:left, :left, :right, :right, :right, :right, :right])
+}
+
+fn suggestion_line(lead: Str, suggestion: Suggestion) -> Text {
+  ticket = suggestion.ticket
+  change = "{suggestion.field.name} {suggestion.values.join(" or ")}"
+  effect = match suggestion.target {
+    :sewn_work => "work that was done but never claimed"
+    :waiting_work => "an unclaimed step, though nothing shows that it's done"
+    :authorized_repair => "an authorized repair"
+  }
+
+  "{lead}: on ticket {ticket.number} (row {ticket.row}), {change} would fill {effect}.\n"
 }
 
 fn indented(text: Str) -> Text { text.lines().map(line => "  {line}\n").join("") }

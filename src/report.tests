@@ -1,5 +1,7 @@
 import ./samples { payday_of }
 
+fn disputes_of(payday: Payday) -> List<Text> { disputes(payday, corrections.suggest(payday, [])) }
+
 test "each kind of dispute says why" {
   tickets = """
     1,A,101,10,25,,
@@ -11,7 +13,7 @@ test "each kind of dispute says why" {
     7,C,101,20,20,,
     """
   payday = payday_of("101,P,20,10 20,", tickets, repairs: "R1,B,101,10,3,")
-  expect disputes(payday).map(paragraph => Text(paragraph.lines()[0])) == [
+  expect disputes_of(payday).map(paragraph => Text(paragraph.lines()[0])) == [
     "Bundle 101, step 10: 25 pieces claimed, but 20 reached the step.",
     "Bundle 999, step 10: there's no such bundle.",
     "Bundle 101, step 30: the bundle doesn't need this step.",
@@ -24,9 +26,15 @@ test "each kind of dispute says why" {
 
 test "work that an earlier payday settled isn't listed again" {
   payday = payday_of("101,P,20,10 20,", "1,A,101,10,12,,12\n2,B,101,10,8,,8\n3,A,999,10,5,,5")
-  expect disputes(payday).is_empty() and shared_and_repaired(payday).is_empty()
+  expect disputes_of(payday).is_empty() and shared_and_repaired(payday).is_empty()
 }
 
 test "a payday with no tickets has a report" {
   expect full(payday_of("", "")).contains("DISPUTED TICKETS\nNone.\n")
+}
+
+test "a count that may be too small is shown with the unclaimed work" {
+  expect full(payday_of("101,P,20,10,20", "7,A,101,10,2,,")).contains(
+    "the final count\nSuggestion: on ticket 7 (row 2), pieces 20 would fill work that was done"
+  )
 }

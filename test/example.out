@@ -11,6 +11,8 @@ Bundle 4127, step 10: 40 pieces claimed, but 20 reached the step.
   Ticket  Operator  Row  Pieces  Paid before  Paid now  Held
   501     RAHIMA      2      20            0        20     0
   511     RAHIMA     12      20            0         0    20
+  Suggestion: on ticket 501 (row 2), bundle 4172 would fill work that was done but never claimed.
+  Or: on ticket 511 (row 12), bundle 4172 would fill work that was done but never claimed.
 
 Bundle 4172, step 20: 22 pieces claimed, but 20 reached the step.
   Ticket  Operator  Row  Pieces  Paid before  Paid now  Held
