@@ -1,5 +1,6 @@
 // Lays out a payday for the wage clerk to read.
 import unicode
+import ./checks
 import ./corrections { Suggestion, Suggestions }
 import ./earnings { Earnings }
 import ./money
@@ -19,6 +20,7 @@ pub fn full(payday: Payday) -> Text {
     section("WORK DONE BUT NEVER CLAIMED", unclaimed_table(gaps) + short_counts),
     section("TICKETS ENTERED TWICE, COUNTED ONCE", repeated_tickets(payday)),
     section("SHARED BUNDLES AND REPAIRS, PAID IN FULL", shared_and_repaired(payday)),
+    section("RECORDS TO CHECK", checks.warnings(payday).map(warning => "{warning}\n").join("")),
   ].join("\n")
 }
 
@@ -64,15 +66,10 @@ fn disputes(payday: Payday, suggestions: Suggestions) -> List<Text> {
       details.add(suggestion_line(if at == 0 { "Suggestion" } else { "Or" }, suggestion))
     }
 
-    paragraphs.push("{describe(work)}: {reason}.\n{indented(details)}")
+    paragraphs.push("{work.describe()}: {reason}.\n{indented(details)}")
   }
 
   paragraphs
-}
-
-fn describe(work: Work) -> Text {
-  repair = if work.repair is some(by) { ", repair {by.number}" } else { "" }
-  "Bundle {work.bundle}, step {work.step}{repair}"
 }
 
 fn pieces_text(count: Int) -> Text { count.with_noun("piece", "pieces") }
@@ -164,7 +161,7 @@ fn shared_and_repaired(payday: Payday) -> Text {
     if not is_shared and work.repair is none { continue }
 
     shares = pool.outcomes.map(outcome => "{outcome.ticket.operator} {outcome.ticket.pieces}")
-    text.add("{describe(work)}: {shares.join(" + ")} of {pieces_text(pool.limit)}\n")
+    text.add("{work.describe()}: {shares.join(" + ")} of {pieces_text(pool.limit)}\n")
   }
 
   text

@@ -30,3 +30,8 @@ pub fn Ticket.work(self) -> Work {
   repair = @repair.map(number => RepairBy { number, operator: @operator })
   Work { bundle: @bundle, step: @step, repair }
 }
+
+pub fn Work.describe(self) -> Text {
+  repair = if @repair is some(by) { ", repair {by.number}" } else { "" }
+  "Bundle {@bundle}, step {@step}{repair}"
+}

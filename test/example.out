@@ -30,3 +30,6 @@ Ticket 507 (JAMAL): row 17 repeats row 8.
 SHARED BUNDLES AND REPAIRS, PAID IN FULL
 Bundle 4135, step 20: NASRIN 14 + JAMAL 10 of 24 pieces
 Bundle 4135, step 20, repair R1: SHIRIN 3 of 3 pieces
+
+RECORDS TO CHECK
+Bundle 4172: 20 cut and 0 rejected should leave 20, but the final count is 19.

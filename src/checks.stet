@@ -1,0 +1,66 @@
+// Oddities in the files that hold back no pay, but that a clerk should look into.
+import ./bundles { Bundle }
+import ./payday { Payday }
+import ./tickets { Work }
+
+pub fn warnings(payday: Payday) -> List<Text> {
+  reused_numbers(payday) + final_counts(payday) + large_repairs(payday) + overpayments(payday)
+}
+
+fn reused_numbers(payday: Payday) -> List<Text> {
+  var rows_by_number = Map<Text, List<Int>>()
+  for line in payday.lines {
+    rows_by_number.get_or_insert(line.outcome.ticket.number, []).push(line.outcome.ticket.row)
+  }
+
+  var found = List<Text>()
+  for number, rows in rows_by_number {
+    if rows.size == 1 { continue }
+    listed = rows.map(row => "{row}").join(", ")
+    found.push(
+      "Ticket {number} has different details in rows {listed}. Each was taken as a ticket."
+    )
+  }
+
+  found
+}
+
+fn final_counts(payday: Payday) -> List<Text> {
+  payday.records.bundles.filter_map((_, bundle) => final_count_warning(bundle))
+}
+
+fn final_count_warning(bundle: Bundle) -> Text? {
+  counted = try bundle.final_count
+  if counted == bundle.surviving() { return none }
+
+  rejected = bundle.cut - bundle.surviving()
+  "Bundle {bundle.number}: {bundle.cut} cut and {rejected} rejected should leave {bundle.surviving()}, but the final count is {counted}."
+}
+
+// A garment can be repaired twice, so this isn't refused.
+fn large_repairs(payday: Payday) -> List<Text> {
+  var found = List<Text>()
+  for number, repair in payday.records.repairs {
+    reached = payday.records.allowance(Work { bundle: repair.bundle, step: repair.step }).pieces()
+    if repair.pieces > reached {
+      found.push("Repair {number} authorizes {repair.pieces}, but only {reached} reached its step.")
+    }
+  }
+
+  found
+}
+
+// This happens when a reject is recorded after its bundle was paid.
+fn overpayments(payday: Payday) -> List<Text> {
+  var found = List<Text>()
+  for work, pool in payday.pools {
+    paid = pool.outcomes.sum(outcome => outcome.ticket.paid_before)
+    if payday.records.allowance(work) is :allowed(pieces, _) and paid > pieces {
+      found.push(
+        "{work.describe()}: earlier paydays paid for {paid}, but the records now allow {pieces}."
+      )
+    }
+  }
+
+  found
+}
