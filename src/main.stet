@@ -1,8 +1,9 @@
-// piecework FOLDER
+// piecework FOLDER [--csv pay|tickets]
 //
 // Reads a payday's files from the folder, and prints the reconciliation. It changes no file.
 import cli
 import io
+import ./exports
 import ./input { Files }
 import ./money
 import ./payday { Payday }
@@ -11,9 +12,14 @@ import ./sheets { Sheet }
 
 // Reconciles piecework tickets with bundles. FOLDER has rates.csv, bundles.csv, rejects.csv,
 // repairs.csv and tickets.csv.
-data Options { folder: cli.File }
+data Options {
+  folder: cli.File,
+  csv: Export?,  // print the payroll, or the next payday's tickets.csv, in place of the report
+}
 
-Options is cli.Cli { folder as "FOLDER" }
+type Export = pay | tickets
+
+Options is cli.Cli { folder as "FOLDER", csv as "--csv" }
 
 const bad_input: u8 = 2
 const output_lost: u8 = 3
@@ -31,7 +37,13 @@ fn read_files(folder: Path) -> Files {
 }
 
 fn output_for(options: Options) -> Text {
-  report.full(Payday.of(read_files(options.folder.path())))
+  files = read_files(options.folder.path())
+  payday = Payday.of(files)
+  match options.csv {
+    none => report.full(payday)
+    some(:pay) => exports.pay_sheet(payday)
+    some(:tickets) => exports.carried_tickets(payday, files.tickets)
+  }
 }
 
 fn complain(message: Str) { io.print_error("piecework: {message}") }

@@ -42,3 +42,19 @@ test "an amount that can't be held is refused" with scenarios {
       == refusal("piecework: an amount is too large to add up, so check the rates and pieces\n")
   })
 }
+
+test "the next payday pays only what was held and has since been settled" with scenarios {
+  with_example(() => {
+    expect run_command("day --csv pay").stdout.contains("\nRAHIMA,74,0,62.90,20\n")
+
+    carried = run_command("day --csv tickets").stdout
+    write_file("day/tickets.csv", carried.replace("511,Rahima,4127", "511,Rahima,4172"))
+    expect run_command("day --csv pay").stdout.lines() == [
+      "operator,sewn,repaired,pay,held",
+      "JAMAL,0,0,0.00,2",
+      "NASRIN,0,0,0.00,2",
+      "RAHIMA,20,0,17.00,0",
+      "SHIRIN,0,0,0.00,0",
+    ]
+  })
+}

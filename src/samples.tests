@@ -18,13 +18,17 @@ pub fn ticket(number: Int, operator: Str, bundle_number: Str, step: Str, pieces:
   Ticket { row: number + 1, number: "{number}", operator, bundle: bundle_number, step, pieces }
 }
 
-// A payday with the rates of `bundle` above, under style P, and these rows in its files.
-pub fn payday_of(bundles: Str, tickets: Str, rejects: Str = "", repairs: Str = "") -> Payday {
-  Payday.of(Files {
+// Files with these rows, and with the rates of `bundle` above under style P.
+pub fn files_of(bundles: Str, tickets: Str, rejects: Str = "", repairs: Str = "") -> Files {
+  Files {
     rates: "style,step,rate\nP,10,1\nP,20,2\nP,30,0.375",
     bundles: "bundle,style,pieces,steps,final\n{bundles}",
     rejects: "bundle,after,pieces\n{rejects}",
     repairs: "repair,operator,bundle,step,pieces,rate\n{repairs}",
     tickets: "ticket,operator,bundle,step,pieces,repair,paid\n{tickets}",
-  })
+  }
+}
+
+pub fn payday_of(bundles: Str, tickets: Str, rejects: Str = "", repairs: Str = "") -> Payday {
+  Payday.of(files_of(bundles, tickets, rejects, repairs))
 }

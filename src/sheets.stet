@@ -44,7 +44,8 @@ pub fn each_row(sheet: Sheet, text: Str, handle: fn(Row) fails BadRow) fails Bad
   if not messages.is_empty() { fail BadSheet { sheet, messages } }
 }
 
-fn open(text: Str) -> csv.Reader {
+// Returns a reader whose column names are trimmed and in lower case.
+pub fn open(text: Str) -> csv.Reader {
   var reader = csv.named_reader(text, ',')
   reader.rename_columns(name => unicode.trim(name).lower_ascii())
   reader
