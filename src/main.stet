@@ -1,4 +1,4 @@
-// piecework FOLDER [--csv pay|tickets]
+// piecework FOLDER [--csv pay|tickets | --operator ID]
 //
 // Reads a payday's files from the folder, and prints the reconciliation. It changes no file.
 import cli
@@ -9,17 +9,23 @@ import ./money
 import ./payday { Payday }
 import ./report
 import ./sheets { Sheet }
+import ./slips
 
 // Reconciles piecework tickets with bundles. FOLDER has rates.csv, bundles.csv, rejects.csv,
 // repairs.csv and tickets.csv.
 data Options {
   folder: cli.File,
-  csv: Export?,  // print the payroll, or the next payday's tickets.csv, in place of the report
-}
+  csv: Export?,     // print the payroll, or the next payday's tickets.csv, in place of the report
+  operator: Text?,  // print one operator's pay slip in place of the report
+} where csv is none or operator is none, "give only one of --csv and --operator"
 
 type Export = pay | tickets
 
-Options is cli.Cli { folder as "FOLDER", csv as "--csv" }
+Options is cli.Cli {
+  folder as "FOLDER", csv as "--csv", operator as "--operator ID"
+}
+
+data UnknownOperator { operator: Text }
 
 const bad_input: u8 = 2
 const output_lost: u8 = 3
@@ -39,6 +45,11 @@ fn read_files(folder: Path) -> Files {
 fn output_for(options: Options) -> Text {
   files = read_files(options.folder.path())
   payday = Payday.of(files)
+  if options.operator is some(typed) {
+    operator = sheets.standard_spelling(typed)
+    return slips.slip(payday.lines, operator) else fail UnknownOperator { operator }
+  }
+
   match options.csv {
     none => report.full(payday)
     some(:pay) => exports.pay_sheet(payday)
@@ -56,6 +67,7 @@ fn main() -> u8 {
       sheets.BadSheet(bad) => for message in bad.messages {
         complain("{bad.sheet.file_name()}, {message}")
       }
+      UnknownOperator(unknown) => complain("operator {unknown.operator} has no tickets")
       money.TooMuchMoney(_) =>
         complain("an amount is too large to add up, so check the rates and pieces")
     }

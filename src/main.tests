@@ -58,3 +58,12 @@ test "the next payday pays only what was held and has since been settled" with s
     ]
   })
 }
+
+test "a pay slip" with scenarios {
+  with_example(() => {
+    expect run_command("day --operator shirin").stdout.ends_with("Tk 42.60\n")
+    expect run_command("day --operator Sumi")
+      == refusal("piecework: operator SUMI has no tickets\n")
+    expect run_command("day --operator Shirin --csv pay").exit_code == 2
+  })
+}

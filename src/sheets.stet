@@ -53,9 +53,13 @@ pub fn open(text: Str) -> csv.Reader {
 
 pub fn Row.number(self) -> Int { @reader.row_number }
 
-// Gives one spelling to a cell, whichever case it was typed in, and in Bengali or Western digits.
 fn Row.cell(self, column: Str) -> Text {
-  typed = unicode.trim(@reader.get(column) else panic("only a sheet's own columns are asked for"))
+  standard_spelling(@reader.get(column) else panic("only a sheet's own columns are asked for"))
+}
+
+// Gives text one spelling, whichever case it was typed in, and in Bengali or Western digits.
+pub fn standard_spelling(raw: Str) -> Text {
+  typed = unicode.trim(raw)
   if typed.is_ascii() { return typed.upper_ascii() }
 
   var text = ""
