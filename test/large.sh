@@ -1,0 +1,48 @@
+#!/bin/sh
+# Runs every output of the built program on a large factory's month: a million tickets, with 2,000
+# operators and 25,000 bundles of 40 steps. One ticket in 500 has a mistyped bundle number.
+set -eu
+
+mkdir month next
+awk 'BEGIN {
+  print "style,step,rate" > "month/rates.csv"
+  for (step = 10; step < 50; step++) {
+    print "POLO," step ",0.5" > "month/rates.csv"
+    steps = steps " " step
+  }
+
+  print "bundle,after,pieces" > "month/rejects.csv"
+  print "repair,operator,bundle,step,pieces,rate" > "month/repairs.csv"
+  print "bundle,style,pieces,steps,final" > "month/bundles.csv"
+  print "ticket,operator,bundle,step,pieces,repair,paid" > "month/tickets.csv"
+  for (bundle = 10000; bundle < 35000; bundle++) {
+    print bundle ",POLO,20," steps ",19" > "month/bundles.csv"
+    print bundle ",49,1" > "month/rejects.csv"
+    for (step = 10; step < 50; step++) {
+      ticket++
+      typed = ticket % 500 == 0 ? bundle "7" : bundle
+      print ticket "," ticket % 2000 "," typed "," step ",20,," > "month/tickets.csv"
+    }
+  }
+}'
+
+"$PROGRAM" month > report
+grep -Eq '^Total +19,960,000 +0 +9,980,000.00 +40,000 +0.00\+$' report
+test "$(grep -c '^  Suggestion: ' report)" = 2000
+test "$(grep -c 'the final count$' report)" = 2000
+
+"$PROGRAM" month --csv pay | grep -qx '1,10000,0,5000.00,0'
+"$PROGRAM" month --operator 1 | grep -q 'Tk 5,000.00$'
+
+cp month/*.csv next/
+"$PROGRAM" month --csv tickets > next/tickets.csv
+"$PROGRAM" next > report
+grep -Eq '^Total +0 +0 +0.00 +40,000 ' report
+
+# Every ticket claims the same step.
+awk 'BEGIN {
+  print "ticket,operator,bundle,step,pieces,repair,paid"
+  for (ticket = 1; ticket <= 20000; ticket++) print ticket "," ticket ",10000,10,20,,"
+}' > next/tickets.csv
+"$PROGRAM" next > report
+grep -Eq '^Total +0 +0 +0.00 +400,000 ' report
