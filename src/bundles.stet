@@ -23,7 +23,12 @@ pub fn Bundle.new(number: Str, cut: Pieces, route: [(Text, Rate)], final_count: 
   Bundle { number, cut, steps, final_count }
 }
 
-pub fn Bundle.position(self, code: Str) -> Int? { @steps.find_where(step => step.code == code) }
+pub fn Bundle.position(self, code: Str) -> Int? {
+  claim (result is none) == @steps.all(step => step.code != code)
+  claim if result is some(at) { 0 <= at < @steps.size and @steps[at].code == code }
+
+  @steps.find_where(step => step.code == code)
+}
 
 // The pieces that reached the step at this position. One past the last step is the end of the line.
 // The final count is left out on purpose, since it doesn't say where a missing piece was lost.

@@ -5,7 +5,12 @@ import ./tickets { Pieces, Ticket }
 pub data Outcome { ticket: Ticket, payable: Pieces }
   where payable <= ticket.pieces - ticket.paid_before
 
-pub fn Outcome.held(self) -> Pieces { @ticket.unpaid() - @payable }
+pub fn Outcome.held(self) -> Pieces {
+  // Each piece on a ticket was paid before, is paid now or is held.
+  claim @ticket.paid_before + @payable + result == @ticket.pieces
+
+  @ticket.unpaid() - @payable
+}
 
 // All the tickets for one piece of work, of which `limit` pieces can be paid over all paydays.
 pub type Pool { pub readonly limit: Pieces, pub readonly outcomes: List<Outcome> }

@@ -23,6 +23,25 @@ pub fn Allowance.rate(self) -> Rate? {
 }
 
 pub fn Records.allowance(self, work: Work) -> Allowance {
+  // A step that the bundle needs allows every piece that wasn't rejected before it, at its rate.
+  claim if work.repair is none
+      and @bundles.get(work.bundle) is some(bundle)
+      and bundle.position(work.step) is some(at) {
+    result is :allowed(pieces, rate)
+      and rate == bundle.steps[at].rate
+      and pieces + bundle.rejected_at_cutting + bundle.steps[..at].sum(step => step.rejected_after)
+        == bundle.cut
+  }
+
+  // A repair that's as authorized allows all its pieces, at its own rate.
+  claim if work.repair is some(by)
+      and @repairs.get(by.number) is some(repair)
+      and repair.operator == by.operator
+      and repair.bundle == work.bundle
+      and repair.step == work.step {
+    result == :allowed(repair.pieces, repair.rate)
+  }
+
   if work.repair is some(by) {
     repair = @repairs.get(by.number) else return :refused(:unknown_repair)
     if repair.operator != by.operator or repair.bundle != work.bundle or repair.step != work.step {

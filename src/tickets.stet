@@ -14,7 +14,11 @@ pub data Ticket {
   paid_before: Pieces = 0,  // These were paid on an earlier payday.
 } where paid_before <= pieces
 
-pub fn Ticket.unpaid(self) -> Pieces { @pieces - @paid_before }
+pub fn Ticket.unpaid(self) -> Pieces {
+  claim result + @paid_before == @pieces
+
+  @pieces - @paid_before
+}
 
 // What a ticket claims to have done. Tickets compete for pieces only if their work is the same.
 pub data Work { bundle: Text, step: Text, repair: RepairBy? = none }
