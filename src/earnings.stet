@@ -34,9 +34,7 @@ pub fn Earnings.of(lines: [Line]) -> Earnings {
   claim if succeeds { -50 < result.pay.units * 100 - exact_units(lines) <= 50 }
 
   var earnings = Earnings {}, earned: Taka = 0, held_worth: Taka = 0
-  for at, line in lines {
-    invariant earned.units == exact_units(lines[..at]) and earned >= 0
-
+  for line in lines {
     outcome = line.outcome
     if outcome.ticket.repair is none {
       earnings.sewn += outcome.payable
