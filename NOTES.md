@@ -23,3 +23,29 @@
 5. A repair is paid only as far as it was authorized, and takes nothing from whoever sewed the step.
 6. No ticket is lost or paid twice: each piece on it is either paid or shown as held.
 7. A suggested correction changes nobody's pay until a clerk makes it.
+
+## Other rules
+
+- A row that can't be read, or a record that contradicts another, stops the run. Every bad row of
+  the first such file is listed. A ticket that merely matches no record is a dispute.
+- A count has at most nine digits. Only `final` and `paid` may be 0.
+- Rows with the same ticket number, operator, bundle, step, pieces and repair are one ticket, with
+  the largest `paid` among them. `--csv tickets` leaves out the repeats.
+- One ticket number with different details counts as separate tickets, and is listed for checking.
+- Where one operator has several tickets in a dispute, the later rows are held first.
+- A repair ticket without its authorization's number is an ordinary claim until the clerk adds it.
+- A repair for more pieces than reached its step is paid as authorized, and listed for checking.
+- A final count that disagrees with the rejects, either way, changes no pay and is listed.
+- Pieces that an earlier payday overpaid are listed, and never deducted.
+- Work was evidently done if the final count, rejects at or after the step, or undisputed tickets
+  for a later step show it. An authorized repair with no ticket isn't evidence, and isn't listed.
+- A mistyped number has one character wrong, extra or missing, or two neighbors swapped.
+- A ticket in a dispute gets a suggested bundle or step if it would fit an unclaimed step, and cover
+  all that was evidently done there or the whole of what's unclaimed. It gets a suggested repair if
+  its operator has an authorization with room for it.
+- Only a dispute's best suggestions are shown. Evident work and repairs come first, and then tickets
+  without which the step is still fully claimed. A step with no evidence needs such a ticket.
+- A larger count is suggested if a slip in it would explain unclaimed work at the ticket's own
+  step, and no disputed ticket is suggested for that work.
+- A finished bundle can be removed from the files, with its rejects and repairs. Its fully paid
+  tickets are then ignored, and any late ticket for it is held.

@@ -1,3 +1,71 @@
 # Piece Tickets and Bundles
 
-A command that reconciles sewing operators' piecework tickets with the cutting room's bundles.
+`piecework` reconciles sewing operators' tickets with the cutting room's bundles before payday. It
+prints each operator's earnings, the disputed tickets with suggested corrections, and work that was
+evidently done but never claimed. It only reads files.
+
+## Running it
+
+    stet build -o tmp/piecework
+    tmp/piecework example                     # the report, as in test/example.out
+    tmp/piecework example --operator Rahima   # one operator's pay slip
+    tmp/piecework example --csv pay           # a row for each operator, for the payroll
+
+To settle a dispute, check the paper tickets, edit the files and run it again.
+
+Once the operators are paid, start the next payday in a **new** folder, and add to its files. The
+`paid` column then stops a piece from being paid twice, and held pieces come up again.
+
+    cp -r example tmp/next
+    tmp/piecework example --csv tickets > tmp/next/tickets.csv
+
+The exit code is 0 if the output was printed, even with disputes, 2 for a mistake in the command or
+the files, and 3 if the output couldn't be written. A million tickets take about 6 seconds and 1.1 GB.
+
+## The files
+
+The folder has five CSV files in UTF-8, as in example/. Each needs its header with all the columns
+below, even if it has no rows. Other columns are ignored. Cells in *italics* may be blank.
+
+| File | Columns | Meaning |
+|-|-|-|
+| rates.csv | style, step, rate | Taka for one piece, with up to 4 decimal places. |
+| bundles.csv | bundle, style, pieces, steps, *final* | The pieces cut, the required steps in sewing order with spaces between them, and the count of good garments once the bundle is finished. |
+| rejects.csv | bundle, after, pieces | `after` is the last step that the pieces went through, or `cutting` if they were never sewn. |
+| repairs.csv | repair, operator, bundle, step, pieces, *rate* | An authorization. A blank rate is the step's own, and 0 is an unpaid repair. |
+| tickets.csv | ticket, operator, bundle, step, pieces, *repair*, *paid* | `repair` is the authorization's number. `paid` is the pieces that earlier paydays paid. |
+
+Digits may be Bengali or Western, and case doesn't matter. Leading zeros do: bundle 007 isn't 7.
+
+## How pay is decided
+
+- The pieces that reached a step are those cut, less those rejected before it.
+- If a step's tickets fit within that, they're all paid, however many operators shared it.
+- If they don't, each operator is paid what's theirs even if the others are right. With 12 and 10
+  claimed of 20, they get 10 and 8, and the last 2 wait for the clerk.
+- A repair ticket is paid on top of the step, within its authorization.
+- A ticket for a bundle, step or repair that isn't in the records is held whole.
+- An operator's pay is rounded once, to the nearest poisha, with half a poisha going up.
+
+NOTES.md has the finer rules, and the questions that the spec leaves open.
+
+## What's proved, and what's only tested
+
+Proved, for any records and tickets once they've been read and repeated rows have been dropped:
+
+- A step is never paid for more ordinary pieces than were cut, less the rejects recorded before it.
+  That counts what the `paid` column shows. If that is already too many, nothing more is paid.
+- A reject at a step or after it, the final count and repairs don't change that step's pay.
+- A dispute holds back from each operator just the number of pieces by which the step is
+  overclaimed, or all their unpaid pieces there if that's fewer. No other step is affected.
+- Tickets that fit within the pieces that reached their step are paid in full, shared or not.
+- A repair is paid only to the operator that it names, for its bundle and step, up to its pieces.
+- Each ticket is settled once, and each of its pieces was paid before, is paid now or is held.
+- An operator's settled tickets are added up exactly at their rates, to the nearest poisha.
+
+Only tested: reading the files, dropping repeated rows, gathering each operator's tickets and their
+rates, carrying tickets to the next payday, finding unclaimed work, suggestions and that they leave
+pay alone, the records to check, and all the printing. The tests compare the payroll with a separate
+slow model on generated factories, and run the built program on a million tickets.
+
+Checked at run time: an amount that's too large to hold exactly is refused.
