@@ -1,118 +1,139 @@
-// Compares whole paydays, from the files to the pay sheet, with a slow model of the rules that
-// shares no code with the program. The factory is tiny, so that tickets often collide.
+// A slow model of the rules that shares no code with the program, and tests that compare whole
+// paydays with it, from the files to the pay sheet.
 import ./corrections { Field }
 import ./exports
+import ./factory { Cut, Draw, Factory, Job, Paper, operators, rates }
 import ./input { Files }
 import ./payday { Payday }
 import ./report
-import ./samples
 import ./unclaimed
 
-type OneOfTwo = Int where 1 <= it <= 2
-type OneOfThree = Int where 1 <= it <= 3
-type Few = Int where 1 <= it <= 6
+// A ticket that counts, and what it's paid today.
+pub data Entry { row: Int, paper: Paper, paid_now: Int, held: Int, rate: Int? }
 
-// Bundle 3 and repair 3 never exist. Steps 1 to 3 are written 10, 20 and 30.
-data Paper {
-  number: OneOfTwo,
-  operator: OneOfThree,
-  bundle: OneOfThree,
-  step: OneOfThree,
-  pieces: Few,
-  repair: OneOfThree?,
+fn is_same_paper(a: Paper, b: Paper) -> Bool { Paper { ..a, paid: b.paid } == b }
+
+// The position of the row that counts for this ticket, which is the first with the most paid.
+pub fn counted_at(factory: Factory, paper: Paper) -> Int {
+  most = factory.papers.filter(other => is_same_paper(other, paper)).map(other => other.paid).max()
+  factory.papers.find(Paper { ..paper, paid: most else 0 }) else panic("the paper is the factory's")
 }
 
-// One piece, which is rejected after this step, or at cutting if that's none.
-data Reject { bundle: OneOfTwo, after: OneOfThree? }
-
-data Factory { papers: List<Paper>, rejects: List<Reject>, final_count: Few? }
-  where papers.size <= 12 and rejects.size <= 6
-
-// Both bundles have 6 pieces. Repair n lets operator n redo step 10 on 3 pieces of bundle 1.
-fn files(factory: Factory) -> Files {
-  final_count = factory.final_count.map(count => "{count}") else ""
-  tickets = factory.papers.map(paper => {
-    repair = paper.repair.map(number => "R{number}") else ""
-    "{paper.number},{paper.operator},{paper.bundle},{paper.step}0,{paper.pieces},{repair},"
-  })
-
-  rejects = factory.rejects.map(
-    reject => "{reject.bundle},{reject.after.map(step => "{step}0") else "cutting"},1"
-  )
-  samples.files_of(
-    "1,P,6,10 20 30,{final_count}\n2,P,6,10 20 30,",
-    tickets.join("\n"),
-    rejects.join("\n"),
-    "R1,1,1,10,3,5\nR2,2,1,10,3,5",
-  )
-}
-
-fn paid_pieces(limit: Int, own: Int, others: Int) -> Int {
-  // The others' claims are given their pieces first, one at a time.
-  var left = limit
-  for _ in 0..others {
-    if left > 0 { left -= 1 }
+// For each piece that was cut, the number of steps that it reached.
+fn journeys(cut: Cut) -> List<Int> {
+  var pieces = List<Int>()
+  for reject in cut.rejects {
+    steps = (cut.steps.find_where(step => step == reject.after) else -1) + 1
+    pieces.grow_by(reject.pieces, steps)
   }
 
-  min(own, left)
+  pieces.grow_to(cut.pieces, cut.steps.size)
+  pieces
 }
 
-// An operator's row in the pay sheet, or none if they have no tickets.
-fn model_row(factory: Factory, operator: Int) -> Text? {
-  papers = Set.of(factory.papers).keys()
-  claimed = papers.sum(paper => if paper.operator == operator { Int(paper.pieces) } else { 0 })
-  if claimed == 0 { return none }
+// The pieces that the records allow for this job, and their rate.
+pub fn allowed(factory: Factory, job: Job) -> (Int, Int)? {
+  cut = try factory.cuts.first_where(each => each.number == job.bundle)
+  position = try cut.steps.find(job.step)
+  step_rate = rates[(cut.style, job.step)]
+  if job.repair is none {
+    return (journeys(cut).count(steps => steps > position), step_rate)
+  }
 
-  var sewn = 0, thousandths = 0
-  for bundle in 1..=2 {
-    for step in 1..=3 {
-      lost =
-        factory.rejects.count(reject => reject.bundle == bundle and (reject.after else 0) < step)
-      here = papers.filter(
-        paper => paper.repair is none and paper.bundle == bundle and paper.step == step
-      )
-      own = here.sum(paper => if paper.operator == operator { Int(paper.pieces) } else { 0 })
-      paid = paid_pieces(6 - lost, own, here.sum(paper => Int(paper.pieces)) - own)
-      sewn += paid
-      thousandths += paid * [1000, 2000, 375][step - 1]
+  permit = try factory.permits.first_where(each => each.job == job)
+  (permit.pieces, permit.rate else step_rate)
+}
+
+pub fn competes(a: Job, b: Job) -> Bool {
+  if a.repair is none { Job { ..a, operator: b.operator } == b } else { a == b }
+}
+
+pub fn entries(factory: Factory) -> List<Entry> {
+  var counted = List<(Int, Paper)>()
+  for at, paper in factory.papers {
+    if counted_at(factory, paper) == at { counted.push((at + 2, paper)) }
+  }
+
+  counted.map(((row, paper)) => {
+    allowance = allowed(factory, paper.job)
+
+    // Other operators take all that they claim, and so do this one's earlier rows. What was paid
+    // before is gone too. This ticket gets what's left.
+    var left = allowance.map(each => each.0) else 0
+    for (other_row, other) in counted {
+      if not competes(other.job, paper.job) { continue }
+      is_first = other.job.operator != paper.job.operator or other_row < row
+      left -= if is_first { other.pieces } else { other.paid }
     }
-  }
 
-  repairs = papers.filter(
-    paper => paper.operator == operator
-      and paper.repair == operator
-      and operator < 3
-      and paper.bundle == 1
-      and paper.step == 1
-  )
-  repaired = min(3, repairs.sum(paper => Int(paper.pieces)))
-  poisha = (thousandths + repaired * 5000 + 5) / 10
-  "{operator},{sewn},{repaired},{poisha / 100}.{(poisha % 100).zero_pad(2)},{claimed - sewn - repaired}"
+    paid_now = left.clamp(0, paper.pieces - paper.paid)
+    held = paper.pieces - paper.paid - paid_now
+    Entry { row, paper, paid_now, held, rate: allowance.map(each => each.1) }
+  })
 }
 
-fn pay_rows(payday: Payday) -> List<Text> {
-  exports.pay_sheet(payday).lines()[1..].map(line => Text(line))
+// Each operator who has a ticket, with their tickets.
+pub fn by_operator(factory: Factory) -> List<(Text, List<Entry>)> {
+  all = entries(factory)
+  operators
+    .map(operator => (operator, all.filter(entry => entry.paper.job.operator == operator)))
+    .filter(((_, own)) => not own.is_empty())
 }
 
-test "the pay sheet matches the model" (factory: Factory) {
-  expect pay_rows(Payday.of(files(factory)))
-    == [1, 2, 3].filter_map(operator => model_row(factory, operator))
+pub fn poisha(ten_thousandths: Int) -> Int { (ten_thousandths + 50) / 100 }
+
+pub fn taka(amount: Int) -> Text { "{amount / 100}.{(amount % 100).zero_pad(2)}" }
+
+pub fn pay_of(own: [Entry]) -> Int {
+  poisha(own.sum(entry => entry.paid_now * (entry.rate else 0)))
 }
 
-test "the order of the tickets changes nobody's pay" (factory: Factory) {
+pub fn sewn_of(own: [Entry]) -> Int {
+  own.filter(entry => entry.paper.job.repair is none).sum(entry => entry.paid_now)
+}
+
+pub fn repaired_of(own: [Entry]) -> Int { own.sum(entry => entry.paid_now) - sewn_of(own) }
+
+fn model_pay_rows(factory: Factory) -> List<Text> {
+  by_operator(factory).map(((operator, own)) => {
+    held = own.sum(entry => entry.held)
+    "{operator},{sewn_of(own)},{repaired_of(own)},{taka(pay_of(own))},{held}"
+  })
+}
+
+fn pay_rows(files: Files) -> List<Text> {
+  exports.pay_sheet(Payday.of(files)).lines()[1..].map(line => Text(line))
+}
+
+test "the pay sheet matches the model" (draw: Draw) {
+  factory = draw.factory()
+  expect pay_rows(factory.files()) == model_pay_rows(factory)
+}
+
+test "the order of the tickets changes nobody's pay" (draw: Draw) {
+  factory = draw.factory()
   backward = Factory { ..factory, papers: factory.papers.reversed() }
-  expect pay_rows(Payday.of(files(backward))) == pay_rows(Payday.of(files(factory)))
+  expect pay_rows(backward.files()) == pay_rows(factory.files())
 }
 
-test "over two paydays, nothing is paid twice" (factory: Factory, split: Few) {
-  early = files(Factory { ..factory, papers: factory.papers.first_items(split) })
+// The clerk adds all of `factory`'s tickets to those that were carried, even the early ones again.
+fn next_files(carried: Str, factory: Factory) -> Files {
+  rows = factory.papers.map(paper => paper.typed())
+  Files { ..factory.files(), tickets: carried + rows.join("\n") }
+}
+
+type Split = Int where 1 <= it <= 10
+
+test "over two paydays, nothing is paid twice" (draw: Draw, split: Split) {
+  var factory = draw.factory()
+  for edit paper in factory.papers { paper.paid = 0 }
+
+  early = Factory { ..factory, papers: factory.papers.first_items(split) }.files()
   first = Payday.of(early)
   carried = exports.carried_tickets(first, early.tickets)
   expect Payday.of(Files { ..early, tickets: carried }).lines.all(line => line.outcome.payable == 0)
 
-  // The clerk then adds all the tickets, including the early ones again.
-  all = files(factory)
-  second = Payday.of(Files { ..all, tickets: carried + "\n" + all.tickets.lines()[1..].join("\n") })
+  second = Payday.of(next_files(carried, factory))
   for work, pool in second.pools {
     paid_first = first.pools.get(work)?.outcomes.sum(outcome => Int(outcome.payable)) else 0
     expect paid_first + pool.outcomes.sum(outcome => Int(outcome.payable)) <= pool.limit
@@ -120,26 +141,48 @@ test "over two paydays, nothing is paid twice" (factory: Factory, split: Few) {
   }
 }
 
-fn corrected(paper: Paper, field: Field, value: Str) -> Paper {
-  number = value.trim_prefix("R").to_int() else panic("these values are numbers")
-  match field {
-    :bundle => Paper { ..paper, bundle: number }
-    :step => Paper { ..paper, step: number / 10 }
-    :repair => Paper { ..paper, repair: number }
-    :pieces => Paper { ..paper, pieces: number }
+test "a second payday's money matches the model, after late records and tickets" (
+  draw: Draw,
+  split: Split,
+) {
+  factory = draw.factory()
+  early = Factory {
+    cuts: factory.cuts.map(cut => Cut { ..cut, rejects: cut.rejects.first_items(1) }),
+    permits: factory.permits.first_items(1),
+    papers: factory.papers.first_items(split),
   }
+
+  files = early.files()
+  carried = exports.carried_tickets(Payday.of(files), files.tickets)
+  papers = entries(early).map(each => Paper { ..each.paper, paid: each.paper.paid + each.paid_now })
+  expect carried == Factory { ..early, papers }.files().tickets
+  expect pay_rows(next_files(carried, factory))
+    == model_pay_rows(Factory { ..factory, papers: papers + factory.papers })
 }
 
-test "a ticket that's corrected as suggested ends up in no dispute" (drawn: Factory) {
-  factory = Factory { ..drawn, papers: Set.of(drawn.papers).keys() }
-  payday = Payday.of(files(factory))
+fn corrected(paper: Paper, field: Field, value: Str) -> Paper {
+  var mended = paper
+  match field {
+    :bundle => mended.job.bundle = value
+    :step => mended.job.step = value
+    :repair => mended.job.repair = value
+    :pieces => mended.pieces = value.to_int() else panic("a count is a number")
+  }
+
+  mended
+}
+
+test "a ticket that's corrected as suggested ends up in no dispute" (draw: Draw) {
+  drawn = draw.factory()
+  factory = Factory { ..drawn, papers: entries(drawn).map(entry => entry.paper) }
+  payday = Payday.of(factory.files())
   found = corrections.suggest(payday, unclaimed.gaps(payday.records, payday.pools))
   for suggestion in found.for_disputes.values().flat_map(each => each) + found.for_gaps {
     for value in suggestion.values {
       var papers = copy factory.papers
       at = suggestion.ticket.row - 2
       papers[at] = corrected(papers[at], suggestion.field, value)
-      mended = files(Factory { ..factory, papers })
+      mended = Factory { ..factory, papers }.files()
       work = input.read_tickets(mended.tickets)[at].work()
       expect Payday.of(mended).pools[work].held() == 0
     }
@@ -147,12 +190,12 @@ test "a ticket that's corrected as suggested ends up in no dispute" (drawn: Fact
 }
 
 test "a damaged file is refused or reported, and never crashes" (
-  factory: Factory,
+  draw: Draw,
   which: Int,
   position: u16,
   typed: Char?,
 ) {
-  given = files(factory)
+  given = draw.factory().files()
   var texts: List<Text> = [given.rates, given.bundles, given.rejects, given.repairs, given.tickets]
   edit text = texts[which.floor_mod(5)]
   at = Int(position) % text.size
