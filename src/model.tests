@@ -6,7 +6,7 @@ import ./factory { Cut, Draw, Factory, Job, Paper, operators, rates }
 import ./input { Files }
 import ./payday { Payday }
 import ./report
-import ./unclaimed
+import ./unclaimed { Evidence }
 
 // A ticket that counts, and what it's paid today.
 pub data Entry { row: Int, paper: Paper, paid_now: Int, held: Int, rate: Int? }
@@ -93,6 +93,62 @@ pub fn sewn_of(own: [Entry]) -> Int {
 }
 
 pub fn repaired_of(own: [Entry]) -> Int { own.sum(entry => entry.paid_now) - sewn_of(own) }
+
+// A step with room for more claims. Each of `evidence` is enough to show the pieces in `sewn`.
+pub data Opening {
+  bundle: Text,
+  step: Text,
+  rate: Int,
+  room: Int,
+  sewn: Int,
+  evidence: List<Evidence>,
+}
+
+fn sewing(all: [Entry], bundle: Str, step: Str) -> List<Entry> {
+  job = Job { operator: "", bundle, step, repair: none }
+  all.filter(entry => competes(job, entry.paper.job))
+}
+
+// The rejects after any of these steps.
+fn rejected_after(cut: Cut, steps: [Text]) -> Int {
+  cut.rejects.sum(each => if steps.any(step => step == each.after) { each.pieces } else { 0 })
+}
+
+// Each thing that shows pieces to have gone through a step, and how many it shows.
+fn sightings(cut: Cut, all: [Entry], position: Int) -> List<(Evidence, Int)> {
+  rejected = rejected_after(cut, cut.steps[position..])
+  var found: List<(Evidence, Int)> = [(:rejects, rejected)]
+  if cut.final_count is some(count) and count > 0 { found.push((:final_count, count + rejected)) }
+  for later in position + 1..cut.steps.size {
+    step = cut.steps[later]
+    paid = sewing(all, cut.number, step).sum(entry => entry.paper.paid + entry.paid_now)
+    if paid == 0 { continue }
+    found.push((:later_step(step), paid + rejected_after(cut, cut.steps[position..later])))
+  }
+
+  found
+}
+
+pub fn openings(factory: Factory) -> List<Opening> {
+  all = entries(factory)
+  var found = List<Opening>()
+  for cut in factory.cuts {
+    for position, step in cut.steps {
+      reached = journeys(cut).count(steps => steps > position)
+      room = reached - sewing(all, cut.number, step).sum(entry => entry.paper.pieces)
+      if room <= 0 { continue }
+
+      shown = sightings(cut, all, position)
+        .map(((evidence, pieces)) => (evidence, (pieces - (reached - room)).clamp(0, room)))
+      sewn = shown.map(each => each.1).max() else 0
+      evidence = shown.filter(each => each.1 == sewn).map(each => each.0)
+      rate = rates[(cut.style, step)]
+      found.push(Opening { bundle: cut.number, step, rate, room, sewn, evidence })
+    }
+  }
+
+  found
+}
 
 fn model_pay_rows(factory: Factory) -> List<Text> {
   by_operator(factory).map(((operator, own)) => {

@@ -1,3 +1,6 @@
+import ./factory { Draw }
+import ./model
+import ./payday { Payday }
 import ./samples { payday_of }
 
 // The steps of one bundle of 20 pieces that have unclaimed work.
@@ -39,4 +42,21 @@ test "held pieces aren't evidence, and aren't unclaimed either" {
 test "a repair ticket doesn't claim the step" {
   payday = payday_of("101,P,20,10,20", "1,A,101,10,3,R1,", repairs: "R1,A,101,10,3,")
   expect gaps(payday.records, payday.pools).map(gap => gap.sewn) == [20]
+}
+
+test "pieces that an earlier payday paid are still evidence" {
+  expect unclaimed("", "1,A,101,20,15,,{each(15, 6)}") == [("10", 15, :later_step("20"))]
+  expect unclaimed("", "1,A,101,20,20,,15\n2,B,101,20,20,,") == [("10", 15, :later_step("20"))]
+}
+
+test "the gaps match the model" (draw: Draw) {
+  factory = draw.factory()
+  payday = Payday.of(factory.files())
+  found = gaps(payday.records, payday.pools)
+  expected = model.openings(factory)
+  expect found.map(gap => (gap.work.bundle, gap.work.step, gap.rate.units, gap.room, gap.sewn))
+    == expected.map(each => (each.bundle, each.step, each.rate, each.room, each.sewn))
+  for at, gap in found {
+    expect gap.sewn == 0 or expected[at].evidence.has(gap.evidence)
+  }
 }
