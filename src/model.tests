@@ -150,6 +150,9 @@ pub fn openings(factory: Factory) -> List<Opening> {
   found
 }
 
+// The lines of a printed table, with one space between their cells.
+pub fn squeezed(text: Str) -> List<Text> { text.lines().map(line => line.words().list().join(" ")) }
+
 fn model_pay_rows(factory: Factory) -> List<Text> {
   by_operator(factory).map(((operator, own)) => {
     held = own.sum(entry => entry.held)

@@ -1,3 +1,6 @@
+import ./factory { Draw }
+import ./model { Entry }
+import ./payday { Payday }
 import ./samples { payday_of }
 
 test "a slip has each ticket that wasn't already paid" {
@@ -21,4 +24,60 @@ test "a slip has each ticket that wasn't already paid" {
     To pay, to the nearest poisha: Tk 26.13
 
     """
+}
+
+test "a slip has the tickets that an earlier payday paid in part" {
+  payday = payday_of("101,P,20,10 20,", "1,A,101,20,12,,10\n2,A,101,10,22,,20")
+  expect slip(payday.lines, "A") == """
+    PAY SLIP FOR A
+    Ticket  Bundle  Step  Repair  Paid now  Held  Rate Tk  Pay Tk
+    1       101     20                   2     0     2.00    4.00
+    2       101     10                   0     2     1.00    0.00
+    To pay, to the nearest poisha: Tk 4.00
+
+    """
+}
+
+// Shows ten-thousandths of a taka, with two to four decimal places.
+fn exact(units: Int) -> Text {
+  whole = (units / 10_000).with_commas()
+  if units % 100 == 0 { return "{whole}.{(units % 10_000 / 100).zero_pad(2)}" }
+  if units % 10 == 0 { return "{whole}.{(units % 10_000 / 10).zero_pad(3)}" }
+  "{whole}.{(units % 10_000).zero_pad(4)}"
+}
+
+fn model_row(entry: Entry) -> Text {
+  job = entry.paper.job
+  repair = job.repair.map(number => " {number}") else ""
+  amounts = entry.rate.map(rate => " {exact(rate)} {exact(rate * entry.paid_now)}") else ""
+  "{entry.paper.number} {job.bundle} {job.step}{repair} {entry.paid_now} {entry.held}{amounts}"
+}
+
+test "each slip matches the model" (draw: Draw) {
+  factory = draw.factory()
+  lines = Payday.of(factory.files()).lines
+  for (operator, own) in model.by_operator(factory) {
+    printed = model.squeezed(slip(lines, operator) else "")
+    expect printed[0] == "PAY SLIP FOR {operator}"
+    expect printed[2..]
+      == own.filter(entry => entry.paid_now + entry.held > 0).map(entry => model_row(entry))
+        + ["To pay, to the nearest poisha: Tk {model.taka(model.pay_of(own)).with_commas()}"]
+  }
+}
+
+// The amount that ends a line. A row with no rate ends in a count, and pays nothing.
+fn last_amount(line: Str) -> Int {
+  last = line.words().last() else ""
+  if not last.has('.') { return 0 }
+  (money.Taka.read(last.replace(",", "")) else panic("this is an amount")).units
+}
+
+test "an operator who adds up their slip gets the sum under it" (draw: Draw) {
+  lines = Payday.of(draw.factory().files()).lines
+  for operator in factory.operators {
+    printed = slip(lines, operator) else continue
+    amounts = printed.lines().map(line => last_amount(line))
+    sum = amounts[amounts.size - 1]
+    expect -50 < sum - amounts[..amounts.size - 1].sum() <= 50
+  }
 }
