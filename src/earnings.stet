@@ -32,6 +32,22 @@ pub data Earnings {
 pub fn Earnings.of(lines: [Line]) -> Earnings {
   // The pay is each payable piece at its rate, to the nearest poisha, whatever else is held.
   claim if succeeds { -50 < result.pay.units * 100 - exact_units(lines) <= 50 }
+  claim if succeeds {
+    -50 < result.held_worth.units * 100 - held_units(lines) <= 50
+  }
+
+  // Each piece that's paid now is counted as sewn or as repaired, and the rest as held.
+  claim if succeeds {
+    result.sewn == lines.sum(line => if line.outcome.ticket.repair is none {
+      line.outcome.payable
+    } else {
+      0
+    })
+      and result.sewn + result.repaired == lines.sum(line => line.outcome.payable)
+      and result.held == lines.sum(line => held_pieces(line))
+      and result.held_without_rate
+        == lines.sum(line => if line.rate is none { held_pieces(line) } else { 0 })
+  }
 
   var earnings = Earnings {}, earned: Taka = 0, held_worth: Taka = 0
   for line in lines {
@@ -58,6 +74,14 @@ spec fn exact_units(lines: [Line]) -> Int {
   lines.sum(line => if line.rate is some(rate) { line.outcome.payable * rate.units } else { 0 })
 }
 
+spec fn held_pieces(line: Line) -> Int {
+  line.outcome.ticket.pieces - line.outcome.ticket.paid_before - line.outcome.payable
+}
+
+spec fn held_units(lines: [Line]) -> Int {
+  lines.sum(line => if line.rate is some(rate) { held_pieces(line) * rate.units } else { 0 })
+}
+
 // Returns each operator's earnings, in the order of their card numbers or names.
 pub fn by_operator(lines: [Line]) -> List<(Text, Earnings)> {
   groups = lines.group_by(line => line.outcome.ticket.operator)
@@ -73,6 +97,15 @@ fn listing_order(id: Str) -> (Text, Int, Text) {
 
 // Adds up the rounded amounts, so that the total is the cash that's needed.
 pub fn total(all: [(Text, Earnings)]) -> Earnings {
+  claim if succeeds {
+    result.sewn == all.sum(row => row.1.sewn)
+      and result.repaired == all.sum(row => row.1.repaired)
+      and result.pay.units == all.sum(row => row.1.pay.units)
+      and result.held == all.sum(row => row.1.held)
+      and result.held_worth.units == all.sum(row => row.1.held_worth.units)
+      and result.held_without_rate == all.sum(row => row.1.held_without_rate)
+  }
+
   var sum = Earnings {}
   for (_, each) in all {
     sum.sewn += each.sewn

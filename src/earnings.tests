@@ -36,3 +36,16 @@ test "operators are listed by number or name" {
   expect earnings_from(tickets).map(((id, _)) => id)
     == ["3", "12", "ANOWARA", "OP9", "OP10", "SUMI"]
 }
+
+test "the total has everyone's share of each column" {
+  first = Earnings { sewn: 1, repaired: 2, pay: 3, held: 4, held_worth: 5, held_without_rate: 3 }
+  last = Earnings { sewn: 10, repaired: 20, pay: 30, held: 40, held_worth: 50 }
+  expect total([("A", first), ("B", last)])
+    == Earnings { sewn: 11, repaired: 22, pay: 33, held: 44, held_worth: 55, held_without_rate: 3 }
+}
+
+test "a total that can't be held is refused" {
+  most = Pay.units(Int.max_value())
+  large = each(Earnings { pay: most }, Earnings { held_worth: most })
+  expect total([("A", large), ("B", large)]) fails money.TooMuchMoney {}
+}

@@ -1,3 +1,5 @@
+import ./factory { Draw, Factory }
+import ./model { Entry }
 import ./samples { payday_of }
 
 fn disputes_of(payday: Payday) -> List<Text> { disputes(payday, corrections.suggest(payday, [])) }
@@ -37,4 +39,39 @@ test "a count that may be too small is shown with the unclaimed work" {
   expect full(payday_of("101,P,20,10,20", "7,A,101,10,2,,")).contains(
     "the final count\nSuggestion: on ticket 7 (row 2), pieces 20 would fill work that was done"
   )
+}
+
+// The lines under one of the report's titles, with one space between cells and no blank lines.
+fn printed_under(title: Str, factory: Factory) -> List<Text> {
+  lines = model.squeezed(full(Payday.of(factory.files())))
+  below = lines[(lines.find(title) else panic("every section is always printed")) + 1..]
+  end = below.find_where(
+    line => line.size > 10 and not line.bytes.any(c => c is 'a'..='z' | '0'..='9')
+  )
+  below[..end else below.size].filter(line => line != "" and line != "None.")
+}
+
+fn amount(poisha: Int) -> Text { model.taka(poisha).with_commas() }
+
+// A row of earnings for these operators. Each one's money is rounded before it's added.
+fn model_earnings(label: Str, people: [List<Entry>]) -> Text {
+  all = people.flat_map(own => own)
+  pay = people.sum(own => model.pay_of(own))
+  held_worth = people.sum(own => model.poisha(own.sum(entry => entry.held * (entry.rate else 0))))
+  mark = if all.any(entry => entry.held > 0 and entry.rate is none) { "+" } else { "" }
+  held = "{all.sum(entry => entry.held)} {amount(held_worth)}{mark}"
+  "{label} {model.sewn_of(all)} {model.repaired_of(all)} {amount(pay)} {held}"
+}
+
+// The model's pay knows nothing of suggestions, so this also shows that they change nobody's.
+test "the earnings and their total match the model" (draw: Draw) {
+  factory = draw.factory()
+  people = model.by_operator(factory)
+  total = model_earnings("Total", people.map(((_, own)) => own))
+  var expected = people.map(((operator, own)) => model_earnings(operator, [own])) + [total]
+  if total.ends_with("+") {
+    expected.push("+ Some held pieces match no record, so they have no rate yet.")
+  }
+
+  expect printed_under("EARNINGS", factory)[1..] == expected
 }
