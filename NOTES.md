@@ -43,6 +43,8 @@
 - A ticket in a dispute gets a suggested bundle or step if it would fit an unclaimed step, and cover
   all that was evidently done there or the whole of what's unclaimed. It gets a suggested repair if
   its operator has an authorization with room for it.
+- A fully paid ticket gets no suggestion where the records allow no pieces, since moving it would
+  free none.
 - Only a dispute's best suggestions are shown. Evident work and repairs come first, and then tickets
   without which the step is still fully claimed. A step with no evidence needs such a ticket.
 - A larger count is suggested if a slip in it would explain unclaimed work at the ticket's own

@@ -70,6 +70,11 @@ fn likeliest_moves(payday: Payday, openings: Openings, pool: Pool) -> List<(Tick
   var best = List<(Ticket, Move)>(), best_support = 1
   for outcome in pool.outcomes {
     ticket = outcome.ticket
+
+    // This is a paid ticket of a removed bundle, say. Moving it would free none of the held pieces,
+    // and would take the place of whoever sewed the other work.
+    if pool.limit == 0 and ticket.unpaid() == 0 { continue }
+
     for move in sewing_moves(payday, openings, ticket) + repair_moves(payday, openings, ticket) {
       level = support(move.target, is_surplus: ticket.pieces <= excess)
       if level > best_support {

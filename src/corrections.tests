@@ -71,3 +71,14 @@ test "a count that lost a digit" {
   expect suggested("101,P,20,10,20", "1,A,101,10,2,,\n2,B,110,10,18,,")
     == ["2 bundle 101 sewn_work"]
 }
+
+test "a late ticket for a removed bundle doesn't send its paid tickets elsewhere" {
+  expect suggested("102,P,20,10,20", "1,A,101,10,20,,20\n2,B,101,10,5,,").is_empty()
+  expect suggested("102,P,20,10,20", "1,A,101,10,20,,20\n2,B,101,10,20,,")
+    == ["2 bundle 102 sewn_work"]
+}
+
+test "a paid ticket may be the mistyped one, if moving it would free pieces" {
+  expect suggested("101,P,20,10,20\n102,P,5,10,5", "1,A,101,10,5,,5\n2,B,101,10,20,,")
+    == ["1 bundle 102 sewn_work"]
+}
