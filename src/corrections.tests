@@ -1,3 +1,5 @@
+import ./factory { Draw, Factory, Job }
+import ./model { Entry, Opening }
 import ./samples { payday_of }
 
 fn suggested(bundles: Str, tickets: Str, repairs: Str = "") -> List<Text> {
@@ -81,4 +83,124 @@ test "a late ticket for a removed bundle doesn't send its paid tickets elsewhere
 test "a paid ticket may be the mistyped one, if moving it would free pieces" {
   expect suggested("101,P,20,10,20\n102,P,5,10,5", "1,A,101,10,5,,5\n2,B,101,10,20,,")
     == ["1 bundle 102 sewn_work"]
+}
+
+test "a ticket is surplus by its step's excess, and not by all that's held" {
+  // The excess is 4, though each operator is held back by 4. Only ticket 3 can be done without.
+  bundles = "101,P,20,10,20\n102,P,4,10,4\n103,P,8,10,8"
+  expect suggested(bundles, "1,A,101,10,12,,\n2,B,101,10,8,,\n3,C,101,10,4,,")
+    == ["3 bundle 102 sewn_work"]
+
+  // The excess is 5, though only 2 pieces are left to hold.
+  expect suggested("101,P,20,10,\n102,P,5,10,", "1,A,101,10,20,,20\n2,B,101,10,5,,3")
+    == ["2 bundle 102 waiting_work"]
+}
+
+// The rest is a model of the rules in NOTES.md. It tries every value in every field of each ticket.
+fn without(text: Str, at: Int) -> Text { text[..at] + text[at + 1..] }
+
+fn is_slip(a: Str, b: Str) -> Bool {
+  if a == b { return false }
+  if a.size < b.size { return is_slip(b, a) }
+
+  for at in 0..a.size {
+    if without(a, at) == b or (a.size == b.size and without(a, at) == without(b, at)) {
+      return true
+    }
+
+    if at > 0 and a[..at - 1] + a[at..at + 1] + a[at - 1..at] + a[at + 1..] == b { return true }
+  }
+
+  false
+}
+
+// Each change to one field that's worth trying, and the job that it gives.
+fn changes(job: Job) -> List<(Field, Text, Job)> {
+  bundles = factory.bundle_numbers.filter(number => is_slip(job.bundle, number))
+  steps = factory.step_codes.filter(code => is_slip(job.step, code))
+  bundles.map(bundle => (Field.bundle, bundle, Job { ..job, bundle }))
+    + steps.map(step => (Field.step, step, Job { ..job, step }))
+    + factory.repair_numbers.map(repair => (Field.repair, repair, Job { ..job, repair }))
+}
+
+// The slow model of one factory.
+data Modeled { factory: Factory, entries: List<Entry>, openings: List<Opening> }
+
+fn Modeled.rivals(self, job: Job) -> List<Entry> {
+  @entries.filter(entry => model.competes(job, entry.paper.job))
+}
+
+fn Modeled.claimed(self, job: Job) -> Int { @rivals(job).sum(entry => entry.paper.pieces) }
+
+fn Modeled.limit(self, job: Job) -> Int { model.allowed(@factory, job).map(each => each.0) else 0 }
+
+fn Modeled.opening(self, job: Job) -> Opening? {
+  if job.repair is not none { return none }
+  @openings.first_where(each => each.bundle == job.bundle and each.step == job.step)
+}
+
+fn Modeled.target(self, job: Job, pieces: Int) -> Target? {
+  if @claimed(job) + pieces > @limit(job) { return none }
+  opening = @opening(job) else return :authorized_repair
+  if opening.sewn > 0 and pieces >= opening.sewn { return :sewn_work }
+  if pieces == opening.room { :waiting_work } else { none }
+}
+
+data Offer { entry: Entry, field: Field, value: Text, to: Job, target: Target, is_surplus: Bool }
+
+fn Offer.rank(self) -> (Bool, Bool) { (@target != :waiting_work, @is_surplus) }
+
+// All the changes that have some support, before any is preferred.
+fn Modeled.offers(self, entry: Entry) -> List<Offer> {
+  job = entry.paper.job
+  pieces = entry.paper.pieces
+  if @rivals(job).all(rival => rival.held == 0) { return [] }
+  if @limit(job) == 0 and entry.held == 0 { return [] }
+
+  is_surplus = @claimed(job) - pieces >= @limit(job)
+  changes(job)
+    .filter_map(((field, value, to)) => {
+      Offer { entry, field, value, to, target: try @target(to, pieces), is_surplus }
+    })
+    .filter(offer => offer.rank() != (false, false))
+}
+
+fn Modeled.suggestions(self) -> List<Text> {
+  all = @entries.flat_map(entry => @offers(entry))
+  best = all.filter(offer => not all.any(other => {
+    model.competes(offer.entry.paper.job, other.entry.paper.job) and other.rank() > offer.rank()
+  }))
+
+  var lines = best.map(each => "{each.entry.row} {each.field.name} {each.value} {each.target.name}")
+  for entry in @entries {
+    opening = @opening(entry.paper.job) else continue
+    if opening.sewn == 0 or best.any(offer => @opening(offer.to) == opening) { continue }
+    for extra in Set.of([opening.sewn, opening.room]) {
+      count = "{entry.paper.pieces + extra}"
+      if is_slip("{entry.paper.pieces}", count) {
+        lines.push("{entry.row} pieces {count} sewn_work")
+      }
+    }
+  }
+
+  lines.sorted()
+}
+
+test "just the model's suggestions are offered" (draw: Draw) {
+  drawn = draw.factory()
+  payday = Payday.of(drawn.files())
+  found = suggest(payday, unclaimed.gaps(payday.records, payday.pools))
+  for work, listed in found.for_disputes { expect listed.all(each => each.ticket.work() == work) }
+
+  offered = (found.for_disputes.values().flat_map(each => each) + found.for_gaps).flat_map(each => {
+    each.values.map(value => "{each.ticket.row} {each.field.name} {value} {each.target.name}")
+  })
+
+  modeled = Modeled {
+    factory: drawn,
+    entries: model.entries(drawn),
+    openings: model.openings(drawn),
+  }
+
+  expect offered.sorted() == modeled.suggestions()
 }
