@@ -23,3 +23,30 @@ test "a reject that's recorded after payday" {
   expect warnings(payday_of("101,P,20,10 20,", tickets, rejects: "101,10,2"))
     == ["Bundle 101, step 20: earlier paydays paid for 20, but the records now allow 18."]
 }
+
+test "overpaid pieces are added up over a step's tickets, and over a repair's" {
+  tickets = "1,A,101,20,12,,12\n2,B,101,20,8,,7\n3,C,101,10,2,R1,2\n4,C,101,10,2,R1,2"
+  payday = payday_of("101,P,20,10 20,", tickets, rejects: "101,10,2", repairs: "R1,C,101,10,3,")
+  expect warnings(payday) == [
+    "Bundle 101, step 20: earlier paydays paid for 19, but the records now allow 18.",
+    "Bundle 101, step 10, repair R1: earlier paydays paid for 4, but the records now allow 3.",
+  ]
+}
+
+test "a repair is compared with the pieces that reached its own step" {
+  repairs = "R1,A,101,10,19,\nR2,A,101,20,19,"
+  expect warnings(payday_of("101,P,20,10 20,", "", rejects: "101,10,2", repairs: repairs))
+    == ["Repair R2 authorizes 19, but only 18 reached its step."]
+}
+
+test "a removed bundle's paid tickets, and claims that are only held, aren't overpayments" {
+  expect warnings(payday_of("101,P,20,10,", "1,A,999,10,20,,20\n2,B,101,10,25,,20")).is_empty()
+}
+
+test "a final count of 0 is a count, and a number may be on any number of tickets" {
+  tickets = "7,A,101,10,1,,\n7,B,101,10,1,,\n7,C,101,10,1,,"
+  expect warnings(payday_of("101,P,20,10,0", tickets)) == [
+    "Ticket 7 has different details in rows 2, 3, 4. Each was taken as a ticket.",
+    "Bundle 101: 20 cut and 0 rejected should leave 20, but the final count is 0.",
+  ]
+}

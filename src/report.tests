@@ -1,4 +1,4 @@
-import ./factory { Draw, Factory }
+import ./factory { Draw, Factory, Job }
 import ./model { Entry }
 import ./samples { payday_of }
 
@@ -74,4 +74,139 @@ test "the earnings and their total match the model" (draw: Draw) {
   }
 
   expect printed_under("EARNINGS", factory)[1..] == expected
+}
+
+fn model_heading(job: Job) -> Text {
+  "Bundle {job.bundle}, step {job.step}{job.repair.map(number => ", repair {number}") else ""}:"
+}
+
+// The tickets for each piece of work, in the order of their first rows.
+fn model_groups(factory: Factory) -> List<List<Entry>> {
+  all = model.entries(factory)
+  var groups = List<List<Entry>>()
+  for entry in all {
+    groups.push_unique(all.filter(other => model.competes(entry.paper.job, other.paper.job)))
+  }
+
+  groups
+}
+
+fn claimed_by(group: [Entry]) -> Int { group.sum(entry => entry.paper.pieces) }
+
+fn model_reason(factory: Factory, group: [Entry]) -> Text {
+  job = group[0].paper.job
+  if model.allowed(factory, job) is some((limit, _)) {
+    claimed = claimed_by(group).with_noun("piece", "pieces")
+    bound = if job.repair is none { "reached the step" } else { "authorized" }
+    return "{claimed} claimed, but {limit} {bound}"
+  }
+
+  if job.repair is none {
+    is_cut = factory.cuts.any(cut => cut.number == job.bundle)
+    return if is_cut { "the bundle doesn't need this step" } else { "there's no such bundle" }
+  }
+
+  permit = factory.permits.first_where(each => each.job.repair == job.repair)
+    else return "no such repair was authorized"
+  "this repair is for {permit.job.operator}, on bundle {permit.job.bundle}, step {permit.job.step}"
+}
+
+test "every held piece is shown in a dispute, with the tickets that it competes with" (draw: Draw) {
+  factory = draw.factory()
+  var expected = List<Text>()
+  for group in model_groups(factory) {
+    if group.all(entry => entry.held == 0) { continue }
+    expected.push("{model_heading(group[0].paper.job)} {model_reason(factory, group)}.")
+    expected.push("Ticket Operator Row Pieces Paid before Paid now Held")
+    for entry in group {
+      paper = entry.paper
+      counts = "{paper.pieces} {paper.paid} {entry.paid_now} {entry.held}"
+      expected.push("{paper.number} {paper.job.operator} {entry.row} {counts}")
+    }
+  }
+
+  expect without_suggestions(printed_under("DISPUTED TICKETS", factory)) == expected
+}
+
+fn without_suggestions(lines: [Text]) -> List<Text> {
+  lines.filter(line => not line.starts_with("Suggestion: ") and not line.starts_with("Or: "))
+}
+
+test "each kind of suggestion says what it would fill" {
+  bundles = "101,P,20,10,\n102,P,5,10,\n103,P,5,10,\n555,P,20,10,"
+  tickets = "1,A,101,10,20,,\n2,B,101,10,5,,\n3,A,555,10,20,,\n4,C,555,10,3,,"
+  printed = full(payday_of(bundles, tickets, repairs: "R1,C,555,10,3,"))
+  expect printed.lines().filter(line => line.contains("would fill")) == [
+    "  Suggestion: on ticket 2 (row 3), bundle 102 or 103 would fill an unclaimed step, though nothing shows that it's done.",
+    "  Suggestion: on ticket 4 (row 5), repair R1 would fill an authorized repair.",
+  ]
+}
+
+test "the unclaimed work and its worth match the model" (draw: Draw) {
+  factory = draw.factory()
+  printed = without_suggestions(printed_under("WORK DONE BUT NEVER CLAIMED", factory))
+  expected = model.openings(factory).filter(each => each.sewn > 0)
+  expect printed.size == if expected.is_empty() { 0 } else { expected.size + 1 }
+  for at, each in expected {
+    start = "{each.bundle} {each.step} {each.sewn} {amount(model.poisha(each.sewn * each.rate))}"
+    rows = each.evidence.map(evidence => match evidence {
+      :final_count => "{start} the final count"
+      :later_step(step) => "{start} the tickets for step {step}"
+      :rejects => "{start} the rejects"
+    })
+
+    expect rows.has(printed[at + 1])
+  }
+}
+
+test "every row that isn't counted is listed as a repeat" (draw: Draw) {
+  factory = draw.factory()
+  var expected = List<Text>()
+  for at, paper in factory.papers {
+    counted = model.counted_at(factory, paper)
+    if counted == at { continue }
+    expected.push(
+      "Ticket {paper.number} ({paper.job.operator}): row {at + 2} repeats row {counted + 2}."
+    )
+  }
+
+  expect printed_under("TICKETS ENTERED TWICE, COUNTED ONCE", factory) == expected
+}
+
+test "the shared bundles and repairs match the model" (draw: Draw) {
+  factory = draw.factory()
+  var expected = List<Text>()
+  for group in model_groups(factory) {
+    job = group[0].paper.job
+    (limit, _) = model.allowed(factory, job) else continue
+    if claimed_by(group) > limit or group.all(entry => entry.paid_now == 0) { continue }
+    people = Set.of(group.map(entry => entry.paper.job.operator))
+    if job.repair is none and people.size == 1 { continue }
+
+    shares = group.map(entry => "{entry.paper.job.operator} {entry.paper.pieces}").join(" + ")
+    expected.push("{model_heading(job)} {shares} of {limit.with_noun("piece", "pieces")}")
+  }
+
+  expect printed_under("SHARED BUNDLES AND REPAIRS, PAID IN FULL", factory) == expected
+}
+
+test "every suggestion and warning that's found is printed" (draw: Draw) {
+  factory = draw.factory()
+  payday = Payday.of(factory.files())
+  found = corrections.suggest(payday, unclaimed.gaps(payday.records, payday.pools))
+  for (title, suggestions) in [
+    ("DISPUTED TICKETS", found.for_disputes.values().flat_map(each => each)),
+    ("WORK DONE BUT NEVER CLAIMED", found.for_gaps),
+  ] {
+    printed = printed_under(title, factory).filter(line => line.contains("would fill"))
+    expect printed.size == suggestions.size
+    for at, each in suggestions {
+      change = "{each.field.name} {each.values.join(" or ")}"
+      expect printed[at].contains(
+        "ticket {each.ticket.number} (row {each.ticket.row}), {change} would"
+      )
+    }
+  }
+
+  expect printed_under("RECORDS TO CHECK", factory) == checks.warnings(payday)
 }
