@@ -186,8 +186,7 @@ fn Modeled.suggestions(self) -> List<Text> {
   lines.sorted()
 }
 
-test "just the model's suggestions are offered" (draw: Draw) {
-  drawn = draw.factory()
+fn expect_modeled(drawn: Factory) {
   payday = Payday.of(drawn.files())
   found = suggest(payday, unclaimed.gaps(payday.records, payday.pools))
   for work, listed in found.for_disputes { expect listed.all(each => each.ticket.work() == work) }
@@ -203,4 +202,13 @@ test "just the model's suggestions are offered" (draw: Draw) {
   }
 
   expect offered.sorted() == modeled.suggestions()
+}
+
+test "just the model's suggestions are offered" (draw: Draw) { expect_modeled(draw.factory()) }
+
+// Two kinds of support seldom meet in one dispute, so this tries more factories than a draw does.
+test "the model's suggestions are offered in many busy factories" {
+  for seed in 0..4000 {
+    expect_modeled(Draw { seed: u32(seed), tickets: 5 + seed % 8 }.factory())
+  }
 }
