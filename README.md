@@ -20,7 +20,8 @@ Once the operators are paid, start the next payday in a **new** folder, and add 
     tmp/piecework example --csv tickets > tmp/next/tickets.csv
 
 The exit code is 0 if the output was printed, even with disputes, 2 for a mistake in the command or
-the files, and 3 if the output couldn't be written. A million tickets take about 6 seconds and 1.1 GB.
+the files, 3 if the output couldn't be written, and 141 if a pipe's reader stopped early. A million
+tickets take about 6 seconds and 1.1 GB.
 
 ## The files
 

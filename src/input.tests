@@ -53,12 +53,49 @@ test "records that contradict each other are refused" {
 }
 
 test "tickets are read with their rows" {
-  header = "ticket,operator,bundle,step,pieces,repair,paid\n"
+  header = "{ticket_header}\n"
   plain = Ticket { row: 2, number: "7", operator: "A", bundle: "9", step: "10", pieces: 5 }
   expect read_tickets("{header}7,a,9,10,5,,\n\n7,a,9,10,5,r1,4")
     == [plain, Ticket { ..plain, row: 4, repair: "R1", paid_before: 4 }]
   expect read_tickets("{header}7,A,9,10,5,,6") fails sheets.BadSheet {
     messages: ["row 2: paid is more than pieces"],
     ..,
+  }
+}
+
+const ticket_header = "ticket,operator,bundle,step,pieces,repair,paid"
+
+test "only final and paid may be 0" {
+  message = `pieces is "0", but has to be a whole number from 1 to 999999999`
+  expect mistakes(files(bundles: "103,Tee,0,10,")) == ["row 4: {message}"]
+  expect mistakes(files(rejects: "101,10,0")) == ["row 2: {message}"]
+  expect mistakes(files(repairs: "R1,A,101,10,0,")) == ["row 2: {message}"]
+  expect read_tickets("{ticket_header}\n7,A,9,10,0,,") fails sheets.BadSheet { .. }
+  expect read_tickets("{ticket_header}\n7,A,9,10,5,,0")[0].paid_before == 0
+}
+
+test "leading zeros make a different number" {
+  records = read_records(files(bundles: "0101,Tee,5,10,\n00101,Tee,7,10,"))
+  expect records.bundles.keys() == ["101", "102", "0101", "00101"]
+  expect read_tickets("{ticket_header}\n7,A,007,10,5,,")[0].bundle == "007"
+}
+
+// If `paid` were taken as blank, or read from one column and carried in another, it would pay
+// twice.
+test "a paid column that's misspelled or doubled stops the run" {
+  header = each(ticket_header.replace("paid", "payed"), "{ticket_header},Paid")
+  expect read_tickets(header) fails sheets.BadSheet { .. }
+}
+
+test "every file needs each of its columns, even with no rows" {
+  given = Files { ..files(), tickets: ticket_header }
+  headers = [given.rates, given.bundles, given.rejects, given.repairs, given.tickets].map(
+    text => Text(text.lines()[0])
+  )
+  for at, header in headers {
+    for column in header.split(',') {
+      rest = header.split(',').filter(name => name != column).join(",")
+      expect each_row(sheets.Sheet.all[at], rest, _ => {}) fails sheets.BadSheet { .. }
+    }
   }
 }

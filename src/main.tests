@@ -67,3 +67,20 @@ test "a pay slip" with scenarios {
     expect run_command("day --operator Shirin --csv pay").exit_code == 2
   })
 }
+
+test "an operator is found by Bengali digits" with scenarios {
+  with_example(() => {
+    write_file("day/tickets.csv", "{ticket_header}1,OP7,4127,10,20,,\n")
+    expect run_command("day --operator op৭").stdout.ends_with("Tk 17.00\n")
+  })
+}
+
+// test/full.sh tries output that's lost to a full disk.
+test "a reader that stops early ends the program quietly, as with `| head`" with scenarios {
+  with_example(() => {
+    command = scenarios.start_command("day --csv tickets", has_piped_output: true)
+    command.close_output()
+    expect command.wait_for_exit(5s) == 141
+    expect command.stderr().is_empty()
+  })
+}

@@ -35,3 +35,4 @@ expect [exact_text(1200), exact_text(0.5), exact_text(0.375), exact_text(0.0001)
   == ["1,200.00", "0.50", "0.375", "0.0001"]
 
 expect worth(999_999_999, 1_000_000) fails TooMuchMoney {}
+expect add(900_000_000_000_000, 900_000_000_000_000) fails TooMuchMoney {}

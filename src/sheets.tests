@@ -52,3 +52,10 @@ test "pieces are whole numbers in range" {
   expect rejected("999999999") == 999_999_999
   expect rejected(each("", "0", "-1", "1.5", "2O", "1000000000", "99999999999999999999")) is none
 }
+
+// Otherwise one operator would be taken for two, whose tickets could contest each other.
+test "a name has one spelling, however it was typed" {
+  expect standard_spelling("রহ\u{9c7}\u{9be}") == "রহ\u{9cb}"
+  expect standard_spelling("\u{a0}op-৭\u{a0}") == "OP-7"
+  expect standard_spelling("০০৭") == "007"
+}
