@@ -9,10 +9,39 @@ pub data Entries { counted: List<Ticket> = [], repeats: List<Repeat> = [] }
 // What's written on the paper ticket.
 fn paper(ticket: Ticket) -> Ticket { Ticket { ..ticket, row: 0, paid_before: 0 } }
 
+pub spec fn is_same_paper(a: Ticket, b: Ticket) -> Bool {
+  a.number == b.number
+    and a.operator == b.operator
+    and a.bundle == b.bundle
+    and a.step == b.step
+    and a.pieces == b.pieces
+    and a.repair == b.repair
+}
+
 // Of the rows for one paper ticket, counts the first that shows the most already paid.
 pub fn separate(tickets: [Ticket]) -> Entries {
+  // Each paper ticket counts exactly once, and no ticket is made up.
+  claim every ticket in tickets {
+    result.counted.count(each => is_same_paper(each, ticket)) == 1
+  }
+
+  claim every each in result.counted { tickets.has(each) }
+
+  // Entering a ticket again never hides what was paid on it.
+  claim every each in result.counted {
+    every ticket in tickets {
+      if is_same_paper(each, ticket) { ticket.paid_before <= each.paid_before }
+    }
+  }
+
   var entries = Entries {}
-  for _, rows in tickets.group_by(ticket => paper(ticket)) {
+  groups = tickets.group_by(ticket => paper(ticket))
+  for _, rows in groups {
+    invariant every ticket in tickets {
+      entries.counted.count(each => is_same_paper(each, ticket))
+        == if _rest.has(paper(ticket)) { 0 } else { 1 }
+    }
+
     best = rows.find_min_by(ticket => -ticket.paid_before) else panic("a group has a row")
     entries.counted.push(rows[best])
     for at, ticket in rows {
