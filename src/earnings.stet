@@ -7,16 +7,82 @@ import ./tickets { Work }
 // A settled ticket and its rate. Work that the records don't allow has no rate, and no pay.
 pub data Line { outcome: Outcome, rate: Rate? }
 
+// The outcomes that these lines have for one piece of work.
+pub spec fn outcomes_for(work: Work, lines: [Line]) -> [Outcome] {
+  lines.map(line => line.outcome).filter(outcome => outcome.ticket.work() == work)
+}
+
 // Returns a line for each ticket, in the order of their rows.
 pub fn lines_of(records: Records, pools: Map<Work, Pool>) -> List<Line> {
-  var lines = List<Line>()
-  for work, pool in pools {
-    rate = records.allowance(work).rate()
-    for outcome in pool.outcomes { lines.push(Line { outcome, rate }) }
+  proved require every work, pool in pools {
+    every outcome in pool.outcomes { outcome.ticket.work() == work }
   }
 
+  // Each pool's outcomes have one line each, at the rate for the ticket's own work.
+  claim every work, pool in pools { is_permutation(outcomes_for(work, result), pool.outcomes) }
+  claim every line in result { pools.has(line.outcome.ticket.work()) }
+  claim every line in result {
+    line.rate == records.allowance(line.outcome.ticket.work()).rate()
+  }
+
+  var lines = List<Line>()
+  for work, pool in pools {
+    invariant every line in lines { pools.has(line.outcome.ticket.work()) }
+    invariant every line in lines {
+      line.rate == records.allowance(line.outcome.ticket.work()).rate()
+    }
+
+    invariant every done, settled in pools {
+      outcomes_for(done, lines) == if _rest.has(done) { [] } else { settled.outcomes }
+    }
+
+    spec before = lines
+    rate = records.allowance(work).rate()
+    for at, outcome in pool.outcomes {
+      invariant lines == before + pool.outcomes[..at].map(each => Line { outcome: each, rate })
+
+      lines.push(Line { outcome, rate })
+    }
+
+    prove every other: Work {
+      outcomes_for(other, lines)
+        == outcomes_for(other, before) + if other == work { pool.outcomes } else { [] }
+    } by {
+      adding_a_pool(other, before, work, pool.outcomes, rate)
+    }
+  }
+
+  spec unsorted = lines
   lines.sort_by_int(line => line.outcome.ticket.row)
+  prove every work: Work {
+    is_permutation(outcomes_for(work, lines), outcomes_for(work, unsorted))
+  } by {
+    reordering(work, lines, unsorted)
+  }
+
   lines
+}
+
+proof fn adding_a_pool(other: Work, before: [Line], work: Work, outcomes: [Outcome], rate: Rate?) {
+  require every outcome in outcomes { outcome.ticket.work() == work }
+  claim outcomes_for(other, before + outcomes.map(each => Line { outcome: each, rate }))
+    == outcomes_for(other, before) + if other == work { outcomes } else { [] }
+
+  prove outcomes.map(each => Line { outcome: each, rate }).map(line => line.outcome) == outcomes
+  prove outcomes.filter(outcome => outcome.ticket.work() == other)
+    == if other == work { outcomes } else { [] }
+}
+
+proof fn reordering(work: Work, a: [Line], b: [Line]) {
+  require is_permutation(a, b)
+  claim is_permutation(outcomes_for(work, a), outcomes_for(work, b))
+
+  permutation_map(a, b, line => line.outcome)
+  permutation_filter(
+    a.map(line => line.outcome),
+    b.map(line => line.outcome),
+    outcome => outcome.ticket.work() == work,
+  )
 }
 
 pub data Earnings {
@@ -84,8 +150,24 @@ spec fn held_units(lines: [Line]) -> Int {
 
 // Returns each operator's earnings, in the order of their card numbers or names.
 pub fn by_operator(lines: [Line]) -> List<(Text, Earnings)> {
+  // Everyone with a ticket has one row, which adds up their own lines and nobody else's.
+  claim if succeeds {
+    every line in lines {
+      result.count(row => row.0 == line.outcome.ticket.operator) == 1
+    }
+  }
+
+  claim if succeeds {
+    every row in result {
+      row.1 == Earnings.of(lines.filter(line => line.outcome.ticket.operator == row.0))
+    }
+  }
+
   groups = lines.group_by(line => line.outcome.ticket.operator)
   operators = groups.keys().sorted_by(operator => listing_order(operator))
+  prove is_permutation(operators, groups.keys())
+  prove every operator, _ in groups { groups.keys().count(each => each == operator) == 1 }
+  prove every operator, _ in groups { operators.count(each => each == operator) == 1 }
   operators.map(operator => (operator, Earnings.of(groups[operator])))
 }
 
