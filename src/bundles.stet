@@ -34,6 +34,8 @@ pub fn Bundle.position(self, code: Str) -> Int? {
 // The final count is left out on purpose, since it doesn't say where a missing piece was lost.
 pub fn Bundle.reached(self, position: Int) -> Pieces {
   require 0 <= position <= @steps.size
+  claim never panics
+  claim terminates
   claim result + @rejected_at_cutting + @steps[..position].sum(step => step.rejected_after) == @cut
 
   @cut - @rejected_at_cutting - @steps[..position].sum(step => step.rejected_after)

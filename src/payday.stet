@@ -1,11 +1,13 @@
 // Everything that's worked out from the files, which each kind of output then shows a part of.
-import ./earnings { Line }
+part proofs/payday
+
+import ./earnings { Line, outcomes_for }
 import ./input { Files }
-import ./pools { Pool }
+import ./pools { Outcome, Pool, holds_only_contested }
 import ./reconcile
 import ./records { Records }
-import ./repeats { Repeat }
-import ./tickets { Work }
+import ./repeats { Repeat, is_same_paper }
+import ./tickets { Ticket, Work }
 
 pub data Payday {
   records: Records,
@@ -15,9 +17,67 @@ pub data Payday {
 }
 
 pub fn Payday.of(files: Files) -> Payday {
-  records = input.read_records(files)
-  entries = repeats.separate(input.read_tickets(files.tickets))
+  Payday.settle(input.read_records(files), input.read_tickets(files.tickets))
+}
+
+// These claims join up the stages, from the rows as they were read to the lines that are paid.
+fn Payday.settle(take records: Records, take tickets: List<Ticket>) -> Payday {
+  claim identical(result.records, old records)
+
+  // Each paper ticket has just one line, which shows the most that was paid on it.
+  claim every ticket in old tickets {
+    result.lines.count(line => is_same_paper(line.outcome.ticket, ticket)) == 1
+  }
+
+  claim every line in result.lines { repeats.is_best_row(line.outcome.ticket, old tickets) }
+
+  // A line has its work's rate, and no piece is marked as paid without one.
+  claim every line in result.lines {
+    line.rate == result.records.allowance(line.outcome.ticket.work()).rate()
+  }
+
+  claim every line in result.lines { line.outcome.payable == 0 or line.rate is not none }
+
+  // No work is overpaid, and no operator loses more than their contested pieces.
+  claim every work: Work {
+    reconcile.is_not_overpaid(result.records, work, outcomes_for(work, result.lines))
+  }
+
+  claim every work: Work {
+    holds_only_contested(result.records.allowance(work).pieces(), outcomes_for(work, result.lines))
+  }
+
+  entries = repeats.separate(tickets)
+  _ = take tickets  // The entries have copies, and a million rows take 200 MB.
   pools = reconcile.settle(records, entries.counted)
   lines = earnings.lines_of(records, pools)
+  prove every work, pool in pools { is_settled(records, entries.counted, work, pool.outcomes) }
+  prove every work: Work {
+    is_settled(records, entries.counted, work, outcomes_for(work, lines))
+  } by {
+    if pools.get(work) is some(pool) {
+      settled_in_any_order(records, entries.counted, work, outcomes_for(work, lines), pool.outcomes)
+    } else {
+      prove outcomes_for(work, lines).size == 0
+      prove entries.counted.filter(ticket => ticket.work() == work).size == 0
+    }
+  }
+
+  prove every ticket in old tickets {
+    lines.count(line => is_same_paper(line.outcome.ticket, ticket)) == 1
+  } by {
+    same_count(records, entries.counted, lines, ticket)
+  }
+
+  prove every line in lines { entries.counted.has(line.outcome.ticket) } by {
+    is_counted(records, entries.counted, lines, line)
+  }
+
+  prove every line in lines { line.outcome.payable == 0 or line.rate is not none } by {
+    spec work = line.outcome.ticket.work()
+    prove outcomes_for(work, lines).has(line.outcome)
+    prove pools[work].outcomes.has(line.outcome)
+  }
+
   Payday { records, pools, lines, repeats: entries.repeats }
 }

@@ -35,6 +35,15 @@ pub spec fn payable_to(operator: Text, outcomes: [Outcome]) -> Int {
   outcomes.sum(outcome => if outcome.ticket.operator == operator { outcome.payable } else { 0 })
 }
 
+// Whether each operator loses just the excess, or all their unpaid pieces if that's fewer.
+pub spec fn holds_only_contested(limit: Int, outcomes: [Outcome]) -> Bool {
+  tickets = outcomes.map(outcome => outcome.ticket)
+  every operator: Text {
+    payable_to(operator, outcomes)
+      == max(0, unpaid_of(operator, tickets) - excess_of(limit, tickets))
+  }
+}
+
 // Pays each operator the pieces that are theirs even if everyone else's tickets are right, so no
 // ruling on a dispute can take back what was paid. An operator's later tickets are held first.
 pub fn Pool.settle(limit: Pieces, tickets: [Ticket]) -> Pool {

@@ -1,5 +1,5 @@
 // Settles every ticket against the records.
-import ./pools { Pool }
+import ./pools { Outcome, Pool, holds_only_contested }
 import ./records { Records }
 import ./tickets { Ticket, Work }
 
@@ -20,7 +20,17 @@ pub fn settle(records: Records, tickets: [Ticket]) -> Map<Work, Pool> {
   }
 
   // A step is never paid for more pieces than reached it, or a repair for more than was authorized.
-  claim every work, pool in result { is_not_overpaid(records, work, pool) }
+  claim every work, pool in result { is_not_overpaid(records, work, pool.outcomes) }
+  claim every work, pool in result {
+    every outcome in pool.outcomes {
+      outcome.payable == 0 or records.allowance(work) is :allowed(_, _)
+    }
+  }
+
+  // A dispute holds back only the contested pieces.
+  claim every work, pool in result {
+    holds_only_contested(records.allowance(work).pieces(), pool.outcomes)
+  }
 
   var pools = Map<Work, Pool>()
   for work, group in tickets.group_by(ticket => ticket.work()) {
@@ -50,8 +60,8 @@ spec fn is_within_records(records: Records, work: Work, total: Int) -> Bool {
   }
 }
 
-spec fn is_not_overpaid(records: Records, work: Work, pool: Pool) -> Bool {
-  payable = pool.outcomes.sum(outcome => outcome.payable)
-  paid_before = pool.outcomes.sum(outcome => outcome.ticket.paid_before)
+pub spec fn is_not_overpaid(records: Records, work: Work, outcomes: [Outcome]) -> Bool {
+  payable = outcomes.sum(outcome => outcome.payable)
+  paid_before = outcomes.sum(outcome => outcome.ticket.paid_before)
   payable == 0 or is_within_records(records, work, payable + paid_before)
 }

@@ -23,6 +23,9 @@ pub fn Allowance.rate(self) -> Rate? {
 }
 
 pub fn Records.allowance(self, work: Work) -> Allowance {
+  claim never panics
+  claim terminates
+
   // A step that the bundle needs allows every piece that wasn't rejected before it, at its rate.
   claim if work.repair is none
       and @bundles.get(work.bundle) is some(bundle)

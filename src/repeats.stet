@@ -18,21 +18,21 @@ pub spec fn is_same_paper(a: Ticket, b: Ticket) -> Bool {
     and a.repair == b.repair
 }
 
+// Whether this is one of the rows, and no other row for its paper ticket shows more already paid.
+pub spec fn is_best_row(counted: Ticket, rows: [Ticket]) -> Bool {
+  rows.has(counted) and every row in rows {
+    if is_same_paper(counted, row) { row.paid_before <= counted.paid_before }
+  }
+}
+
 // Of the rows for one paper ticket, counts the first that shows the most already paid.
 pub fn separate(tickets: [Ticket]) -> Entries {
-  // Each paper ticket counts exactly once, and no ticket is made up.
+  // Each paper ticket counts exactly once, and entering it again never hides what was paid on it.
   claim every ticket in tickets {
     result.counted.count(each => is_same_paper(each, ticket)) == 1
   }
 
-  claim every each in result.counted { tickets.has(each) }
-
-  // Entering a ticket again never hides what was paid on it.
-  claim every each in result.counted {
-    every ticket in tickets {
-      if is_same_paper(each, ticket) { ticket.paid_before <= each.paid_before }
-    }
-  }
+  claim every each in result.counted { is_best_row(each, tickets) }
 
   var entries = Entries {}
   groups = tickets.group_by(ticket => paper(ticket))

@@ -1,0 +1,61 @@
+// Carries what's proved of each pool over to the payday's lines, which are in another order.
+part of payday
+
+spec fn is_settled(records: Records, counted: [Ticket], work: Work, outcomes: [Outcome]) -> Bool {
+  is_permutation(outcomes.map(each => each.ticket), counted.filter(ticket => ticket.work() == work))
+    and reconcile.is_not_overpaid(records, work, outcomes)
+    and holds_only_contested(records.allowance(work).pieces(), outcomes)
+}
+
+proof fn contested_in_any_order(limit: Int, a: [Outcome], b: [Outcome]) {
+  require is_permutation(a, b), holds_only_contested(limit, b)
+  claim holds_only_contested(limit, a)
+
+  permutation_map(a, b, each => each.ticket)
+}
+
+proof fn settled_in_any_order(
+  records: Records,
+  counted: [Ticket],
+  work: Work,
+  a: [Outcome],
+  b: [Outcome],
+) {
+  require is_permutation(a, b), is_settled(records, counted, work, b)
+  claim is_settled(records, counted, work, a)
+
+  permutation_map(a, b, each => each.ticket)
+  permutation_transitive(
+    a.map(each => each.ticket),
+    b.map(each => each.ticket),
+    counted.filter(ticket => ticket.work() == work),
+  )
+  contested_in_any_order(records.allowance(work).pieces(), a, b)
+}
+
+proof fn same_count(records: Records, counted: [Ticket], lines: [Line], ticket: Ticket) {
+  require is_settled(records, counted, ticket.work(), outcomes_for(ticket.work(), lines))
+  claim lines.count(line => is_same_paper(line.outcome.ticket, ticket))
+    == counted.count(each => is_same_paper(each, ticket))
+
+  spec work = ticket.work()
+  prove every each: Ticket {
+    if is_same_paper(each, ticket) { each.work() == work }
+  }
+
+  prove lines.count(line => is_same_paper(line.outcome.ticket, ticket))
+    == outcomes_for(work, lines).map(each => each.ticket).count(each => is_same_paper(each, ticket))
+  prove counted.count(each => is_same_paper(each, ticket))
+    == counted.filter(each => each.work() == work).count(each => is_same_paper(each, ticket))
+}
+
+proof fn is_counted(records: Records, counted: [Ticket], lines: [Line], line: Line) {
+  spec work = line.outcome.ticket.work()
+
+  require lines.has(line), is_settled(records, counted, work, outcomes_for(work, lines))
+
+  claim counted.has(line.outcome.ticket)
+
+  prove outcomes_for(work, lines).has(line.outcome)
+  prove outcomes_for(work, lines).map(each => each.ticket).has(line.outcome.ticket)
+}
