@@ -19,6 +19,10 @@ pub type Bundle {
 
 // A bundle with no rejects yet. `route` has each step's code and rate.
 pub fn Bundle.new(number: Str, cut: Pieces, route: [(Text, Rate)], final_count: Pieces?) -> Bundle {
+  claim result.number == number and result.cut == cut and result.final_count == final_count
+  claim result.steps.map(step => (step.code, step.rate)) == route
+  claim every position in 0..=route.size { result.reached(position) == cut }
+
   steps = route.map(((code, rate)) => Step { code, rate })
   Bundle { number, cut, steps, final_count }
 }
@@ -42,7 +46,11 @@ pub fn Bundle.reached(self, position: Int) -> Pieces {
 }
 
 // The pieces that no reject accounts for, which the final count should equal.
-pub fn Bundle.surviving(self) -> Pieces { @reached(@steps.size) }
+pub fn Bundle.surviving(self) -> Pieces {
+  claim result + @rejected_at_cutting + @steps.sum(step => step.rejected_after) == @cut
+
+  @reached(@steps.size)
+}
 
 // Records rejects after the step at this position, or at cutting if there's none. Returns false if
 // the bundle doesn't have that many pieces left.
@@ -50,6 +58,10 @@ pub fn Bundle.reject(edit self, after: Int?, pieces: Pieces) -> Bool {
   require if after is some(position) { 0 <= position < @steps.size }
   claim result == (pieces <= (old self).surviving())
   claim @steps.size == (old @steps).size
+  claim @number == old @number and @cut == old @cut and @final_count == old @final_count
+  claim every at, step in @steps {
+    step.code == (old @steps)[at].code and step.rate == (old @steps)[at].rate
+  }
 
   // A reject costs nothing at its own step or an earlier one, and comes off every later one.
   claim every position in 0..=@steps.size {

@@ -15,10 +15,14 @@ pub type Mismatch = unknown_bundle | step_not_required | unknown_repair | differ
 pub type Allowance = allowed(pieces: Pieces, rate: Rate) | refused(Mismatch)
 
 pub fn Allowance.pieces(self) -> Pieces {
+  claim if self is :allowed(pieces, _) { result == pieces } else { result == 0 }
+
   if self is :allowed(pieces, _) { pieces } else { 0 }
 }
 
 pub fn Allowance.rate(self) -> Rate? {
+  claim if self is :allowed(_, rate) { result == rate } else { result is none }
+
   if self is :allowed(_, rate) { rate } else { none }
 }
 
