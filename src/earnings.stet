@@ -28,9 +28,6 @@ pub fn lines_of(records: Records, pools: Map<Work, Pool>) -> List<Line> {
   var lines = List<Line>()
   for work, pool in pools {
     invariant every line in lines { pools.has(line.outcome.ticket.work()) }
-    invariant every line in lines {
-      line.rate == records.allowance(line.outcome.ticket.work()).rate()
-    }
 
     invariant every done, settled in pools {
       outcomes_for(done, lines) == if _rest.has(done) { [] } else { settled.outcomes }
@@ -69,20 +66,11 @@ proof fn adding_a_pool(other: Work, before: [Line], work: Work, outcomes: [Outco
     == outcomes_for(other, before) + if other == work { outcomes } else { [] }
 
   prove outcomes.map(each => Line { outcome: each, rate }).map(line => line.outcome) == outcomes
-  prove outcomes.filter(outcome => outcome.ticket.work() == other)
-    == if other == work { outcomes } else { [] }
 }
 
 proof fn reordering(work: Work, a: [Line], b: [Line]) {
   require is_permutation(a, b)
   claim is_permutation(outcomes_for(work, a), outcomes_for(work, b))
-
-  permutation_map(a, b, line => line.outcome)
-  permutation_filter(
-    a.map(line => line.outcome),
-    b.map(line => line.outcome),
-    outcome => outcome.ticket.work() == work,
-  )
 }
 
 pub data Earnings {

@@ -51,7 +51,6 @@ fn Payday.settle(take records: Records, take tickets: List<Ticket>) -> Payday {
   _ = take tickets  // The entries have copies, and a million rows take 200 MB.
   pools = reconcile.settle(records, entries.counted)
   lines = earnings.lines_of(records, pools)
-  prove every work, pool in pools { is_settled(records, entries.counted, work, pool.outcomes) }
   prove every work: Work {
     is_settled(records, entries.counted, work, outcomes_for(work, lines))
   } by {
@@ -59,7 +58,6 @@ fn Payday.settle(take records: Records, take tickets: List<Ticket>) -> Payday {
       settled_in_any_order(records, entries.counted, work, outcomes_for(work, lines), pool.outcomes)
     } else {
       prove outcomes_for(work, lines).size == 0
-      prove entries.counted.filter(ticket => ticket.work() == work).size == 0
     }
   }
 

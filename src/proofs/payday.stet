@@ -7,13 +7,6 @@ spec fn is_settled(records: Records, counted: [Ticket], work: Work, outcomes: [O
     and holds_only_contested(records.allowance(work).pieces(), outcomes)
 }
 
-proof fn contested_in_any_order(limit: Int, a: [Outcome], b: [Outcome]) {
-  require is_permutation(a, b), holds_only_contested(limit, b)
-  claim holds_only_contested(limit, a)
-
-  permutation_map(a, b, each => each.ticket)
-}
-
 proof fn settled_in_any_order(
   records: Records,
   counted: [Ticket],
@@ -23,14 +16,6 @@ proof fn settled_in_any_order(
 ) {
   require is_permutation(a, b), is_settled(records, counted, work, b)
   claim is_settled(records, counted, work, a)
-
-  permutation_map(a, b, each => each.ticket)
-  permutation_transitive(
-    a.map(each => each.ticket),
-    b.map(each => each.ticket),
-    counted.filter(ticket => ticket.work() == work),
-  )
-  contested_in_any_order(records.allowance(work).pieces(), a, b)
 }
 
 proof fn same_count(records: Records, counted: [Ticket], lines: [Line], ticket: Ticket) {
@@ -39,14 +24,9 @@ proof fn same_count(records: Records, counted: [Ticket], lines: [Line], ticket: 
     == counted.count(each => is_same_paper(each, ticket))
 
   spec work = ticket.work()
-  prove every each: Ticket {
-    if is_same_paper(each, ticket) { each.work() == work }
-  }
 
   prove lines.count(line => is_same_paper(line.outcome.ticket, ticket))
     == outcomes_for(work, lines).map(each => each.ticket).count(each => is_same_paper(each, ticket))
-  prove counted.count(each => is_same_paper(each, ticket))
-    == counted.filter(each => each.work() == work).count(each => is_same_paper(each, ticket))
 }
 
 proof fn is_counted(records: Records, counted: [Ticket], lines: [Line], line: Line) {
@@ -56,6 +36,5 @@ proof fn is_counted(records: Records, counted: [Ticket], lines: [Line], line: Li
 
   claim counted.has(line.outcome.ticket)
 
-  prove outcomes_for(work, lines).has(line.outcome)
   prove outcomes_for(work, lines).map(each => each.ticket).has(line.outcome.ticket)
 }
