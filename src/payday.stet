@@ -47,6 +47,12 @@ fn Payday.settle(take records: Records, take tickets: List<Ticket>) -> Payday {
     holds_only_contested(result.records.allowance(work).pieces(), outcomes_for(work, result.lines))
   }
 
+  // The disputes and unclaimed work are found from the pools, which say the same as the lines.
+  claim every line in result.lines { result.pools.has(line.outcome.ticket.work()) }
+  claim every work, pool in result.pools {
+    is_permutation(outcomes_for(work, result.lines), pool.outcomes)
+  }
+
   entries = repeats.separate(tickets)
   _ = take tickets  // The entries have copies, and a million rows take 200 MB.
   pools = reconcile.settle(records, entries.counted)
