@@ -13,6 +13,9 @@
   number of pieces. Rates go by style and step, and not by garment size.
 - **What if a bundle spans two paydays?** The program keeps nothing between runs. Earlier tickets
   stay in the file with the pieces already paid, and count against their step.
+- **What if a ticket is corrected after some of it was paid?** Its paid pieces move with it, and
+  count against the new step or repair. If that has another rate, the difference isn't paid, taken
+  back or listed, since the files hold the pieces that were paid and not the money.
 
 ## Rules that must always hold
 

@@ -52,8 +52,10 @@ NOTES.md has the finer rules, and the questions that the spec leaves open.
 
 ## What's proved, and what's only tested
 
-Proved, for any records and tickets once they've been read and repeated rows have been dropped:
+Proved, for any records and ticket rows once they've been read:
 
+- Each paper ticket is settled once, however often it was entered, with the most that any of its
+  rows shows as paid. Each of its pieces was paid before, is paid now or is held.
 - A step is never paid for more ordinary pieces than were cut, less the rejects recorded before it.
   That counts what the `paid` column shows. If that is already too many, nothing more is paid.
 - A reject at a step or after it, the final count and repairs don't change that step's pay.
@@ -61,12 +63,28 @@ Proved, for any records and tickets once they've been read and repeated rows hav
   overclaimed, or all their unpaid pieces there if that's fewer. No other step is affected.
 - Tickets that fit within the pieces that reached their step are paid in full, shared or not.
 - A repair is paid only to the operator that it names, for its bundle and step, up to its pieces.
-- Each ticket is settled once, and each of its pieces was paid before, is paid now or is held.
-- An operator's settled tickets are added up exactly at their rates, to the nearest poisha.
+- A ticket is paid at the rate that the records give its step or repair, and never without one.
+- Each operator's earnings add up their own tickets and nobody else's, with the money exact to the
+  nearest poisha. Each column of the total is the sum of the operators'.
+- The unclaimed work that's found at a step is just what the final count, the rejects and the pieces
+  paid at later steps show, on any payday. No step's is missed.
 
-Only tested: reading the files, dropping repeated rows, gathering each operator's tickets and their
-rates, carrying tickets to the next payday, finding unclaimed work, suggestions and that they leave
-pay alone, the records to check, and all the printing. The tests compare the payroll with a separate
-slow model on generated factories, and run the built program on a million tickets.
+The proofs start after the files are read, and stop before anything is printed. They cover the runs
+that give an answer, and don't show that a run never fails or crashes.
 
-Checked at run time: an amount that's too large to hold exactly is refused.
+Only tested:
+
+- Reading the files, which includes looking up each style's rates.
+- All the printing: the report, the pay slip, the payroll and the next payday's tickets. So it's
+  only tested that the next `paid` column is right, and that a slip's rows add up to its sum.
+- Which suggestions are offered, and that they leave pay alone.
+- The worth of unclaimed work, which evidence is named for it, and that it's listed just once.
+- Which of an operator's tickets is held first, the list of repeated rows, and the records to check.
+
+The tests compare each output with a separate slow model, on generated factories that have several
+styles, repair rates and a `paid` column, and over two paydays. The records to check and the
+refusals of bad files have fixed examples. Scripts run the built program on a million tickets, and
+with its output going to a full disk.
+
+Checked at run time: an amount that's too large to hold exactly is refused, and the program can only
+read files in the folder that it's given.
