@@ -99,3 +99,14 @@ test "every file needs each of its columns, even with no rows" {
     }
   }
 }
+
+// Thread cutting comes last, so the two readings differ by the pay for every step.
+test "a reject after cutting is refused if its bundle has a step of that name" {
+  given = files(
+    rates: "Tee,cutting,0.1",
+    bundles: "103,Tee,20,10 cutting,",
+    rejects: "103,cutting,5\n103,10,1\n102,cutting,5",
+  )
+  expect mistakes(given)
+    == ["row 2: cutting means never sewn, so bundle 103's step CUTTING needs another name"]
+}
