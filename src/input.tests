@@ -110,3 +110,33 @@ test "a reject after cutting is refused if its bundle has a step of that name" {
   expect mistakes(given)
     == ["row 2: cutting means never sewn, so bundle 103's step CUTTING needs another name"]
 }
+
+// The number of steps that a reject's pieces went through, by each way to read its `after`.
+fn readings(route: [Text], after: Str) -> List<Int> {
+  var found = List<Int>()
+  if after == "cutting" { found.push(0) }
+  if route.find(after) is some(position) { found.push(position + 1) }
+  found
+}
+
+test "a reject is taken just if it has one meaning, and then comes off just the later steps" {
+  names: List<Text> = ["10", "hem", "0", "cut", "cutting", "final"]
+  route = Set.of([each(names), each(names), each(names)]).keys()
+  after = each(names)
+  given = files(
+    rates: names.map(name => "Shirt,{name},1").join("\n"),
+    bundles: "103,Shirt,20,{route.join(" ")},",
+    rejects: "103,{after},5",
+  )
+
+  [sewn_steps] = readings(route, after) else {
+    expect mistakes(given).size == 1
+    return
+  }
+
+  records = read_records(given)
+  for position, step in route {
+    reached = records.allowance(Work { bundle: "103", step: step.upper_ascii() }).pieces()
+    expect reached == if position < sewn_steps { 20 } else { 15 }
+  }
+}
