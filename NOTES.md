@@ -31,6 +31,7 @@
 
 - A row that can't be read, or a record that contradicts another, stops the run. Every bad row of
   the first such file is listed. A ticket that merely matches no record is a dispute.
+- A reject after `cutting` is refused if its bundle has a step of that name, as it could mean either.
 - A count has at most nine digits. Only `final` and `paid` may be 0.
 - Rows with the same ticket number, operator, bundle, step, pieces and repair are one ticket, with
   the largest `paid` among them. `--csv tickets` leaves out the repeats.

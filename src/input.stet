@@ -65,7 +65,13 @@ fn add_reject(edit records: Records, row: Row) {
   edit bundle = records.bundles.get(number) else fail no_bundle(number)
   after = row.id("after")
   position = bundle.position(after)
-  if position is none and after != "CUTTING" { fail no_step(number, after) }
+  is_unsewn = after == "CUTTING"
+  if position is none and not is_unsewn { fail no_step(number, after) }
+  if position is not none and is_unsewn {
+    fail BadRow {
+      message: "cutting means never sewn, so bundle {number}'s step CUTTING needs another name",
+    }
+  }
 
   if not bundle.reject(position, row.pieces("pieces")) {
     fail BadRow { message: "bundle {number} has more rejects than its {bundle.cut} pieces" }
