@@ -210,3 +210,19 @@ test "every suggestion and warning that's found is printed" (draw: Draw) {
 
   expect printed_under("RECORDS TO CHECK", factory) == checks.warnings(payday)
 }
+
+// Correcting only one of the rows would make two tickets of them.
+test "a suggestion names every row that its ticket was entered in" {
+  tickets = "1,A,101,10,15,,\n2,B,101,10,10,,\n2,B,101,10,10,,"
+  expect full(payday_of("101,P,20,10,20\n102,P,10,10,10", tickets))
+    .contains("on ticket 2 (rows 3, 4), bundle 102 would fill")
+  expect full(payday_of("101,P,20,10,20", "7,A,101,10,2,,\n7,A,101,10,2,,2"))
+    .contains("on ticket 7 (rows 2, 3), pieces 20 would fill")
+}
+
+test "a suggestion that would make a repeat says so, and doesn't promise to fill anything" {
+  expect full(payday_of("101,P,20,10,20", "7,A,101,10,10,,\n7,A,110,10,10,,"))
+    .contains("on ticket 7 (row 3), bundle 101 would make it a repeat of another row.")
+  expect full(payday_of("101,P,40,10,40", "7,A,101,10,2,,\n7,A,101,10,20,,"))
+    .contains("on ticket 7 (row 2), pieces 20 would make it a repeat of another row.")
+}
