@@ -60,6 +60,13 @@ pub fn Draw.factory(self) -> Factory {
   factory
 }
 
+// A busy factory with only two ticket numbers, so one slip often makes a row repeat another.
+pub fn with_shared_numbers(seed: Int) -> Factory {
+  var factory = Draw { seed: u32(seed), tickets: 5 + seed % 8 }.factory()
+  for edit paper in factory.papers { paper.number %= 2 }
+  factory
+}
+
 fn pick<T: Copy>(edit rng: Rng, choices: [T]) -> T { choices[rng.below(choices.size)] }
 
 fn draw_cut(edit rng: Rng, number: Str) -> Cut {
