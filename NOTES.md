@@ -49,8 +49,11 @@
   its operator has an authorization with room for it.
 - A fully paid ticket gets no suggestion where the records allow no pieces, since moving it would
   free none.
-- Only a dispute's best suggestions are shown. Evident work and repairs come first, and then tickets
-  without which the step is still fully claimed. A step with no evidence needs such a ticket.
+- Only a dispute's best suggestions are shown. Evident work, repairs and repeats come first, and
+  then tickets without which the step is still fully claimed. A step with no evidence needs such a
+  ticket.
+- A suggestion names every row that its ticket was entered in, and all of them have to be corrected.
+  If the corrected ticket is already in the file, the suggestion says that it would be a repeat.
 - A larger count is suggested if a slip in it would explain unclaimed work at the ticket's own
   step, and no disputed ticket is suggested for that work.
 - A finished bundle can be removed from the files, with its rejects and repairs. Its fully paid

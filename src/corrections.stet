@@ -2,24 +2,33 @@
 // pay is settled, and nothing here feeds back into it.
 import ./payday { Payday }
 import ./pools { Pool }
-import ./tickets { RepairBy, Ticket, Work }
+import ./records { Repair }
+import ./repeats { paper }
+import ./tickets { Pieces, Ticket, Work }
 import ./typos
 import ./unclaimed { Gap }
 
 pub type Field = bundle | step | repair | pieces
 
-// What the corrected ticket would claim.
-pub type Target = sewn_work | waiting_work | authorized_repair
+// What the corrected ticket would claim. A repeat claims nothing, since another row already has it.
+pub type Target = sewn_work | waiting_work | authorized_repair | repeat
 
-// Any one of `values` could be what the field should say.
-pub data Suggestion { ticket: Ticket, field: Field, values: List<Text>, target: Target }
+// Any one of `values` could be what the field should say. It has to change in all of `rows`, or a
+// ticket that was entered twice would become two.
+pub data Suggestion {
+  ticket: Ticket,
+  rows: List<Int>,
+  field: Field,
+  values: List<Text>,
+  target: Target,
+}
 
 pub data Suggestions {
   for_disputes: Map<Work, List<Suggestion>> = Map(),  // Each dispute's are alternatives.
   for_gaps: List<Suggestion> = [],                    // These tickets may claim too few pieces.
 }
 
-// One change that would move a ticket to other work.
+// One change to a ticket, and the work that it would then be for.
 data Move { field: Field, value: Text, to: Work, target: Target }
 
 // The unclaimed work that a ticket could be moved to.
@@ -27,24 +36,35 @@ type Openings {
   gaps: Map<Work, Gap>,
   bundles_with_gaps: typos.Index,
   repair_numbers: Map<(Text, Text, Text), List<Text>>,  // By operator, bundle and step.
+  entered: Set<Ticket>,                                 // The paper tickets at gaps and repairs.
 }
 
 pub fn suggest(payday: Payday, gaps: [Gap]) -> Suggestions {
   openings = Openings.of(payday, gaps)
+  var repeated_rows = Map<Int, List<Int>>()
+  for each in payday.repeats {
+    repeated_rows.get_or_insert(each.counted_row, []).push(each.ticket.row)
+  }
+
   var suggestions = Suggestions {}, filled = Set<Work>()
   for work, pool in payday.pools {
     if pool.held() == 0 { continue }
     moves = likeliest_moves(payday, openings, pool)
-    for (_, move) in moves { filled.add(move.to) }
-    suggestions.for_disputes[work] = merge_alternatives(moves)
+    for (_, move) in moves {
+      if move.target is not :repeat { filled.add(move.to) }
+    }
+
+    suggestions.for_disputes[work] = merge_alternatives(moves, repeated_rows)
   }
 
   for gap in gaps {
     if gap.sewn == 0 or filled.has(gap.work) { continue }
     pool = payday.pools.get(gap.work) else continue
-    suggestions.for_gaps.append(
-      pool.outcomes.filter_map(outcome => larger_count(outcome.ticket, gap))
-    )
+    moves = pool.outcomes.flat_map(outcome => {
+      count_moves(openings, outcome.ticket, gap).map(move => (outcome.ticket, move))
+    })
+
+    suggestions.for_gaps.append(merge_alternatives(moves, repeated_rows))
   }
 
   suggestions
@@ -56,11 +76,24 @@ fn Openings.of(payday: Payday, gaps: [Gap]) -> Openings {
     repair_numbers.get_or_insert((repair.operator, repair.bundle, repair.step), []).push(number)
   }
 
+  gaps_by_work = Map.of(gaps, gap => (gap.work, gap))
+  var entered = Set<Ticket>()
+  for work, pool in payday.pools {
+    if work.repair is none and not gaps_by_work.has(work) { continue }
+    for outcome in pool.outcomes { entered.add(paper(outcome.ticket)) }
+  }
+
   Openings {
-    gaps: Map.of(gaps, gap => (gap.work, gap)),
+    gaps: gaps_by_work,
     bundles_with_gaps: typos.Index.of(Set.of(gaps.map(gap => gap.work.bundle)).keys()),
     repair_numbers,
+    entered,
   }
+}
+
+fn Openings.move(self, field: Field, value: Str, corrected: Ticket, target: Target) -> Move {
+  is_repeat = @entered.has(paper(corrected))
+  Move { field, value, to: corrected.work(), target: if is_repeat { :repeat } else { target } }
 }
 
 // Bundles are numbered in sequence, so many are one slip apart. Only the best-supported moves are
@@ -91,10 +124,10 @@ fn likeliest_moves(payday: Payday, openings: Openings, pool: Pool) -> List<(Tick
 
 // A ticket is surplus if its step is fully claimed without it. A move with no support is dropped.
 table support(target: Target, is_surplus: Bool) -> Int {
-  :sewn_work or :authorized_repair | true  => 3
-  :sewn_work or :authorized_repair | false => 2
-  :waiting_work                    | true  => 1
-  :waiting_work                    | false => 0
+  :waiting_work | false => 0
+  :waiting_work | true  => 1
+  _             | false => 2
+  _             | true  => 3
 }
 
 fn sewing_moves(payday: Payday, openings: Openings, ticket: Ticket) -> List<Move> {
@@ -102,17 +135,16 @@ fn sewing_moves(payday: Payday, openings: Openings, ticket: Ticket) -> List<Move
   if ticket.repair is not none { return moves }
 
   for number in openings.bundles_with_gaps.near(ticket.bundle) {
-    to = Work { bundle: number, step: ticket.step }
-    target = openings.filled_by(ticket, to) else continue
-    moves.push(Move { field: :bundle, value: number, to, target })
+    target = openings.filled_by(ticket, Work { bundle: number, step: ticket.step }) else continue
+    moves.push(openings.move(:bundle, number, Ticket { ..ticket, bundle: number }, target))
   }
 
   bundle = payday.records.bundles.get(ticket.bundle) else return moves
   for step in bundle.steps {
     if not typos.is_one_slip(ticket.step, step.code) { continue }
-    to = Work { bundle: ticket.bundle, step: step.code }
-    target = openings.filled_by(ticket, to) else continue
-    moves.push(Move { field: :step, value: step.code, to, target })
+    target =
+      openings.filled_by(ticket, Work { bundle: ticket.bundle, step: step.code }) else continue
+    moves.push(openings.move(:step, step.code, Ticket { ..ticket, step: step.code }, target))
   }
 
   moves
@@ -131,17 +163,18 @@ fn repair_moves(payday: Payday, openings: Openings, ticket: Ticket) -> List<Move
   var moves = List<Move>()
   if openings.repair_numbers.get((ticket.operator, ticket.bundle, ticket.step)) is some(numbers) {
     for number in numbers {
-      moves.push(to_repair(:repair, number, Ticket { ..ticket, repair: number }))
+      moves.push(openings.to_repair(:repair, number, Ticket { ..ticket, repair: number }))
     }
   }
 
   if ticket.repair is some(number) and payday.records.repairs.get(number) is some(repair) {
-    if typos.is_one_slip(ticket.bundle, repair.bundle) {
-      moves.push(to_repair(:bundle, repair.bundle, Ticket { ..ticket, bundle: repair.bundle }))
+    Repair { bundle, step, .. } = repair
+    if typos.is_one_slip(ticket.bundle, bundle) {
+      moves.push(openings.to_repair(:bundle, bundle, Ticket { ..ticket, bundle }))
     }
 
-    if typos.is_one_slip(ticket.step, repair.step) {
-      moves.push(to_repair(:step, repair.step, Ticket { ..ticket, step: repair.step }))
+    if typos.is_one_slip(ticket.step, step) {
+      moves.push(openings.to_repair(:step, step, Ticket { ..ticket, step }))
     }
   }
 
@@ -151,24 +184,29 @@ fn repair_moves(payday: Payday, openings: Openings, ticket: Ticket) -> List<Move
   })
 }
 
-fn to_repair(field: Field, value: Str, corrected: Ticket) -> Move {
-  Move { field, value, to: corrected.work(), target: :authorized_repair }
-}
-
-fn merge_alternatives(moves: [(Ticket, Move)]) -> List<Suggestion> {
-  moves.group_by(((ticket, move)) => (ticket.row, move.field, move.target)).map((_, group) => {
-    (ticket, first) = group[0]
-    values = group.map(((_, move)) => move.value)
-    Suggestion { ticket, field: first.field, values, target: first.target }
-  })
+fn Openings.to_repair(self, field: Field, value: Str, corrected: Ticket) -> Move {
+  @move(field, value, corrected, :authorized_repair)
 }
 
 // Finds a count, such as 2 for 20, whose slip would explain the gap at the ticket's own step.
-fn larger_count(ticket: Ticket, gap: Gap) -> Suggestion? {
-  var values: List<Text> = ["{ticket.pieces + gap.sewn}", "{ticket.pieces + gap.room}"]
-  values.dedup()
-  values.retain(value => typos.is_one_slip("{ticket.pieces}", value))
-  if values.is_empty() { return none }
+fn count_moves(openings: Openings, ticket: Ticket, gap: Gap) -> List<Move> {
+  var counts: List<Pieces> = [ticket.pieces + gap.sewn, ticket.pieces + gap.room]
+  counts.dedup()
+  counts.retain(pieces => typos.is_one_slip("{ticket.pieces}", "{pieces}"))
+  counts.map(pieces => openings.move(:pieces, "{pieces}", Ticket { ..ticket, pieces }, :sewn_work))
+}
 
-  Suggestion { ticket, field: :pieces, values, target: :sewn_work }
+// `repeated_rows` has the rows that repeat each counted row.
+fn merge_alternatives(
+  moves: [(Ticket, Move)],
+  repeated_rows: Map<Int, List<Int>>,
+) -> List<Suggestion> {
+  moves.group_by(((ticket, move)) => (ticket.row, move.field, move.target)).map((_, group) => {
+    (ticket, first) = group[0]
+    var rows: List<Int> = [ticket.row]
+    if repeated_rows.get(ticket.row) is some(others) { rows.extend(others) }
+
+    values = group.map(((_, move)) => move.value)
+    Suggestion { ticket, rows: rows.sorted(), field: first.field, values, target: first.target }
+  })
 }

@@ -1,4 +1,4 @@
-import ./factory { Draw, Factory, Job }
+import ./factory { Draw, Factory, Job, Paper }
 import ./model { Entry, Opening }
 import ./samples { payday_of }
 
@@ -146,6 +146,10 @@ fn Modeled.target(self, job: Job, pieces: Int) -> Target? {
   if pieces == opening.room { :waiting_work } else { none }
 }
 
+fn Modeled.unless_repeat(self, corrected: Paper, target: Target) -> Target {
+  if @entries.any(entry => model.is_same_paper(entry.paper, corrected)) { :repeat } else { target }
+}
+
 data Offer { entry: Entry, field: Field, value: Text, to: Job, target: Target, is_surplus: Bool }
 
 fn Offer.rank(self) -> (Bool, Bool) { (@target != :waiting_work, @is_surplus) }
@@ -160,7 +164,8 @@ fn Modeled.offers(self, entry: Entry) -> List<Offer> {
   is_surplus = @claimed(job) - pieces >= @limit(job)
   changes(job)
     .filter_map(((field, value, to)) => {
-      Offer { entry, field, value, to, target: try @target(to, pieces), is_surplus }
+      target = @unless_repeat(Paper { ..entry.paper, job: to }, try @target(to, pieces))
+      Offer { entry, field, value, to, target, is_surplus }
     })
     .filter(offer => offer.rank() != (false, false))
 }
@@ -172,13 +177,15 @@ fn Modeled.suggestions(self) -> List<Text> {
   }))
 
   var lines = best.map(each => "{each.entry.row} {each.field.name} {each.value} {each.target.name}")
+  filling = best.filter(offer => offer.target != :repeat)
   for entry in @entries {
     opening = @opening(entry.paper.job) else continue
-    if opening.sewn == 0 or best.any(offer => @opening(offer.to) == opening) { continue }
+    if opening.sewn == 0 or filling.any(offer => @opening(offer.to) == opening) { continue }
     for extra in Set.of([opening.sewn, opening.room]) {
-      count = "{entry.paper.pieces + extra}"
-      if is_slip("{entry.paper.pieces}", count) {
-        lines.push("{entry.row} pieces {count} sewn_work")
+      pieces = entry.paper.pieces + extra
+      if is_slip("{entry.paper.pieces}", "{pieces}") {
+        target = @unless_repeat(Paper { ..entry.paper, pieces }, :sewn_work)
+        lines.push("{entry.row} pieces {pieces} {target.name}")
       }
     }
   }
@@ -211,4 +218,8 @@ test "the model's suggestions are offered in many busy factories" {
   for seed in 0..4000 {
     expect_modeled(Draw { seed: u32(seed), tickets: 5 + seed % 8 }.factory())
   }
+}
+
+test "the model's suggestions are offered where tickets share their numbers" {
+  for seed in 0..1000 { expect_modeled(factory.with_shared_numbers(seed)) }
 }

@@ -11,7 +11,7 @@ import ./unclaimed { Evidence }
 // A ticket that counts, and what it's paid today.
 pub data Entry { row: Int, paper: Paper, paid_now: Int, held: Int, rate: Int? }
 
-fn is_same_paper(a: Paper, b: Paper) -> Bool { Paper { ..a, paid: b.paid } == b }
+pub fn is_same_paper(a: Paper, b: Paper) -> Bool { Paper { ..a, paid: b.paid } == b }
 
 // The position of the row that counts for this ticket, which is the first with the most paid.
 pub fn counted_at(factory: Factory, paper: Paper) -> Int {

@@ -7,7 +7,7 @@ pub data Repeat { ticket: Ticket, counted_row: Int }
 pub data Entries { counted: List<Ticket> = [], repeats: List<Repeat> = [] }
 
 // What's written on the paper ticket.
-fn paper(ticket: Ticket) -> Ticket { Ticket { ..ticket, row: 0, paid_before: 0 } }
+pub fn paper(ticket: Ticket) -> Ticket { Ticket { ..ticket, row: 0, paid_before: 0 } }
 
 pub spec fn is_same_paper(a: Ticket, b: Ticket) -> Bool {
   a.number == b.number

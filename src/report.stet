@@ -108,15 +108,17 @@ fn tickets_table(pool: Pool) -> Text {
 }
 
 fn suggestion_line(lead: Str, suggestion: Suggestion) -> Text {
-  ticket = suggestion.ticket
+  noun = if suggestion.rows.size == 1 { "row" } else { "rows" }
+  rows = suggestion.rows.map(row => "{row}").join(", ")
   change = "{suggestion.field.name} {suggestion.values.join(" or ")}"
   effect = match suggestion.target {
-    :sewn_work => "work that was done but never claimed"
-    :waiting_work => "an unclaimed step, though nothing shows that it's done"
-    :authorized_repair => "an authorized repair"
+    :sewn_work => "fill work that was done but never claimed"
+    :waiting_work => "fill an unclaimed step, though nothing shows that it's done"
+    :authorized_repair => "fill an authorized repair"
+    :repeat => "make it a repeat of another row"
   }
 
-  "{lead}: on ticket {ticket.number} (row {ticket.row}), {change} would fill {effect}.\n"
+  "{lead}: on ticket {suggestion.ticket.number} ({noun} {rows}), {change} would {effect}.\n"
 }
 
 fn indented(text: Str) -> Text { text.lines().map(line => "  {line}\n").join("") }

@@ -190,6 +190,16 @@ test "the shared bundles and repairs match the model" (draw: Draw) {
   expect printed_under("SHARED BUNDLES AND REPAIRS, PAID IN FULL", factory) == expected
 }
 
+// Names the row that counts for a ticket, and its repeats.
+fn rows_of(factory: Factory, counted_row: Int) -> Text {
+  var rows = List<Text>()
+  for at, paper in factory.papers {
+    if model.counted_at(factory, paper) + 2 == counted_row { rows.push("{at + 2}") }
+  }
+
+  "{if rows.size == 1 { "row" } else { "rows" }} {rows.join(", ")}"
+}
+
 test "every suggestion and warning that's found is printed" (draw: Draw) {
   factory = draw.factory()
   payday = Payday.of(factory.files())
@@ -198,13 +208,12 @@ test "every suggestion and warning that's found is printed" (draw: Draw) {
     ("DISPUTED TICKETS", found.for_disputes.values().flat_map(each => each)),
     ("WORK DONE BUT NEVER CLAIMED", found.for_gaps),
   ] {
-    printed = printed_under(title, factory).filter(line => line.contains("would fill"))
+    printed = printed_under(title, factory).filter(line => line.contains(" would "))
     expect printed.size == suggestions.size
     for at, each in suggestions {
       change = "{each.field.name} {each.values.join(" or ")}"
-      expect printed[at].contains(
-        "ticket {each.ticket.number} (row {each.ticket.row}), {change} would"
-      )
+      rows = rows_of(factory, each.ticket.row)
+      expect printed[at].contains("ticket {each.ticket.number} ({rows}), {change} would")
     }
   }
 
