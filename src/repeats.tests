@@ -28,3 +28,16 @@ test "tickets that differ in anything are both counted" {
   )
   expect separate([first, other]) == Entries { counted: [first, other] }
 }
+
+test "a ticket that's entered again and looks the same isn't paid again" {
+  (first, again) = each(
+    ("7,A", "\u{feff}7,A"),  // Joining two exported files leaves this mark on a row.
+    ("7,Rahima Begum", "7,Rahima  Begum"),
+    ("7,Rahima Begum", "7,Rahima\u{a0}Begum"),
+    ("7,মাহ্মুদা", "7,মাহ্\u{200c}মুদা"),
+    ("7,উৎপল", "7,উত্\u{200d}পল"),
+    ("7,আমেনা", "7,অ\u{9be}মেনা"),
+  )
+  payday = samples.payday_of("101,P,20,10,", "{first},101,10,10,,10\n{again},101,10,10,,")
+  expect payday.lines.map(line => line.outcome.payable) == [0]
+}
