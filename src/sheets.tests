@@ -59,3 +59,50 @@ test "a name has one spelling, however it was typed" {
   expect standard_spelling("\u{a0}op-৭\u{a0}") == "OP-7"
   expect standard_spelling("০০৭") == "007"
 }
+
+// Returns none if the cell is refused.
+fn name_in(cell: Str) -> Text? {
+  var name: Text? = none
+  each_row(:rates, "step,rate,style\n10,1,\"{cell}\"", row => { name = row.id("style") }) catch _ {
+    return none
+  }
+
+  name
+}
+
+fn chars_where(is_wanted: fn(Char) -> Bool) -> List<Char> {
+  var found = List<Char>()
+  for code in 0..=0x10ffff {
+    if Char.of(u32(code)) is some(char) and is_wanted(char) { found.push(char) }
+  }
+
+  found
+}
+
+test "no invisible character makes another name, wherever it is" {
+  name = each("OP 7", "রহ\u{9c7}\u{9be}", "অ\u{9be}মেনা", "মাহ্মুদা", "")
+  for char in chars_where(char => unicode.is_default_ignorable(char)) {
+    for at in 0..=name.char_count() {
+      var chars = name.char_list()
+      chars.insert(at, char)
+      typed = chars.map(part => "{part}").join("")
+      expect name_in(typed) == if char.is_unsafe_to_print() { none } else { name_in(name) }
+    }
+  }
+}
+
+test "any spaces between two words are one space, and a tab or a line break there is refused" {
+  spaces = chars_where(char => char.is_space())
+  for first in spaces {
+    for rest in spaces.map(char => "{char}") + ["", "\u{200b} "] {
+      typed = "A{first}{rest}B"
+      is_refused = typed.chars.any(char => char.is_unsafe_to_print())
+      expect name_in(typed) == if is_refused { none } else { some("A B") }
+    }
+  }
+}
+
+test "names that look different stay apart" {
+  names = ["AB", "A B", "A-B", "অমেনা", "আমেনা", "উতপল", "উত্পল", "উৎপল", "7", "07"]
+  expect Set.of(names.filter_map(name => name_in(name))).size == names.size
+}
