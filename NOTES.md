@@ -33,6 +33,8 @@
   the first such file is listed. A ticket that merely matches no record is a dispute.
 - A reject after `cutting` is refused if its bundle has a step of that name, as it could mean either.
 - A count has at most nine digits. Only `final` and `paid` may be 0.
+- Invisible characters in a cell, such as joiners, are dropped, and a run of spaces is one space. The
+  two ways to type আ are one letter, and so are those for ৎ. Names are printed in that spelling.
 - Rows with the same ticket number, operator, bundle, step, pieces and repair are one ticket, with
   the largest `paid` among them. `--csv tickets` leaves out the repeats.
 - One ticket number with different details counts as separate tickets, and is listed for checking.

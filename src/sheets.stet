@@ -57,16 +57,29 @@ fn Row.cell(self, column: Str) -> Text {
   standard_spelling(@reader.get(column) else panic("only a sheet's own columns are asked for"))
 }
 
-// Gives text one spelling, whichever case it was typed in, and in Bengali or Western digits.
+// Gives text one spelling, whichever case, digits, spaces and invisible characters it was typed
+// with.
 pub fn standard_spelling(raw: Str) -> Text {
   typed = unicode.trim(raw)
-  if typed.is_ascii() { return typed.upper_ascii() }
+  if typed.is_ascii() and not typed.contains("  ") { return typed.upper_ascii() }
 
+  // Keyboards type each of these two Bengali letters in two ways, and NFC doesn't join them. The
+  // first way ends in an invisible character, so it has to be found before those are dropped.
+  plain = plain_chars(typed.replace("ত\u{9cd}\u{200d}", "ৎ")).replace("অ\u{9be}", "আ")
+  unicode.nfc(unicode.upper(unicode.trim(plain)))
+}
+
+// Makes digits Western and each run of spaces one space, and drops what can't be seen.
+fn plain_chars(typed: Str) -> Text {
   var text = ""
-  for char in unicode.nfc(unicode.upper(typed)).chars {
-    if unicode.digit_value(char) is some(digit) {
+  for char in typed.chars {
+    if char.is_unsafe_to_print() {
+      text.push_char(char)  // `Row.id` refuses these.
+    } else if unicode.digit_value(char) is some(digit) {
       text.add_int(digit)
-    } else {
+    } else if char.is_space() {
+      if not text.ends_with(" ") { text.push(' ') }
+    } else if not unicode.is_default_ignorable(char) {
       text.push_char(char)
     }
   }
