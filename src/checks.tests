@@ -50,3 +50,12 @@ test "a final count of 0 is a count, and a number may be on any number of ticket
     "Bundle 101: 20 cut and 0 rejected should leave 20, but the final count is 0.",
   ]
 }
+
+test "pieces that were paid for work that the records no longer allow at all" {
+  tickets = "1,A,101,10,3,R1,3\n2,B,101,10,3,R1,\n3,A,101,10,2,R9,2\n4,A,101,20,20,,20"
+  expect warnings(payday_of("101,P,20,10,", tickets, repairs: "R1,B,101,10,3,")) == [
+    "Bundle 101, step 10, repair R1: earlier paydays paid for 3, but the records now allow 0.",
+    "Bundle 101, step 10, repair R9: earlier paydays paid for 2, but the records now allow 0.",
+    "Bundle 101, step 20: earlier paydays paid for 20, but the records now allow 0.",
+  ]
+}
