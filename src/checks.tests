@@ -1,3 +1,5 @@
+import ./factory { Draw }
+import ./model
 import ./samples { payday_of }
 
 test "a final count has to agree with the rejects" {
@@ -58,4 +60,23 @@ test "pieces that were paid for work that the records no longer allow at all" {
     "Bundle 101, step 10, repair R9: earlier paydays paid for 2, but the records now allow 0.",
     "Bundle 101, step 20: earlier paydays paid for 20, but the records now allow 0.",
   ]
+}
+
+test "every piece that was paid beyond the records is listed, unless its bundle was removed" (
+  draw: Draw,
+) {
+  factory = draw.factory()
+  var expected = List<Text>()
+  for group in model.groups(factory) {
+    job = group[0].paper.job
+    paid = group.sum(entry => entry.paper.paid)
+    limit = model.allowed(factory, job).map(each => each.0) else 0
+    if paid <= limit or factory.cuts.all(cut => cut.number != job.bundle) { continue }
+
+    expected.push(
+      "{model.heading(job)} earlier paydays paid for {paid}, but the records now allow {limit}."
+    )
+  }
+
+  expect warnings(Payday.of(factory.files())).filter(line => line.contains("paid for")) == expected
 }

@@ -80,6 +80,21 @@ pub fn by_operator(factory: Factory) -> List<(Text, List<Entry>)> {
     .filter(((_, own)) => not own.is_empty())
 }
 
+// The tickets for each piece of work, in the order of their first rows.
+pub fn groups(factory: Factory) -> List<List<Entry>> {
+  all = entries(factory)
+  var found = List<List<Entry>>()
+  for entry in all {
+    found.push_unique(all.filter(other => competes(entry.paper.job, other.paper.job)))
+  }
+
+  found
+}
+
+pub fn heading(job: Job) -> Text {
+  "Bundle {job.bundle}, step {job.step}{job.repair.map(number => ", repair {number}") else ""}:"
+}
+
 pub fn poisha(ten_thousandths: Int) -> Int { (ten_thousandths + 50) / 100 }
 
 pub fn taka(amount: Int) -> Text { "{amount / 100}.{(amount % 100).zero_pad(2)}" }

@@ -76,21 +76,6 @@ test "the earnings and their total match the model" (draw: Draw) {
   expect printed_under("EARNINGS", factory)[1..] == expected
 }
 
-fn model_heading(job: Job) -> Text {
-  "Bundle {job.bundle}, step {job.step}{job.repair.map(number => ", repair {number}") else ""}:"
-}
-
-// The tickets for each piece of work, in the order of their first rows.
-fn model_groups(factory: Factory) -> List<List<Entry>> {
-  all = model.entries(factory)
-  var groups = List<List<Entry>>()
-  for entry in all {
-    groups.push_unique(all.filter(other => model.competes(entry.paper.job, other.paper.job)))
-  }
-
-  groups
-}
-
 fn claimed_by(group: [Entry]) -> Int { group.sum(entry => entry.paper.pieces) }
 
 fn model_reason(factory: Factory, group: [Entry]) -> Text {
@@ -114,9 +99,9 @@ fn model_reason(factory: Factory, group: [Entry]) -> Text {
 test "every held piece is shown in a dispute, with the tickets that it competes with" (draw: Draw) {
   factory = draw.factory()
   var expected = List<Text>()
-  for group in model_groups(factory) {
+  for group in model.groups(factory) {
     if group.all(entry => entry.held == 0) { continue }
-    expected.push("{model_heading(group[0].paper.job)} {model_reason(factory, group)}.")
+    expected.push("{model.heading(group[0].paper.job)} {model_reason(factory, group)}.")
     expected.push("Ticket Operator Row Pieces Paid before Paid now Held")
     for entry in group {
       paper = entry.paper
@@ -176,7 +161,7 @@ test "every row that isn't counted is listed as a repeat" (draw: Draw) {
 test "the shared bundles and repairs match the model" (draw: Draw) {
   factory = draw.factory()
   var expected = List<Text>()
-  for group in model_groups(factory) {
+  for group in model.groups(factory) {
     job = group[0].paper.job
     (limit, _) = model.allowed(factory, job) else continue
     if claimed_by(group) > limit or group.all(entry => entry.paid_now == 0) { continue }
@@ -184,7 +169,7 @@ test "the shared bundles and repairs match the model" (draw: Draw) {
     if job.repair is none and people.size == 1 { continue }
 
     shares = group.map(entry => "{entry.paper.job.operator} {entry.paper.pieces}").join(" + ")
-    expected.push("{model_heading(job)} {shares} of {limit.with_noun("piece", "pieces")}")
+    expected.push("{model.heading(job)} {shares} of {limit.with_noun("piece", "pieces")}")
   }
 
   expect printed_under("SHARED BUNDLES AND REPAIRS, PAID IN FULL", factory) == expected
