@@ -42,7 +42,8 @@
 - A repair ticket without its authorization's number is an ordinary claim until the clerk adds it.
 - A repair for more pieces than reached its step is paid as authorized, and listed for checking.
 - A final count that disagrees with the rejects, either way, changes no pay and is listed.
-- Pieces that an earlier payday overpaid are listed, and never deducted.
+- Pieces that an earlier payday overpaid are listed, and never deducted. That includes a step that
+  was taken off its bundle, and a repair that was withdrawn or given to someone else, who is paid too.
 - Work was evidently done if the final count, rejects at or after the step, or undisputed tickets
   for a later step show it. An authorized repair with no ticket isn't evidence, and isn't listed.
 - A mistyped number has one character wrong, extra or missing, or two neighbors swapped.

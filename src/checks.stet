@@ -50,14 +50,17 @@ fn large_repairs(payday: Payday) -> List<Text> {
   found
 }
 
-// This happens when a reject is recorded after its bundle was paid.
+// This happens when a reject is recorded after payday, or a paid step or repair is withdrawn.
 fn overpayments(payday: Payday) -> List<Text> {
   var found = List<Text>()
   for work, pool in payday.pools {
+    // A finished bundle may be removed, while its paid tickets stay.
+    if not payday.records.bundles.has(work.bundle) { continue }
+
     paid = pool.outcomes.sum(outcome => outcome.ticket.paid_before)
-    if payday.records.allowance(work) is :allowed(pieces, _) and paid > pieces {
+    if paid > pool.limit {
       found.push(
-        "{work.describe()}: earlier paydays paid for {paid}, but the records now allow {pieces}."
+        "{work.describe()}: earlier paydays paid for {paid}, but the records now allow {pool.limit}."
       )
     }
   }
