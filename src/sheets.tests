@@ -106,3 +106,16 @@ test "names that look different stay apart" {
   names = ["AB", "A B", "A-B", "অমেনা", "আমেনা", "উতপল", "উত্পল", "উৎপল", "7", "07"]
   expect Set.of(names.filter_map(name => name_in(name))).size == names.size
 }
+
+test "a row with too few cells doesn't hide the bad rows below it" {
+  expect rates("style,step,rate\nA,10\n,10,1\nA,10,1,5") == [
+    "row 2: it has 2 cells, but the header has 3",
+    "row 3: style is blank",
+    "row 4: it has 4 cells, but the header has 3",
+  ]
+}
+
+test "blank rows and other columns are ignored, whatever their shape" {
+  text = each("style,step,rate\n \nA,10,1\n,", "note,style,step,rate,Note\n\n,A,10,1,")
+  expect rates(text) == ["3 A 1.0000"]
+}
