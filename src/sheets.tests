@@ -119,3 +119,37 @@ test "blank rows and other columns are ignored, whatever their shape" {
   text = each("style,step,rate\n \nA,10,1\n,", "note,style,step,rate,Note\n\n,A,10,1,")
   expect rates(text) == ["3 A 1.0000"]
 }
+
+type Shape = good | bad_cell | too_short | too_long | empty | spaces | commas
+type FewColumns = Int where 0 <= it <= 3
+
+test "each row is read, skipped or listed, whatever the other rows and columns are" (
+  shapes: List<Shape>,
+  notes: FewColumns,
+) {
+  start = "note,".repeat(notes)
+  var text = "{start}style,step,rate", good_rows = List<Int>(), bad_rows = List<Text>()
+  for at, shape in shapes {
+    text.add(match shape {
+      :good => "\n{start}A,10,1"
+      :bad_cell => "\n{start},10,1"
+      :too_short => "\n{start}A,10"
+      :too_long => "\n{start}A,10,1,"
+      :empty => "\n"
+      :spaces => "\n  "
+      :commas => "\n{",".repeat(at % 7)}"
+    })
+
+    if shape is :good { good_rows.push(at + 2) }
+    if shape is :bad_cell | :too_short | :too_long { bad_rows.push("row {at + 2}") }
+  }
+
+  var read_rows = List<Int>(), listed = List<Text>()
+  each_row(:rates, text, row => {
+    if row.id("style") == "A" and row.rate("rate") == 1 { read_rows.push(row.number()) }
+  }) catch e {
+    listed = e.messages.map(message => Text(message.cut(':').0))
+  }
+
+  expect read_rows == good_rows and listed == bad_rows
+}
