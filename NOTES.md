@@ -30,7 +30,9 @@
 ## Other rules
 
 - A row that can't be read, or a record that contradicts another, stops the run. Every bad row of
-  the first such file is listed. A ticket that merely matches no record is a dispute.
+  the first such file is listed, as far as any misplaced quote or carriage return. A ticket that
+  merely matches no record is a dispute.
+- A row needs as many cells as its header, unless they're all blank.
 - A reject after `cutting` is refused if its bundle has a step of that name, as it could mean either.
 - A count has at most nine digits. Only `final` and `paid` may be 0.
 - Invisible characters in a cell, such as joiners, are dropped, and a run of spaces is one space. The

@@ -22,7 +22,8 @@ pub fn carried_tickets(payday: Payday, typed: Str) -> Text {
 }
 
 fn update_tickets(payday: Payday, typed: Str) -> Text {
-  column = sheets.open(typed).names.find("paid") else panic("the tickets have a paid column")
+  var reader = csv.reader(typed, ',')
+  column = sheets.read_header(edit reader).find("paid") else panic("the tickets have a paid column")
   var changes = payday.repeats.map(repeat => csv.Change.remove(repeat.ticket.row))
   for line in payday.lines {
     outcome = line.outcome

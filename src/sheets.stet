@@ -20,22 +20,29 @@ pub data BadRow { message: Text }
 // All that's wrong in one file. Each message begins with where it is.
 pub data BadSheet { sheet: Sheet, messages: List<Text> }
 
-pub type Row { reader: read csv.Reader }
+pub type Row { reader: read csv.Reader, names: [Text] }
 
 // Passes each row that isn't blank to `handle`. It goes on past a bad row and fails at the end, so
 // that a clerk can mend them all at once.
 pub fn each_row(sheet: Sheet, text: Str, handle: fn(Row) fails BadRow) fails BadSheet {
   var messages = List<Text>()
   {
-    var reader = open(text)
+    // csv.named_reader would stop at an uneven row, and refuse two other columns of one name.
+    var reader = csv.reader(text, ',')
+    names = read_header(edit reader)
     for column in sheet.columns.words() {
-      if not reader.names.has(column) { messages.push("row 1: there's no column named {column}") }
+      count = names.count(name => name == column)
+      if count == 1 { continue }
+      amount = if count == 0 { "no" } else { "more than one" }
+      messages.push("row {reader.row_number}: there's {amount} column named {column}")
     }
 
     has_columns = messages.is_empty()
     while has_columns and reader.next() {
       if reader.row.all(cell => unicode.trim(cell).is_empty()) { continue }
-      handle(Row { reader }) catch e { messages.push("row {reader.row_number}: {e.message}") }
+      handle(Row.of(reader, names)) catch e {
+        messages.push("row {reader.row_number}: {e.message}")
+      }
     }
   } catch e {
     messages.push("line {e.line}: {e.kind.message()}")
@@ -44,17 +51,27 @@ pub fn each_row(sheet: Sheet, text: Str, handle: fn(Row) fails BadRow) fails Bad
   if not messages.is_empty() { fail BadSheet { sheet, messages } }
 }
 
-// Returns a reader whose column names are trimmed and in lower case.
-pub fn open(text: Str) -> csv.Reader {
-  var reader = csv.named_reader(text, ',')
-  reader.rename_columns(name => unicode.trim(name).lower_ascii())
-  reader
+// Reads the first row, and returns its column names, trimmed and in lower case.
+pub fn read_header(edit reader: csv.Reader) -> List<Text> {
+  if not reader.next() { return [] }
+  reader.row.map(name => unicode.trim(name).lower_ascii())
+}
+
+fn Row.of(reader: csv.Reader, names: [Text]) -> Row {
+  if reader.row.size != names.size {
+    cells = reader.row.size.with_noun("cell", "cells")
+    fail BadRow { message: "it has {cells}, but the header has {names.size}" }
+  }
+
+  Row { reader, names }
 }
 
 pub fn Row.number(self) -> Int { @reader.row_number }
 
 fn Row.cell(self, column: Str) -> Text {
-  standard_spelling(@reader.get(column) else panic("only a sheet's own columns are asked for"))
+  at = @names.find_where(name => name == column)
+    else panic("only a sheet's own columns are asked for")
+  standard_spelling(@reader.row[at])
 }
 
 // Gives text one spelling, whichever case, digits, spaces and invisible characters it was typed

@@ -39,11 +39,17 @@ test "every bad row is reported" {
     `row 3: rate is "-1", but has to be 0 or more taka, with up to 4 decimal places`,
     `row 5: rate is "0.12345", but has to be 0 or more taka, with up to 4 decimal places`,
     "row 6: style has a control character",
-    "line 7: {csv.ErrorKind.wrong_cell_count.message()}",
+    "row 7: it has 2 cells, but the header has 3",
   ]
 }
 
-test "every column has to be there" {
+test "a misplaced quote ends the list, since the rows after it can't be told apart" {
+  expect rates("style,step,rate\n,10,1\nA\"B,10,1\n,10,1")
+    == ["row 2: style is blank", "line 3: {csv.ErrorKind.bare_quote.message()}"]
+}
+
+test "every column has to be there, once" {
+  expect rates("\nstyle,step,rate,Rate") == ["row 2: there's more than one column named rate"]
   expect rates("style,step,rat\nA,10,1") == ["row 1: there's no column named rate"]
   expect rates("").size == 3
 }
