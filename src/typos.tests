@@ -45,3 +45,8 @@ test "the index finds just the numbers that a slip can make" {
       == known.filter(number => number != typed and slips.has(number)).sorted()
   }
 }
+
+test "a very long number takes room in proportion to its length" {
+  long = "1234567890".repeat(200)
+  expect forms(long).sum(form => form.size) <= 100 * long.size
+}
