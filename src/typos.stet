@@ -42,6 +42,10 @@ pub fn Index.near(self, typed: Str) -> List<Text> {
 }
 
 fn forms(number: Str) -> List<Text> {
+  // However long a number is, it takes room in proportion to its length.
+  claim result.size <= 100
+  claim every form in result { form.size <= number.size }
+
   var all: List<Text> = [number], at = 0
   for char in number.chars {
     all.push(number[..at] + number[at + char.utf8_size()..])

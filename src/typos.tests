@@ -50,3 +50,12 @@ test "a very long number takes room in proportion to its length" {
   long = "1234567890".repeat(200)
   expect forms(long).sum(form => form.size) <= 100 * long.size
 }
+
+test "the index finds every slip in a long number, and no other number" {
+  size = each(62..=67)
+  number = small_numbers()[1..].join("").char_list()[..size].map(char => "{char}").join("")
+  slips = slips_of(number).keys().filter(slip => slip != number)
+  index = Index.of([number])
+  for slip in slips { expect index.near(slip) == [number] }
+  expect Index.of(slips + ["12{number}"]).near(number) == slips.sorted()
+}
