@@ -41,14 +41,20 @@ pub fn Index.near(self, typed: Str) -> List<Text> {
   found
 }
 
+// Two numbers that are one slip apart share a form even if only their ends are kept.
+const max_form_chars = 64
+
 fn forms(number: Str) -> List<Text> {
   // However long a number is, it takes room in proportion to its length.
   claim result.size <= 100
   claim every form in result { form.size <= number.size }
 
-  var all: List<Text> = [number], at = 0
-  for char in number.chars {
-    all.push(number[..at] + number[at + char.utf8_size()..])
+  chars = number.char_list()
+  ending = chars.last_items(max_form_chars)
+  start = number.size - ending.sum(char => char.utf8_size())
+  var all: List<Text> = [number[start..]], at = start
+  for char in ending {
+    all.push(number[start..at] + number[at + char.utf8_size()..])
     at += char.utf8_size()
   }
 
