@@ -49,6 +49,16 @@ pub fn Records.allowance(self, work: Work) -> Allowance {
     result == :allowed(repair.pieces, repair.rate)
   }
 
+  // Nothing else is allowed, or given a rate.
+  claim if result is :allowed(_, _) {
+    match work.repair {
+      none => @bundles.get(work.bundle) is some(bundle)
+        and bundle.steps.any(step => step.code == work.step)
+      some(by) => @repairs.get(by.number) is some(repair)
+        and (repair.operator, repair.bundle, repair.step) == (by.operator, work.bundle, work.step)
+    }
+  }
+
   if work.repair is some(by) {
     repair = @repairs.get(by.number) else return :refused(:unknown_repair)
     if repair.operator != by.operator or repair.bundle != work.bundle or repair.step != work.step {
