@@ -31,6 +31,13 @@ fn Payday.settle(take records: Records, take tickets: List<Ticket>) -> Payday {
 
   claim every line in result.lines { repeats.is_best_row(line.outcome.ticket, old tickets) }
 
+  // Each row is either a line or a repeat.
+  claim every ticket: Ticket {
+    result.lines.count(line => line.outcome.ticket == ticket)
+        + result.repeats.count(each => each.ticket == ticket)
+      == (old tickets).count(each => each == ticket)
+  }
+
   // A line has its work's rate, and no piece is marked as paid without one.
   claim every line in result.lines {
     line.rate == result.records.allowance(line.outcome.ticket.work()).rate()
@@ -71,6 +78,13 @@ fn Payday.settle(take records: Records, take tickets: List<Ticket>) -> Payday {
     lines.count(line => is_same_paper(line.outcome.ticket, ticket)) == 1
   } by {
     same_count(records, entries.counted, lines, ticket)
+  }
+
+  prove every ticket: Ticket {
+    lines.count(line => line.outcome.ticket == ticket)
+      == entries.counted.count(each => each == ticket)
+  } by {
+    same_rows(records, entries.counted, lines, ticket)
   }
 
   prove every line in lines { entries.counted.has(line.outcome.ticket) } by {

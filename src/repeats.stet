@@ -34,6 +34,13 @@ pub fn separate(tickets: [Ticket]) -> Entries {
 
   claim every each in result.counted { is_best_row(each, tickets) }
 
+  // The repeats are left out of the next payday's file, so they have to be just the other rows.
+  claim every ticket: Ticket {
+    result.counted.count(each => each == ticket)
+        + result.repeats.count(each => each.ticket == ticket)
+      == tickets.count(each => each == ticket)
+  }
+
   var entries = Entries {}
   groups = tickets.group_by(ticket => paper(ticket))
   for _, rows in groups {
@@ -42,9 +49,22 @@ pub fn separate(tickets: [Ticket]) -> Entries {
         == if _rest.has(paper(ticket)) { 0 } else { 1 }
     }
 
+    invariant every ticket: Ticket {
+      entries.counted.count(each => each == ticket)
+          + entries.repeats.count(each => each.ticket == ticket)
+        == if _rest.has(paper(ticket)) { 0 } else { tickets.count(each => each == ticket) }
+    }
+
+    spec before = entries.repeats
     best = rows.find_min_by(ticket => -ticket.paid_before) else panic("a group has a row")
     entries.counted.push(rows[best])
     for at, ticket in rows {
+      invariant every other: Ticket {
+        entries.repeats.count(each => each.ticket == other)
+            + (if best < at and rows[best] == other { 1 } else { 0 })
+          == before.count(each => each.ticket == other) + rows[..at].count(each => each == other)
+      }
+
       if at != best {
         entries.repeats.push(Repeat { ticket, counted_row: rows[best].row })
       }

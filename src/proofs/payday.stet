@@ -29,6 +29,14 @@ proof fn same_count(records: Records, counted: [Ticket], lines: [Line], ticket: 
     == outcomes_for(work, lines).map(each => each.ticket).count(each => is_same_paper(each, ticket))
 }
 
+proof fn same_rows(records: Records, counted: [Ticket], lines: [Line], ticket: Ticket) {
+  require is_settled(records, counted, ticket.work(), outcomes_for(ticket.work(), lines))
+  claim lines.count(line => line.outcome.ticket == ticket) == counted.count(each => each == ticket)
+
+  prove lines.count(line => line.outcome.ticket == ticket)
+    == outcomes_for(ticket.work(), lines).map(each => each.ticket).count(each => each == ticket)
+}
+
 proof fn is_counted(records: Records, counted: [Ticket], lines: [Line], line: Line) {
   spec work = line.outcome.ticket.work()
 
