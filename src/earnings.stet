@@ -44,8 +44,6 @@ pub fn lines_of(records: Records, pools: Map<Work, Pool>) -> List<Line> {
     prove every other: Work {
       outcomes_for(other, lines)
         == outcomes_for(other, before) + if other == work { pool.outcomes } else { [] }
-    } by {
-      adding_a_pool(other, before, work, pool.outcomes, rate)
     }
   }
 
@@ -53,24 +51,9 @@ pub fn lines_of(records: Records, pools: Map<Work, Pool>) -> List<Line> {
   lines.sort_by_int(line => line.outcome.ticket.row)
   prove every work: Work {
     is_permutation(outcomes_for(work, lines), outcomes_for(work, unsorted))
-  } by {
-    reordering(work, lines, unsorted)
   }
 
   lines
-}
-
-proof fn adding_a_pool(other: Work, before: [Line], work: Work, outcomes: [Outcome], rate: Rate?) {
-  require every outcome in outcomes { outcome.ticket.work() == work }
-  claim outcomes_for(other, before + outcomes.map(each => Line { outcome: each, rate }))
-    == outcomes_for(other, before) + if other == work { outcomes } else { [] }
-
-  prove outcomes.map(each => Line { outcome: each, rate }).map(line => line.outcome) == outcomes
-}
-
-proof fn reordering(work: Work, a: [Line], b: [Line]) {
-  require is_permutation(a, b)
-  claim is_permutation(outcomes_for(work, a), outcomes_for(work, b))
 }
 
 pub data Earnings {
