@@ -13,9 +13,23 @@
   number of pieces. Rates go by style and step, and not by garment size.
 - **What if a bundle spans two paydays?** The program keeps nothing between runs. Earlier tickets
   stay in the file with the pieces already paid, and count against their step.
-- **What if a ticket is corrected after some of it was paid?** Its paid pieces move with it, and
-  count against the new step or repair. If that has another rate, the difference isn't paid, taken
-  back or listed, since the files hold the pieces that were paid and not the money.
+- **What if a ticket is corrected after some of it was paid?** Its paid pieces move with it, to the
+  new step, repair or operator. The difference in money isn't paid, taken back or listed, even if
+  the report suggested the correction: 20 pieces paid at Tk 1 and moved to a Tk 2 step leave the
+  operator Tk 20 short. To settle that, tickets.csv would need a column for the taka paid.
+- **What if a ruling gives an operator fewer pieces than they were paid?** A ticket whose `paid` is
+  more than its pieces stops the run. Lowering `paid` releases the rival's pieces, but erases the
+  overpayment. The program could take such a row and list it, if the factory bears that cost.
+- **Is a ticket's number unique?** It isn't assumed to be. One number on two bundles is paid on
+  both, and listed only in the report. Tickets 007 and 7 are both paid, and not listed. If numbers
+  are unique, such rows could be held instead.
+- **Is a repair ticket that lacks its authorization's number a repair?** Not until a clerk adds it.
+  Till then it can hold up the sewer's pieces, or be paid at the step's rate if there's room. It
+  could be matched by operator, bundle and step, at the risk of taking sewing for a repair.
+- **Should an undisputed ticket get a suggestion?** One that's mistyped onto another bundle's open
+  step is paid, and gets no other bundle suggested until that step's real ticket arrives.
+- **Is the payroll file for a program or for Excel?** It has no byte-order mark, which suits a
+  program. Excel needs one to show Bengali names, unless the file is imported as UTF-8.
 
 ## Rules that must always hold
 
@@ -33,10 +47,10 @@
   the first such file is listed, as far as any misplaced quote or carriage return. A ticket that
   merely matches no record is a dispute.
 - A row needs as many cells as its header, unless they're all blank.
-- A reject after `cutting` is refused if its bundle has a step of that name, as it could mean either.
+- A reject after `cutting` is refused if its bundle has a step of that name, since it's ambiguous.
 - A count has at most nine digits. Only `final` and `paid` may be 0.
-- Invisible characters in a cell, such as joiners, are dropped, and a run of spaces is one space. The
-  two ways to type আ are one letter, and so are those for ৎ. Names are printed in that spelling.
+- Invisible characters in a cell, such as joiners, are dropped, and a run of spaces is one space.
+  The two ways to type আ are one letter, and so are those for ৎ. Names are printed in that spelling.
 - Rows with the same ticket number, operator, bundle, step, pieces and repair are one ticket, with
   the largest `paid` among them. `--csv tickets` leaves out the repeats.
 - One ticket number with different details counts as separate tickets, and is listed for checking.
@@ -45,9 +59,10 @@
 - A repair for more pieces than reached its step is paid as authorized, and listed for checking.
 - A final count that disagrees with the rejects, either way, changes no pay and is listed.
 - Pieces that an earlier payday overpaid are listed, and never deducted. That includes a step that
-  was taken off its bundle, and a repair that was withdrawn or given to someone else, who is paid too.
+  was taken off its bundle, and a repair that was withdrawn or given to someone else. The new
+  operator is paid in full.
 - Work was evidently done if the final count, rejects at or after the step, or undisputed tickets
-  for a later step show it. An authorized repair with no ticket isn't evidence, and isn't listed.
+  for sewing a later step show it. A repair is never evidence, and one with no ticket isn't listed.
 - A mistyped number has one character wrong, extra or missing, or two neighbors swapped.
 - A ticket in a dispute gets a suggested bundle or step if it would fit an unclaimed step, and cover
   all that was evidently done there or the whole of what's unclaimed. It gets a suggested repair if
@@ -62,4 +77,5 @@
 - A larger count is suggested if a slip in it would explain unclaimed work at the ticket's own
   step, and no disputed ticket is suggested for that work.
 - A finished bundle can be removed from the files, with its rejects and repairs. Its fully paid
-  tickets are then ignored, and any late ticket for it is held.
+  tickets are then ignored, and any late ticket for it is held. They have to be removed too before
+  its number is used again, or they count against the new bundle.

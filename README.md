@@ -11,7 +11,8 @@ evidently done but never claimed. It only reads files.
     tmp/piecework example --operator Rahima   # one operator's pay slip
     tmp/piecework example --csv pay           # a row for each operator, for the payroll
 
-To settle a dispute, check the paper tickets, edit the files and run it again.
+To settle a dispute, check the paper tickets, edit the files and run it again. If you move paid
+pieces to another rate or operator, settle the difference by hand, since the program won't see it.
 
 Once the operators are paid, start the next payday in a **new** folder, and add to its files. The
 `paid` column then stops a piece from being paid twice, and held pieces come up again.
@@ -54,15 +55,18 @@ NOTES.md has the finer rules, and the questions that the spec leaves open.
 
 Proved, for any records and ticket rows once they've been read:
 
-- Each paper ticket is settled once, however often it was entered, with the most that any of its
-  rows shows as paid. Each of its pieces was paid before, is paid now or is held.
+- Rows with the same number, operator, bundle, step, pieces and repair are settled as one ticket,
+  with the most that any of them shows as paid, and the other rows are its repeats. Each of its
+  pieces was paid before, is paid now or is held. A row that differs is settled as another ticket.
 - A step is never paid for more ordinary pieces than were cut, less the rejects recorded before it.
   That counts what the `paid` column shows. If that is already too many, nothing more is paid.
-- A reject at a step or after it, the final count and repairs don't change that step's pay.
+- A reject at a step or after it, the final count, authorizations and tickets that give a repair's
+  number don't change that step's pay.
 - A dispute holds back from each operator just the number of pieces by which the step is
   overclaimed, or all their unpaid pieces there if that's fewer. No other step is affected.
 - Tickets that fit within the pieces that reached their step are paid in full, shared or not.
 - A repair is paid only to the operator that it names, for its bundle and step, up to its pieces.
+  That doesn't count what earlier paydays paid under its number to others, or for other work.
 - A ticket is paid at the rate that the records give its step or repair, and never without one.
 - Each operator's earnings add up their own tickets and nobody else's, with the money exact to the
   nearest poisha. Each column of the total is the sum of the operators'.
@@ -74,17 +78,19 @@ that give an answer, and don't show that a run never fails or crashes.
 
 Only tested:
 
-- Reading the files, which includes looking up each style's rates.
+- Reading the files, which includes looking up each style's rates, placing each reject, and telling
+  which spellings are the same name.
 - All the printing: the report, the pay slip, the payroll and the next payday's tickets. So it's
   only tested that the next `paid` column is right, and that a slip's rows add up to its sum.
-- Which suggestions are offered, and that they leave pay alone.
+- Which suggestions are offered, that they do what they say, and that they leave pay alone.
 - The worth of unclaimed work, which evidence is named for it, and that it's listed just once.
-- Which of an operator's tickets is held first, the list of repeated rows, and the records to check.
+- Which of an operator's tickets is held first, which row a repeat is said to repeat, and the
+  records to check.
 
 The tests compare each output with a separate slow model, on generated factories that have several
-styles, repair rates and a `paid` column, and over two paydays. The records to check and the
-refusals of bad files have fixed examples. Scripts run the built program on a million tickets, and
-with its output going to a full disk.
+styles, repair rates and a `paid` column, and over two paydays. The records to check, apart
+from overpayments, and most refusals of bad files have fixed examples. Scripts run the built program
+on a million tickets, and with its output going to a full disk.
 
 Checked at run time: an amount that's too large to hold exactly is refused, and the program can only
 read files in the folder that it's given.
