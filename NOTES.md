@@ -2,17 +2,6 @@
 
 ## Open questions about the spec
 
-- **A final count is short, and no reject explains it. Who loses the missing pieces?** Nobody can
-  tell which steps they reached. They're treated like garments rejected at the end: pay stands, and
-  the bundle is listed for checking. If they really vanished early, later steps may be paid for
-  them. Recording them as rejects settles it.
-- **Is the step at which a garment is rejected paid?** Yes, since the garment reached it.
-- **Which pieces are contested?** Those that an operator would lose if all the other operators'
-  tickets were right. If two claim 12 and 10 of 20 pieces, they're paid 10 and 8.
-- **Does a bundle's "size" mean its number of pieces, or the garment's size?** It's taken as the
-  number of pieces. Rates go by style and step, and not by garment size.
-- **What if a bundle spans two paydays?** The program keeps nothing between runs. Earlier tickets
-  stay in the file with the pieces already paid, and count against their step.
 - **What if a ticket is corrected after some of it was paid?** Its paid pieces move with it, to the
   new step, repair or operator. The difference in money isn't paid, taken back or listed, even if
   the report suggested the correction: 20 pieces paid at Tk 1 and moved to a Tk 2 step leave the
@@ -20,16 +9,6 @@
 - **What if a ruling gives an operator fewer pieces than they were paid?** A ticket whose `paid` is
   more than its pieces stops the run. Lowering `paid` releases the rival's pieces, but erases the
   overpayment. The program could take such a row and list it, if the factory bears that cost.
-- **Is a ticket's number unique?** It isn't assumed to be. One number on two bundles is paid on
-  both, and listed only in the report. Tickets 007 and 7 are both paid, and not listed. If numbers
-  are unique, such rows could be held instead.
-- **Is a repair ticket that lacks its authorization's number a repair?** Not until a clerk adds it.
-  Till then it can hold up the sewer's pieces, or be paid at the step's rate if there's room. It
-  could be matched by operator, bundle and step, at the risk of taking sewing for a repair.
-- **Should an undisputed ticket get a suggestion?** One that's mistyped onto another bundle's open
-  step is paid, and gets no other bundle suggested until that step's real ticket arrives.
-- **Is the payroll file for a program or for Excel?** It has no byte-order mark, which suits a
-  program. Excel needs one to show Bengali names, unless the file is imported as UTF-8.
 
 ## Rules that must always hold
 
@@ -43,6 +22,24 @@
 
 ## Other rules
 
+The owner has settled these:
+
+- Ticket numbers needn't be unique. One number with different details counts as separate tickets,
+  and is listed for checking.
+- A short final count cuts no pay, since nobody can tell which steps the missing pieces reached. A
+  final count that disagrees with the rejects, either way, is only listed.
+- The step at which a garment is rejected is paid, since the garment reached it.
+- The contested pieces are those that an operator would lose if all the other operators' tickets
+  were right. If two claim 12 and 10 of 20 pieces, they're paid 10 and 8.
+- A bundle's size is its number of pieces. Rates go by style and step, and not by garment size.
+- The program keeps nothing between runs. If a bundle spans paydays, its earlier tickets stay in the
+  file with the pieces already paid, and count against their step.
+- A repair ticket without its authorization's number is an ordinary claim until the clerk adds it.
+- An undisputed ticket gets no suggested bundle, even if it was mistyped onto an open step.
+- The payroll file is for a program, so it has no byte-order mark.
+
+The rest are the program's own choices:
+
 - A row that can't be read, or a record that contradicts another, stops the run. Every bad row of
   the first such file is listed, as far as any misplaced quote or carriage return. A ticket that
   merely matches no record is a dispute.
@@ -53,11 +50,8 @@
   The two ways to type আ are one letter, and so are those for ৎ. Names are printed in that spelling.
 - Rows with the same ticket number, operator, bundle, step, pieces and repair are one ticket, with
   the largest `paid` among them. `--csv tickets` leaves out the repeats.
-- One ticket number with different details counts as separate tickets, and is listed for checking.
 - Where one operator has several tickets in a dispute, the later rows are held first.
-- A repair ticket without its authorization's number is an ordinary claim until the clerk adds it.
 - A repair for more pieces than reached its step is paid as authorized, and listed for checking.
-- A final count that disagrees with the rejects, either way, changes no pay and is listed.
 - Pieces that an earlier payday overpaid are listed, and never deducted. That includes a step that
   was taken off its bundle, and a repair that was withdrawn or given to someone else. The new
   operator is paid in full.
