@@ -80,3 +80,9 @@ test "every piece that was paid beyond the records is listed, unless its bundle 
 
   expect warnings(Payday.of(factory.files())).filter(line => line.contains("paid for")) == expected
 }
+
+test "one number on different tickets is listed whatever its zeros, as its first listed row has it" {
+  tickets = "008,B,41,10,5,,\n08,B,41,10,5,,5\n8,B,41,10,6,,\n80,B,41,10,1,,"
+  expect warnings(payday_of("41,P,20,10,", tickets))
+    == ["Ticket 08 has different details in rows 3, 4. Each was taken as a ticket."]
+}

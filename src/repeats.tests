@@ -41,3 +41,10 @@ test "a ticket that's entered again and looks the same isn't paid again" {
   payday = samples.payday_of("101,P,20,10,", "{first},101,10,10,,10\n{again},101,10,10,,")
   expect payday.lines.map(line => line.outcome.payable) == [0]
 }
+
+test "ticket 007 isn't paid again as 7" {
+  payday = samples.payday_of("41,P,20,10,", "007,A,41,10,10,,10\n7,A,41,10,10,,")
+  expect payday.lines.map(line => (line.outcome.ticket.number, line.outcome.payable))
+    == [("007", 0)]
+  expect payday.repeats.map(each => (each.ticket.number, each.counted_row)) == [("7", 2)]
+}
