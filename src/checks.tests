@@ -86,3 +86,18 @@ test "one number on different tickets is listed whatever its zeros, as its first
   expect warnings(payday_of("41,P,20,10,", tickets))
     == ["Ticket 08 has different details in rows 3, 4. Each was taken as a ticket."]
 }
+
+test "every number that's on different tickets is listed" (draw: Draw) {
+  factory = draw.factory()
+  var expected = List<Text>()
+  for _, group in model.entries(factory).group_by(entry => entry.paper.number) {
+    if group.size == 1 { continue }
+    number = group[0].paper.spelling()
+    rows = group.map(entry => "{entry.row}").join(", ")
+    expected.push(
+      "Ticket {number} has different details in rows {rows}. Each was taken as a ticket."
+    )
+  }
+
+  expect warnings(Payday.of(factory.files())).filter(line => line.contains("details")) == expected
+}

@@ -40,6 +40,6 @@ test "each carried ticket shows all that it was paid, however the file is laid o
   expect input.read_tickets(carried)
       .map(each => (each.number, each.operator, Int(each.paid_before)))
     == model.entries(factory).map(each => {
-      ("{each.paper.number}", each.paper.job.operator, each.paper.paid + each.paid_now)
+      (each.paper.spelling(), each.paper.job.operator, each.paper.paid + each.paid_now)
     })
 }

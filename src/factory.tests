@@ -36,7 +36,10 @@ pub data Job { operator: Text, bundle: Text, step: Text, repair: Text? }
 // An authorization for a repair, whose number is the job's `repair`.
 pub data Permit { job: Job, pieces: Int, rate: Int? }
 
-pub data Paper { number: Int, job: Job, pieces: Int, paid: Int }
+// `zeros` is how many are typed before the number.
+pub data Paper { number: Int, zeros: Int = 0, job: Job, pieces: Int, paid: Int }
+
+pub fn Paper.spelling(self) -> Text { "{"0".repeat(@zeros)}{@number}" }
 
 pub data Factory { cuts: List<Cut>, permits: List<Permit>, papers: List<Paper> }
 
@@ -57,6 +60,7 @@ pub fn Draw.factory(self) -> Factory {
   }
 
   for _ in 0..@tickets { factory.papers.push(draw_paper(edit rng, factory)) }
+  for edit paper in factory.papers { paper.zeros = pick(edit rng, [0, 0, 0, 1, 2, 30]) }
   factory
 }
 
@@ -128,7 +132,7 @@ fn sheet(header: Str, rows: [Text]) -> Text { "{header}\n{rows.map(row => "{row}
 // The row of tickets.csv for this ticket.
 pub fn Paper.typed(self) -> Text {
   paid = if @paid == 0 { "" } else { "{@paid}" }
-  "{@number},{@job.operator},{@job.bundle},{@job.step},{@pieces},{@job.repair else ""},{paid}"
+  "{@spelling()},{@job.operator},{@job.bundle},{@job.step},{@pieces},{@job.repair else ""},{paid}"
 }
 
 pub fn Factory.files(self) -> Files {

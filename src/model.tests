@@ -11,12 +11,15 @@ import ./unclaimed { Evidence }
 // A ticket that counts, and what it's paid today.
 pub data Entry { row: Int, paper: Paper, paid_now: Int, held: Int, rate: Int? }
 
-pub fn is_same_paper(a: Paper, b: Paper) -> Bool { Paper { ..a, paid: b.paid } == b }
+pub fn is_same_paper(a: Paper, b: Paper) -> Bool {
+  a.number == b.number and a.job == b.job and a.pieces == b.pieces
+}
 
 // The position of the row that counts for this ticket, which is the first with the most paid.
 pub fn counted_at(factory: Factory, paper: Paper) -> Int {
   most = factory.papers.filter(other => is_same_paper(other, paper)).map(other => other.paid).max()
-  factory.papers.find(Paper { ..paper, paid: most else 0 }) else panic("the paper is the factory's")
+  factory.papers.find_where(other => is_same_paper(other, paper) and other.paid == most)
+    else panic("the paper is the factory's")
 }
 
 // For each piece that was cut, the number of steps that it reached.

@@ -9,8 +9,14 @@ pub data Entries { counted: List<Ticket> = [], repeats: List<Repeat> = [] }
 // What's written on the paper ticket.
 pub fn paper(ticket: Ticket) -> Ticket { Ticket { ..ticket, row: 0, paid_before: 0 } }
 
+// Whether `long` is `short` after any number of zeros, or none.
+spec fn is_padded(long: [u8], short: [u8]) -> Bool {
+  zeros = long.size - short.size
+  zeros >= 0 and long[zeros..] == short and every at in 0..zeros { long[at] == '0' }
+}
+
 pub spec fn is_same_paper(a: Ticket, b: Ticket) -> Bool {
-  a.number == b.number
+  (is_padded(a.number.bytes, b.number.bytes) or is_padded(b.number.bytes, a.number.bytes))
     and a.operator == b.operator
     and a.bundle == b.bundle
     and a.step == b.step

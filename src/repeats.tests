@@ -48,3 +48,22 @@ test "ticket 007 isn't paid again as 7" {
     == [("007", 0)]
   expect payday.repeats.map(each => (each.ticket.number, each.counted_row)) == [("7", 2)]
 }
+
+fn tickets_numbered(first: Str, second: Str) -> Int {
+  samples.payday_of("41,P,20,10,", "{first},A,41,10,10,,\n{second},A,41,10,10,,").lines.size
+}
+
+test "only the zeros that begin a ticket's number are ignored" {
+  for (a, b) in [("0", "000"), ("০০৭", "7"), ("0A7", "a7"), ("0\u{200b}07", "07")] {
+    expect tickets_numbered(a, b) == 1
+  }
+
+  for (a, b) in [("70", "7"), ("A07", "A7"), ("107", "17"), ("0-7", "7"), ("O7", "7")] {
+    expect tickets_numbered(a, b) == 2
+  }
+}
+
+test "leading zeros matter in a ticket's other names" {
+  other = each("05,41,10,10,1", "5,041,10,10,1", "5,41,010,10,1", "5,41,10,10,01")
+  expect samples.payday_of("41,P,20,10,", "7,5,41,10,10,1,\n7,{other},").lines.size == 2
+}

@@ -106,7 +106,7 @@ test "every held piece is shown in a dispute, with the tickets that it competes 
     for entry in group {
       paper = entry.paper
       counts = "{paper.pieces} {paper.paid} {entry.paid_now} {entry.held}"
-      expected.push("{paper.number} {paper.job.operator} {entry.row} {counts}")
+      expected.push("{paper.spelling()} {paper.job.operator} {entry.row} {counts}")
     }
   }
 
@@ -151,7 +151,7 @@ test "every row that isn't counted is listed as a repeat" (draw: Draw) {
     counted = model.counted_at(factory, paper)
     if counted == at { continue }
     expected.push(
-      "Ticket {paper.number} ({paper.job.operator}): row {at + 2} repeats row {counted + 2}."
+      "Ticket {paper.spelling()} ({paper.job.operator}): row {at + 2} repeats row {counted + 2}."
     )
   }
 

@@ -50,7 +50,7 @@ fn model_row(entry: Entry) -> Text {
   job = entry.paper.job
   repair = job.repair.map(number => " {number}") else ""
   amounts = entry.rate.map(rate => " {exact(rate)} {exact(rate * entry.paid_now)}") else ""
-  "{entry.paper.number} {job.bundle} {job.step}{repair} {entry.paid_now} {entry.held}{amounts}"
+  "{entry.paper.spelling()} {job.bundle} {job.step}{repair} {entry.paid_now} {entry.held}{amounts}"
 }
 
 test "each slip matches the model" (draw: Draw) {
