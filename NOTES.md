@@ -19,6 +19,7 @@
 5. A repair is paid only as far as it was authorized, and takes nothing from whoever sewed the step.
 6. No ticket is lost or paid twice: each piece on it is either paid or shown as held.
 7. A suggested correction changes nobody's pay until a clerk makes it.
+8. My ticket is paid once, however many zeros begin its number.
 
 ## Other rules
 
@@ -50,6 +51,8 @@ The rest are the program's own choices:
   The two ways to type আ are one letter, and so are those for ৎ. Names are printed in that spelling.
 - Rows with the same ticket number, operator, bundle, step, pieces and repair are one ticket, with
   the largest `paid` among them. `--csv tickets` leaves out the repeats.
+- Each row's number is printed with its own leading zeros. The line about one number with different
+  details spells it as the first row that it lists.
 - Where one operator has several tickets in a dispute, the later rows are held first.
 - A repair for more pieces than reached its step is paid as authorized, and listed for checking.
 - Pieces that an earlier payday overpaid are listed, and never deducted. That includes a step that

@@ -8,15 +8,16 @@ pub fn warnings(payday: Payday) -> List<Text> {
 }
 
 fn reused_numbers(payday: Payday) -> List<Text> {
-  var rows_by_number = Map<Text, List<Int>>()
-  for line in payday.lines {
-    rows_by_number.get_or_insert(line.outcome.ticket.number, []).push(line.outcome.ticket.row)
+  var positions_by_number = Map<Text, List<Int>>()
+  for at, line in payday.lines {
+    positions_by_number.get_or_insert(line.outcome.ticket.bare_number(), []).push(at)
   }
 
   var found = List<Text>()
-  for number, rows in rows_by_number {
-    if rows.size == 1 { continue }
-    listed = rows.map(row => "{row}").join(", ")
+  for _, positions in positions_by_number {
+    if positions.size == 1 { continue }
+    number = payday.lines[positions[0]].outcome.ticket.number
+    listed = positions.map(at => "{payday.lines[at].outcome.ticket.row}").join(", ")
     found.push(
       "Ticket {number} has different details in rows {listed}. Each was taken as a ticket."
     )

@@ -7,7 +7,9 @@ pub data Repeat { ticket: Ticket, counted_row: Int }
 pub data Entries { counted: List<Ticket> = [], repeats: List<Repeat> = [] }
 
 // What's written on the paper ticket.
-pub fn paper(ticket: Ticket) -> Ticket { Ticket { ..ticket, row: 0, paid_before: 0 } }
+pub fn paper(ticket: Ticket) -> Ticket {
+  Ticket { ..ticket, number: ticket.bare_number(), row: 0, paid_before: 0 }
+}
 
 // Whether `long` is `short` after any number of zeros, or none.
 spec fn is_padded(long: [u8], short: [u8]) -> Bool {
@@ -22,6 +24,24 @@ pub spec fn is_same_paper(a: Ticket, b: Ticket) -> Bool {
     and a.step == b.step
     and a.pieces == b.pieces
     and a.repair == b.repair
+}
+
+// Two rows are grouped together just if they're the same paper ticket.
+proof fn same_paper_is_equal(a: Ticket, b: Ticket) {
+  claim is_same_paper(a, b) == (paper(a) == paper(b))
+
+  padding_is_trimmed(a.number.bytes, b.number.bytes)
+  padding_is_trimmed(b.number.bytes, a.number.bytes)
+}
+
+proof fn padding_is_trimmed(long: [u8], short: [u8]) {
+  claim if long.size >= short.size {
+    is_padded(long, short) == (long.trim_start_chars("0") == short.trim_start_chars("0"))
+  }
+
+  if is_padded(long, short) {
+    prove long.skip(0, "0") == long.size - short.size + short.skip(0, "0")
+  }
 }
 
 // Whether this is one of the rows, and no other row for its paper ticket shows more already paid.
@@ -45,6 +65,10 @@ pub fn separate(tickets: [Ticket]) -> Entries {
     result.counted.count(each => each == ticket)
         + result.repeats.count(each => each.ticket == ticket)
       == tickets.count(each => each == ticket)
+  }
+
+  prove every a: Ticket, b: Ticket { is_same_paper(a, b) == (paper(a) == paper(b)) } by {
+    same_paper_is_equal(a, b)
   }
 
   var entries = Entries {}

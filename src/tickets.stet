@@ -14,6 +14,9 @@ pub data Ticket {
   paid_before: Pieces = 0,  // These were paid on an earlier payday.
 } where paid_before <= pieces
 
+// Numbers are compared in this form, so that 007 is 7. They're printed as they were typed.
+pub fn Ticket.bare_number(self) -> Str { @number.trim_start_chars("0") }
+
 pub fn Ticket.unpaid(self) -> Pieces {
   claim result + @paid_before == @pieces
 
