@@ -20,6 +20,7 @@
 6. No ticket is lost or paid twice: each piece on it is either paid or shown as held.
 7. A suggested correction changes nobody's pay until a clerk makes it.
 8. My ticket is paid once, however many zeros begin its number.
+9. What `paid_tk` and `paid_to` say never changes anyone's pay or held pieces.
 
 ## Other rules
 

@@ -37,6 +37,9 @@ below, even if it has no rows. Other columns are ignored. Cells in *italics* may
 | repairs.csv | repair, operator, bundle, step, pieces, *rate* | An authorization. A blank rate is the step's own, and 0 is an unpaid repair. |
 | tickets.csv | ticket, operator, bundle, step, pieces, *repair*, *paid* | `repair` is the authorization's number. `paid` is the pieces that earlier paydays paid. |
 
+tickets.csv may also have *paid_tk*, the exact taka that earlier paydays paid on the row, and
+*paid_to*, the operator who was first paid. A missing one counts as blank.
+
 Digits may be Bengali or Western, and case doesn't matter. Nor do the zeros that begin a ticket's
 number, so ticket 007 is ticket 7. In every other name they matter: bundle 007 isn't bundle 7.
 

@@ -98,7 +98,9 @@ fn add_repair(edit records: Records, row: Row) {
 fn read_ticket(row: Row) -> Ticket {
   pieces = row.pieces("pieces")
   paid_before = if row.is_blank("paid") { 0 } else { row.pieces("paid", at_least: 0) }
-  if paid_before > pieces { fail BadRow { message: "paid is more than pieces" } }
+  if paid_before > pieces {
+    fail BadRow { message: "paid is more than pieces; lower paid, and leave paid_tk as it is" }
+  }
 
   Ticket {
     row: row.number(),
@@ -109,6 +111,8 @@ fn read_ticket(row: Row) -> Ticket {
     pieces,
     repair: if row.is_blank("repair") { none } else { row.id("repair") },
     paid_before,
+    paid_tk: if row.is_blank("paid_tk") { none } else { row.rate("paid_tk") },
+    paid_to: if row.is_blank("paid_to") { none } else { row.id("paid_to") },
   }
 }
 

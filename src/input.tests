@@ -58,7 +58,7 @@ test "tickets are read with their rows" {
   expect read_tickets("{header}7,a,9,10,5,,\n\n7,a,9,10,5,r1,4")
     == [plain, Ticket { ..plain, row: 4, repair: "R1", paid_before: 4 }]
   expect read_tickets("{header}7,A,9,10,5,,6") fails sheets.BadSheet {
-    messages: ["row 2: paid is more than pieces"],
+    messages: ["row 2: paid is more than pieces; lower paid, and leave paid_tk as it is"],
     ..,
   }
 }
@@ -139,4 +139,36 @@ test "a reject is taken just if it has one meaning, and then comes off just the 
     reached = records.allowance(Work { bundle: "103", step: step.upper_ascii() }).pieces()
     expect reached == if position < sewn_steps { 20 } else { 15 }
   }
+}
+
+fn payments(columns: Str, cells: Str) -> List<(money.Taka?, Text?)> {
+  read_tickets("{ticket_header}{columns}\n7,A,9,10,5,,5{cells}")
+    .map(each => (each.paid_tk, each.paid_to))
+}
+
+test "paid_tk is read like a rate and paid_to like a name, and a missing column is blank" {
+  expect payments(",paid_tk,paid_to", ",১১.১২৫, op  ৭") == [(11.125, "OP 7")]
+  expect payments(", Paid_To", ",b") == [(none, "B")]
+  expect payments(",PAID_TK", ",0") == [(0, none)]
+  expect payments(",paid_to,paid_tk", ", ,\u{200b}") == [(none, none)]
+}
+
+fn ticket_mistakes(text: Str) -> List<Text> {
+  _ = read_tickets(text) catch e { return e.messages }
+  []
+}
+
+test "a doubled paid_tk or paid_to stops the run" {
+  column = each("paid_tk", "paid_to")
+  expect ticket_mistakes("{column},{ticket_header},{column.upper_ascii()}")
+    == ["row 1: there's more than one column named {column}"]
+}
+
+test "a bad paid_tk or paid_to makes a bad row" {
+  amount = each("-20", "0.12345", "1,001.00", "TK 5", "9999999999999999")
+  rows = "7,A,9,10,5,,,\"{amount}\",A\n8,A,9,10,5,,,1,A\u{1b}B"
+  expect ticket_mistakes("{ticket_header},paid_tk,paid_to\n{rows}") == [
+    "row 2: paid_tk is \"{amount}\", but has to be 0 or more taka, with up to 4 decimal places",
+    "row 3: paid_to has a control character",
+  ]
 }

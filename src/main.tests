@@ -27,7 +27,7 @@ test "bad input is refused, and nothing is printed" with scenarios {
     write_file("day/tickets.csv", "{ticket_header}1,,4127,10,20,,\n2,A,4127,10,20,,21\n")
     expect run_command("day") == refusal(
       "piecework: tickets.csv, row 2: operator is blank\n"
-        + "piecework: tickets.csv, row 3: paid is more than pieces\n"
+        + "piecework: tickets.csv, row 3: paid is more than pieces; lower paid, and leave paid_tk as it is\n"
     )
   })
 }

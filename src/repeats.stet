@@ -8,7 +8,14 @@ pub data Entries { counted: List<Ticket> = [], repeats: List<Repeat> = [] }
 
 // What's written on the paper ticket.
 pub fn paper(ticket: Ticket) -> Ticket {
-  Ticket { ..ticket, number: ticket.bare_number(), row: 0, paid_before: 0 }
+  Ticket {
+    ..ticket,
+    number: ticket.bare_number(),
+    row: 0,
+    paid_before: 0,
+    paid_tk: none,
+    paid_to: none,
+  }
 }
 
 // Whether `long` is `short` after any number of zeros, or none.

@@ -67,3 +67,10 @@ test "leading zeros matter in a ticket's other names" {
   other = each("05,41,10,10,1", "5,041,10,10,1", "5,41,010,10,1", "5,41,10,10,01")
   expect samples.payday_of("41,P,20,10,", "7,5,41,10,10,1,\n7,{other},").lines.size == 2
 }
+
+test "paid_tk and paid_to neither make another ticket nor choose the row that counts" {
+  first = Ticket { ..ticket(1, "A", "101", "10", 10), paid_before: 5 }
+  again = Ticket { ..first, row: 3, paid_tk: 20, paid_to: "B" }
+  expect separate([first, again])
+    == Entries { counted: [first], repeats: [Repeat { ticket: again, counted_row: 2 }] }
+}

@@ -4,23 +4,26 @@ import unicode
 import ./money { Rate, Taka }
 import ./tickets { Pieces }
 
-// Every column has to be there. If a misspelled `paid` were taken as absent, it would pay twice.
-pub table Sheet | columns: Str {
-  rates         | "style step rate"
-  bundles       | "bundle style pieces steps final"
-  rejects       | "bundle after pieces"
-  repairs       | "repair operator bundle step pieces rate"
-  tickets       | "ticket operator bundle step pieces repair paid"
+// All of `columns` have to be there. If a misspelled `paid` were taken as absent, it would pay
+// twice. An optional column that's missing counts as blank.
+pub table Sheet | columns: Str                                     | optional_columns: Str {
+  rates         | "style step rate"                                | ""
+  bundles       | "bundle style pieces steps final"                | ""
+  rejects       | "bundle after pieces"                            | ""
+  repairs       | "repair operator bundle step pieces rate"        | ""
+  tickets       | "ticket operator bundle step pieces repair paid" | "paid_tk paid_to"
 }
 
 pub fn Sheet.file_name(self) -> Text { "{@name}.csv" }
+
+fn Sheet.is_optional(self, column: Str) -> Bool { @optional_columns.words().has(column) }
 
 pub data BadRow { message: Text }
 
 // All that's wrong in one file. Each message begins with where it is.
 pub data BadSheet { sheet: Sheet, messages: List<Text> }
 
-pub type Row { reader: read csv.Reader, names: [Text] }
+pub type Row { sheet: Sheet, reader: read csv.Reader, names: [Text] }
 
 // Passes each row that isn't blank to `handle`. It goes on past a bad row and fails at the end, so
 // that a clerk can mend them all at once.
@@ -30,9 +33,9 @@ pub fn each_row(sheet: Sheet, text: Str, handle: fn(Row) fails BadRow) fails Bad
     // csv.named_reader would stop at an uneven row, and refuse two other columns of one name.
     var reader = csv.reader(text, ',')
     names = read_header(edit reader)
-    for column in sheet.columns.words() {
+    for column in sheet.columns.words().list() + sheet.optional_columns.words().list() {
       count = names.count(name => name == column)
-      if count == 1 { continue }
+      if count == 1 or (count == 0 and sheet.is_optional(column)) { continue }
       amount = if count == 0 { "no" } else { "more than one" }
       messages.push("row {reader.row_number}: there's {amount} column named {column}")
     }
@@ -40,7 +43,7 @@ pub fn each_row(sheet: Sheet, text: Str, handle: fn(Row) fails BadRow) fails Bad
     has_columns = messages.is_empty()
     while has_columns and reader.next() {
       if reader.row.all(cell => unicode.trim(cell).is_empty()) { continue }
-      handle(Row.of(reader, names)) catch e {
+      handle(Row.of(sheet, reader, names)) catch e {
         messages.push("row {reader.row_number}: {e.message}")
       }
     }
@@ -57,21 +60,23 @@ pub fn read_header(edit reader: csv.Reader) -> List<Text> {
   reader.row.map(name => unicode.trim(name).lower_ascii())
 }
 
-fn Row.of(reader: csv.Reader, names: [Text]) -> Row {
+fn Row.of(sheet: Sheet, reader: csv.Reader, names: [Text]) -> Row {
   if reader.row.size != names.size {
     cells = reader.row.size.with_noun("cell", "cells")
     fail BadRow { message: "it has {cells}, but the header has {names.size}" }
   }
 
-  Row { reader, names }
+  Row { sheet, reader, names }
 }
 
 pub fn Row.number(self) -> Int { @reader.row_number }
 
 fn Row.cell(self, column: Str) -> Text {
-  at = @names.find_where(name => name == column)
-    else panic("only a sheet's own columns are asked for")
-  standard_spelling(@reader.row[at])
+  if @names.find_where(name => name == column) is some(at) {
+    return standard_spelling(@reader.row[at])
+  }
+
+  if @sheet.is_optional(column) { "" } else { panic("only a sheet's own columns are asked for") }
 }
 
 // Gives text one spelling, whichever case, digits, spaces and invisible characters it was typed

@@ -1,4 +1,5 @@
 // An operator's claim to have sewn or repaired one step on some pieces of a bundle.
+import ./money { Taka }
 
 // Nine digits are far more than any bundle holds, and they let counts be added up safely.
 pub type Pieces = Int where 0 <= it <= 999_999_999
@@ -12,6 +13,9 @@ pub data Ticket {
   pieces: Pieces,
   repair: Text? = none,     // This is the authorization's number, if the ticket is for a repair.
   paid_before: Pieces = 0,  // These were paid on an earlier payday.
+  // These two record what earlier paydays did, so that a correction shows. They decide no pay.
+  paid_tk: Taka? = none,
+  paid_to: Text? = none,
 } where paid_before <= pieces
 
 // Numbers are compared in this form, so that 007 is 7. They're printed as they were typed.
