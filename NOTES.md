@@ -21,6 +21,8 @@
 7. A suggested correction changes nobody's pay until a clerk makes it.
 8. My ticket is paid once, however many zeros begin its number.
 9. What `paid_tk` and `paid_to` say never changes anyone's pay or held pieces.
+10. Every taka paid on my ticket is added exactly to its next `paid_tk`, and no correction to its
+    other cells changes what's recorded there.
 
 ## Other rules
 
@@ -45,7 +47,8 @@ The rest are the program's own choices:
 - A row that can't be read, or a record that contradicts another, stops the run. Every bad row of
   the first such file is listed, as far as any misplaced quote or carriage return. A ticket that
   merely matches no record is a dispute.
-- A row needs as many cells as its header, unless they're all blank.
+- A row needs as many cells as its header, unless they're all blank. A blank row is carried as it
+  was typed, even when columns are added.
 - A reject after `cutting` is refused if its bundle has a step of that name, since it's ambiguous.
 - A count has at most nine digits. Only `final` and `paid` may be 0.
 - Invisible characters in a cell, such as joiners, are dropped, and a run of spaces is one space.

@@ -15,7 +15,9 @@ To settle a dispute, check the paper tickets, edit the files and run it again. I
 pieces to another rate or operator, settle the difference by hand, since the program won't see it.
 
 Once the operators are paid, start the next payday in a **new** folder, and add to its files. The
-`paid` column then stops a piece from being paid twice, and held pieces come up again.
+`paid` column then stops a piece from being paid twice, and held pieces come up again. The new file
+also has `paid_tk` and `paid_to`. A blank `paid_tk` starts from the old `paid` at today's rate, or
+stays blank if there's no rate, and this payday's money is added to it unrounded.
 
     cp -r example tmp/next
     tmp/piecework example --csv tickets > tmp/next/tickets.csv

@@ -107,7 +107,8 @@ pub fn Earnings.of(lines: [Line]) -> Earnings {
   Earnings { ..earnings, pay: money.to_pay(earned), held_worth: money.to_pay(held_worth) }
 }
 
-spec fn exact_units(lines: [Line]) -> Int {
+// What these lines are paid on this payday, before rounding.
+pub spec fn exact_units(lines: [Line]) -> Int {
   lines.sum(line => if line.rate is some(rate) { line.outcome.payable * rate.units } else { 0 })
 }
 

@@ -1,8 +1,10 @@
 // The CSV files that come out of a payday.
 import csv
-import ./earnings
+import ./earnings { Line }
+import ./money
 import ./payday { Payday }
-import ./sheets
+import ./sheets { Sheet }
+import ./tickets { Ticket }
 
 // A row for each operator, for the payroll.
 pub fn pay_sheet(payday: Payday) -> Text {
@@ -15,21 +17,97 @@ pub fn pay_sheet(payday: Payday) -> Text {
   out.take_text()
 }
 
+// A ticket as the next payday should find it.
+fn carry(line: Line) -> Ticket {
+  spec before = line.outcome.ticket
+  spec paid = before.paid_before + line.outcome.payable
+
+  claim if succeeds { result.paid_before == paid }
+  claim if paid == 0 { succeeds and result == before }
+
+  // A recorded amount grows by just this payday's money, whatever the other cells now say.
+  claim if succeeds and before.paid_tk is some(recorded) {
+    result.paid_tk is some(next) and next.units == recorded.units + earnings.exact_units([line])
+  }
+
+  // A blank one becomes the worth of all the paid pieces, if they have a rate.
+  claim if succeeds and paid > 0 and before.paid_tk is none {
+    match line.rate {
+      some(rate) => result.paid_tk is some(next) and next.units == paid * rate.units
+      none => result.paid_tk is none
+    }
+  }
+
+  claim if succeeds and paid > 0 { result.paid_to == (before.paid_to else before.operator) }
+
+  ticket = line.outcome.ticket
+  var carried = Ticket { ..ticket, paid_before: ticket.paid_before + line.outcome.payable }
+  if carried.paid_before == 0 { return carried }
+
+  if ticket.paid_to is none { carried.paid_to = ticket.operator }
+  if line.rate is some(rate) {
+    earlier = ticket.paid_tk else money.worth(ticket.paid_before, rate)
+    carried.paid_tk = money.add(earlier, money.worth(line.outcome.payable, rate))
+  }
+
+  carried
+}
+
 // The tickets file for the next payday to add to. `typed` is the text that this payday was read
-// from. Its `paid` column is brought up to date, its repeats go, and the rest stays as it was.
+// from. What it shows as paid is brought up to date, its repeats go, and the rest stays as it was.
 pub fn carried_tickets(payday: Payday, typed: Str) -> Text {
-  update_tickets(payday, typed) catch e { panic("the tickets were already read: {e}") }
+  update_tickets(payday, with_optional_columns(payday.lines, typed)) catch e {
+    match e {
+      money.TooMuchMoney(too_much) => fail too_much
+      else => panic("the tickets were already read: {e}")
+    }
+  }
+}
+
+// Adds the missing columns after the last, with blank cells in the rows of these lines.
+fn with_optional_columns(lines: [Line], typed: Str) -> Text {
+  var reader = csv.reader(typed, ',')
+  names = sheets.read_header(edit reader)
+  missing = Sheet.tickets.optional_columns.words().filter(name => not names.has(name))
+  if missing.is_empty() { return typed }
+
+  // csv.with_changes won't lengthen a row for a blank cell, so the last is filled and then cleared.
+  last = names.size + missing.size - 1
+  var fills = lines.map(line => csv.Change.set(line.outcome.ticket.row, last, "-"))
+  for at, name in missing { fills.push(:set(reader.row_number, names.size + at, name)) }
+  filled = changed(typed, fills)
+  changed(filled, lines.map(line => csv.Change.set(line.outcome.ticket.row, last, "")))
 }
 
 fn update_tickets(payday: Payday, typed: Str) -> Text {
   var reader = csv.reader(typed, ',')
-  column = sheets.read_header(edit reader).find("paid") else panic("the tickets have a paid column")
+  names = sheets.read_header(edit reader)
+  (some(paid), some(paid_tk), some(paid_to)) = (
+    names.find("paid"),
+    names.find("paid_tk"),
+    names.find("paid_to"),
+  ) else panic("the tickets have all their columns")
+
   var changes = payday.repeats.map(repeat => csv.Change.remove(repeat.ticket.row))
   for line in payday.lines {
-    outcome = line.outcome
-    if outcome.payable == 0 { continue }
-    changes.push(:set(outcome.ticket.row, column, "{outcome.ticket.paid_before + outcome.payable}"))
+    ticket = line.outcome.ticket
+    next = carry(line)
+    if next.paid_before != ticket.paid_before {
+      changes.push(:set(ticket.row, paid, "{next.paid_before}"))
+    }
+
+    if next.paid_tk != ticket.paid_tk and next.paid_tk is some(amount) {
+      changes.push(:set(ticket.row, paid_tk, money.exact_cell(amount)))
+    }
+
+    if next.paid_to != ticket.paid_to and next.paid_to is some(operator) {
+      changes.push(:set(ticket.row, paid_to, operator))
+    }
   }
 
+  changed(typed, changes)
+}
+
+fn changed(typed: Str, changes: [csv.Change]) -> Text {
   csv.with_changes(typed, csv.Writer.for_programs(','), changes)
 }

@@ -10,19 +10,19 @@ test "the pay sheet can't run a name as a formula" {
 }
 
 test "carried tickets keep what the clerk typed" {
-  header = "\u{feff}note, Paid,ticket,operator,bundle,step,pieces,repair\r\n"
-  typed = "{header}\"torn,\nglued\",৩,1,a,101,10,১২,\r\n\r\n,,2,b,101,10,10,\r\n,,2,b,101,10,10,\r\n,,3,b,9,10,5,"
+  header = "\u{feff}note, Paid,ticket,operator,bundle,step,pieces,repair"
+  typed = "{header}\r\n\"torn,\nglued\",৩,1,a,101,10,১২,\r\n\r\n,,2,b,101,10,10,\r\n,,2,b,101,10,10,\r\n,,3,b,9,10,5,"
   payday = Payday.of(Files { ..samples.files_of("101,P,20,10,", ""), tickets: typed })
   expect carried_tickets(payday, typed)
-    == "{header}\"torn,\nglued\",10,1,a,101,10,১২,\r\n\r\n,8,2,b,101,10,10,\r\n,,3,b,9,10,5,"
+    == "{header},paid_tk,paid_to\r\n\"torn,\nglued\",10,1,a,101,10,১২,,10.00,A\r\n\r\n,8,2,b,101,10,10,,8.00,B\r\n,,3,b,9,10,5,,,"
 }
 
 // Types up tickets with shuffled columns, two columns of notes, and blank rows here and there.
 fn untidy(papers: [Paper], seed: u32) -> Text {
-  var rng = random.new(u64(seed)), order: List<Int> = [0, 1, 2, 3, 4, 5, 6, 7, 8]
+  var rng = random.new(u64(seed)), order: List<Int> = [0, 1, 2, 3, 4, 5, 6, 7, 8, 9, 10]
   rng.shuffle(edit order)
 
-  header = "ticket,operator,bundle,step,pieces,repair,Paid,note,note"
+  header = "ticket,operator,bundle,step,pieces,repair,Paid,Paid_Tk,paid_to,note,note"
   var text: Text = rng.choice(["", "\u{feff}", "\n"]) else ""
   for row in [Text(header)] + papers.map(paper => "{paper.typed()},\"torn\r\n\nin two\",") {
     cells = row.split(',').list()
@@ -37,9 +37,77 @@ test "each carried ticket shows all that it was paid, however the file is laid o
   factory = draw.factory()
   typed = untidy(factory.papers, draw.seed)
   carried = carried_tickets(Payday.of(Files { ..factory.files(), tickets: typed }), typed)
-  expect input.read_tickets(carried)
-      .map(each => (each.number, each.operator, Int(each.paid_before)))
+  expect input.read_tickets(carried).map(each => {
+    (each.number, each.operator, Int(each.paid_before), each.paid_tk?.units, each.paid_to)
+  })
     == model.entries(factory).map(each => {
-      (each.paper.spelling(), each.paper.job.operator, each.paper.paid + each.paid_now)
+      next = each.carried()
+      (next.spelling(), next.job.operator, next.paid, next.paid_tk, next.paid_to)
     })
+}
+
+const old_header = "ticket,operator,bundle,step,pieces,repair,paid"
+
+fn carried_from(typed: Str, repairs: Str = "") -> Text {
+  carried_tickets(samples.owners_payday(typed, repairs), typed)
+}
+
+test "a file from before paid_tk and paid_to gets both" {
+  typed = """
+    {old_header},note
+    1,Rahima,41,10,12,,,torn
+    2,Jamal,41,10,10,,,
+    003,Rahima,68,10,1001,,,
+    4,Jamal,55,10,20,,15,
+    5,Jamal,900,10,20,,20,
+    6,Jamal,901,10,20,,,
+    7,Shirin,55,10,3,R1,,
+    """
+  expect carried_from(typed, repairs: "R1,Shirin,55,10,3,0") == """
+    {old_header},note,paid_tk,paid_to
+    1,Rahima,41,10,12,,10,torn,10.00,RAHIMA
+    2,Jamal,41,10,10,,8,,8.00,JAMAL
+    003,Rahima,68,10,1001,,1001,,1126.125,RAHIMA
+    4,Jamal,55,10,20,,20,,20.00,JAMAL
+    5,Jamal,900,10,20,,20,,,JAMAL
+    6,Jamal,901,10,20,,,,,
+    7,Shirin,55,10,3,R1,3,,0.00,SHIRIN
+    """
+}
+
+test "this payday's money is added to what was paid at another rate" {
+  typed = """
+    ticket,operator,paid_tk,bundle,step,pieces,repair,paid
+    1,A,10.00,41,20,12,,10
+    2,B,7,41,10,20,,20
+    7,A,,55,10,10,,
+    007,A,10.00,55,10,10,,10
+
+    """
+  expect carried_from(typed) == """
+    ticket,operator,paid_tk,bundle,step,pieces,repair,paid,paid_to
+    1,A,14.00,41,20,12,,12,A
+    2,B,7,41,10,20,,20,B
+    007,A,10.00,55,10,10,,10,A
+
+    """
+}
+
+test "paid_tk is added after paid_to if only it is missing, and blank rows stay as typed" {
+  expect carried_from("\n{old_header},Paid_To\n,,\n1,A,41,10,2,,,b\n \n2,A,9,10,2,,,\"\"")
+    == "\n{old_header},Paid_To,paid_tk\n,,\n1,A,41,10,2,,2,b,2.00\n \n2,A,9,10,2,,,\"\","
+}
+
+test "a cell whose value doesn't change stays as typed" {
+  header = "{old_header},paid_tk,paid_to\n"
+  kept = "1,A,41,10,5,,৫,৫, a\n2,A,9,10,5,,5, ,b\n3,A,9,10,5,,5,7,b\n4,A,9,10,5,,0,7, \n"
+  expect carried_from("{header}{kept}5,A,41,10,3,R1,1,২,a", repairs: "R1,A,41,10,3,0")
+    == "{header}{kept}5,A,41,10,3,R1,3,২,a"
+}
+
+// Otherwise a ticket that nobody touched would seem to have been paid to someone else.
+test "paid_to reads back as the operator, whatever the name" (name: Text) {
+  typed = "{old_header}\n1,\"{name.replace("\"", "\"\"")}\",41,10,5,,"
+  given = input.read_tickets(typed) catch _ { return }
+  expect input.read_tickets(carried_from(typed))[0].paid_to == given[0].operator
 }

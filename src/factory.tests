@@ -37,7 +37,15 @@ pub data Job { operator: Text, bundle: Text, step: Text, repair: Text? }
 pub data Permit { job: Job, pieces: Int, rate: Int? }
 
 // `zeros` is how many are typed before the number.
-pub data Paper { number: Int, zeros: Int = 0, job: Job, pieces: Int, paid: Int }
+pub data Paper {
+  number: Int,
+  zeros: Int = 0,
+  job: Job,
+  pieces: Int,
+  paid: Int,
+  paid_tk: Int? = none,
+  paid_to: Text? = none,
+}
 
 pub fn Paper.spelling(self) -> Text { "{"0".repeat(@zeros)}{@number}" }
 
@@ -60,7 +68,18 @@ pub fn Draw.factory(self) -> Factory {
   }
 
   for _ in 0..@tickets { factory.papers.push(draw_paper(edit rng, factory)) }
-  for edit paper in factory.papers { paper.zeros = pick(edit rng, [0, 0, 0, 1, 2, 30]) }
+  for edit paper in factory.papers {
+    paper.zeros = pick(edit rng, [0, 0, 0, 1, 2, 30])
+    amounts: List<Int?> = [
+      none,
+      none,
+      paper.paid * rates[("P", paper.job.step)],
+      rng.below(20_000_000),
+    ]
+    paper.paid_tk = pick(edit rng, amounts)
+    if rng.chance(0.4) { paper.paid_to = pick(edit rng, operators) }
+  }
+
   factory
 }
 
@@ -127,12 +146,21 @@ fn draw_paid(edit rng: Rng, pieces: Int) -> Int {
 
 fn rate_cell(rate: Int) -> Text { "{rate / 10_000}.{(rate % 10_000).zero_pad(4)}" }
 
+// Shows ten-thousandths of a taka, with two to four decimal places.
+pub fn amount_cell(units: Int) -> Text {
+  whole = units / 10_000
+  if units % 100 == 0 { return "{whole}.{(units % 10_000 / 100).zero_pad(2)}" }
+  if units % 10 == 0 { return "{whole}.{(units % 10_000 / 10).zero_pad(3)}" }
+  "{whole}.{(units % 10_000).zero_pad(4)}"
+}
+
 fn sheet(header: Str, rows: [Text]) -> Text { "{header}\n{rows.map(row => "{row}\n").join("")}" }
 
 // The row of tickets.csv for this ticket.
 pub fn Paper.typed(self) -> Text {
   paid = if @paid == 0 { "" } else { "{@paid}" }
-  "{@spelling()},{@job.operator},{@job.bundle},{@job.step},{@pieces},{@job.repair else ""},{paid}"
+  payment = "{paid},{@paid_tk.map(units => amount_cell(units)) else ""},{@paid_to else ""}"
+  "{@spelling()},{@job.operator},{@job.bundle},{@job.step},{@pieces},{@job.repair else ""},{payment}"
 }
 
 pub fn Factory.files(self) -> Files {
@@ -157,7 +185,7 @@ pub fn Factory.files(self) -> Files {
     rejects: sheet("bundle,after,pieces", rejects),
     repairs: sheet("repair,operator,bundle,step,pieces,rate", repairs),
     tickets: sheet(
-      "ticket,operator,bundle,step,pieces,repair,paid",
+      "ticket,operator,bundle,step,pieces,repair,paid,paid_tk,paid_to",
       @papers.map(each => each.typed()),
     ),
   }

@@ -43,6 +43,15 @@ test "an amount that can't be held is refused" with scenarios {
   })
 }
 
+test "a paid_tk that would grow too large is refused, and isn't carried" with scenarios {
+  with_example(() => {
+    write_file("day/tickets.csv", "paid_tk,{ticket_header}922337203685477,1,A,4127,10,20,,\n")
+    expect run_command("day --csv pay").stdout.ends_with("\nA,20,0,17.00,0\n")
+    expect run_command("day --csv tickets")
+      == refusal("piecework: an amount is too large to add up, so check the rates and pieces\n")
+  })
+}
+
 test "the next payday pays only what was held and has since been settled" with scenarios {
   with_example(() => {
     expect run_command("day --csv pay").stdout.contains("\nRAHIMA,74,0,62.90,20\n")

@@ -2,7 +2,7 @@
 // paydays with it, from the files to the pay sheet.
 import ./corrections { Field }
 import ./exports
-import ./factory { Cut, Draw, Factory, Job, Paper, operators, rates }
+import ./factory { Cut, Draw, Factory, Job, Paper, amount_cell, operators, rates }
 import ./input { Files }
 import ./payday { Payday }
 import ./report
@@ -75,6 +75,18 @@ pub fn entries(factory: Factory) -> List<Entry> {
   })
 }
 
+// The row that the next payday's file has for this ticket.
+pub fn Entry.carried(self) -> Paper {
+  var next = Paper { ..@paper, paid: @paper.paid + @paid_now }
+  for piece in 0..next.paid {
+    if next.paid_to is none { next.paid_to = @paper.job.operator }
+    is_recorded = piece < @paper.paid and @paper.paid_tk is not none
+    if not is_recorded and @rate is some(rate) { next.paid_tk = (next.paid_tk else 0) + rate }
+  }
+
+  next
+}
+
 // Each operator who has a ticket, with their tickets.
 pub fn by_operator(factory: Factory) -> List<(Text, List<Entry>)> {
   all = entries(factory)
@@ -101,6 +113,8 @@ pub fn heading(job: Job) -> Text {
 pub fn poisha(ten_thousandths: Int) -> Int { (ten_thousandths + 50) / 100 }
 
 pub fn taka(amount: Int) -> Text { "{amount / 100}.{(amount % 100).zero_pad(2)}" }
+
+pub fn exact(units: Int) -> Text { amount_cell(units).with_commas() }
 
 pub fn pay_of(own: [Entry]) -> Int {
   poisha(own.sum(entry => entry.paid_now * (entry.rate else 0)))
@@ -182,6 +196,7 @@ fn pay_rows(files: Files) -> List<Text> {
   exports.pay_sheet(Payday.of(files)).lines()[1..].map(line => Text(line))
 }
 
+// The model's pay never looks at paid_tk or paid_to, which the factories fill at random.
 test "the pay sheet matches the model" (draw: Draw) {
   factory = draw.factory()
   expect pay_rows(factory.files()) == model_pay_rows(factory)
@@ -231,7 +246,7 @@ test "a second payday's money matches the model, after late records and tickets"
 
   files = early.files()
   carried = exports.carried_tickets(Payday.of(files), files.tickets)
-  papers = entries(early).map(each => Paper { ..each.paper, paid: each.paper.paid + each.paid_now })
+  papers = entries(early).map(each => each.carried())
   expect carried == Factory { ..early, papers }.files().tickets
   expect pay_rows(next_files(carried, factory))
     == model_pay_rows(Factory { ..factory, papers: papers + factory.papers })

@@ -23,11 +23,14 @@ pub fn to_pay(amount: Taka) -> Pay {
   Pay.from_decimal(amount, :half_up) else panic("an amount with fewer places always fits")
 }
 
-// Shows an amount exactly, with at least two decimal places.
-pub fn exact_text(amount: Taka) -> Text {
-  text = amount.text().with_commas()
+// Writes an amount exactly, with at least two decimal places, as a cell that can be read back.
+pub fn exact_cell(amount: Taka) -> Text {
+  text = amount.text()
   text.trim_suffix("0").trim_suffix("0")
 }
+
+// The same with commas, for people to read.
+pub fn exact_text(amount: Taka) -> Text { exact_cell(amount).with_commas() }
 
 expect to_pay(0.125) == 0.13 and to_pay(0.1249) == 0.12
 

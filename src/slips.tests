@@ -1,5 +1,5 @@
 import ./factory { Draw }
-import ./model { Entry }
+import ./model { Entry, exact }
 import ./payday { Payday }
 import ./samples { payday_of }
 
@@ -36,14 +36,6 @@ test "a slip has the tickets that an earlier payday paid in part" {
     To pay, to the nearest poisha: Tk 4.00
 
     """
-}
-
-// Shows ten-thousandths of a taka, with two to four decimal places.
-fn exact(units: Int) -> Text {
-  whole = (units / 10_000).with_commas()
-  if units % 100 == 0 { return "{whole}.{(units % 10_000 / 100).zero_pad(2)}" }
-  if units % 10 == 0 { return "{whole}.{(units % 10_000 / 10).zero_pad(3)}" }
-  "{whole}.{(units % 10_000).zero_pad(4)}"
 }
 
 fn model_row(entry: Entry) -> Text {
