@@ -1,4 +1,6 @@
+import ./exports
 import ./factory { Draw }
+import ./input { Files }
 import ./model
 import ./samples { payday_of }
 
@@ -100,4 +102,31 @@ test "every number that's on different tickets is listed" (draw: Draw) {
   }
 
   expect warnings(Payday.of(factory.files())).filter(line => line.contains("details")) == expected
+}
+
+// The records to check once these tickets have been paid, and the clerk has then changed the file.
+fn after_correcting(tickets: Str, wrong: Str, right: Str) -> List<Text> {
+  files = samples.files_of("41,P,20,10 20,", tickets)
+  carried = exports.carried_tickets(Payday.of(files), files.tickets)
+  warnings(Payday.of(Files { ..files, tickets: carried.replace(wrong, right) }))
+}
+
+test "a paid ticket that's corrected to another rate" {
+  expect after_correcting("1,A,41,10,20,,", "1,A,41,10", "1,A,41,20")
+    == ["Ticket 1 (A, row 2): Tk 20.00 was paid, but its paid pieces are now worth Tk 40.00."]
+}
+
+test "a paid ticket that's corrected to another operator" {
+  expect after_correcting("1,B,41,10,20,,", "1,B", "1,A")
+    == ["Ticket 1 (A, row 2): it was paid to B."]
+}
+
+test "paid is lowered after a ruling" {
+  expect after_correcting("1,A,41,10,12,,\n2,B,41,10,10,,", "12,,10", "8,,8")
+    == ["Ticket 1 (A, row 2): Tk 10.00 was paid, but its paid pieces are now worth Tk 8.00."]
+}
+
+test "a paid row that's corrected into a repeat" {
+  expect after_correcting("7,A,41,10,10,,\n1,A,41,10,10,,", "1,A", "7,A")
+    == ["Ticket 7 (A, row 3): this repeat shows a payment, so it may have been paid twice."]
 }
