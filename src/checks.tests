@@ -1,5 +1,5 @@
 import ./exports
-import ./factory { Draw }
+import ./factory { Draw, Factory, Paper }
 import ./input { Files }
 import ./model
 import ./samples { payday_of }
@@ -129,4 +129,75 @@ test "paid is lowered after a ruling" {
 test "a paid row that's corrected into a repeat" {
   expect after_correcting("7,A,41,10,10,,\n1,A,41,10,10,,", "1,A", "7,A")
     == ["Ticket 7 (A, row 3): this repeat shows a payment, so it may have been paid twice."]
+}
+
+// The lines that have to be listed, if each row's paid_tk and paid_to are what really happened.
+fn model_payments(factory: Factory) -> List<Text> {
+  entries = model.entries(factory)
+  var lines = List<Text>()
+  for at, paper in factory.papers {
+    start = "Ticket {paper.spelling()} ({paper.job.operator}, row {at + 2}):"
+    entry = entries.first_where(each => each.row == at + 2) else {
+      if paper.paid + (paper.paid_tk else 0) > 0 {
+        lines.push("{start} this repeat shows a payment, so it may have been paid twice.")
+      }
+
+      continue
+    }
+
+    worth = paper.paid * (entry.rate else continue)
+    if paper.paid_tk is some(paid) and paid != worth {
+      lines.push(
+        "{start} Tk {model.exact(paid)} was paid, but its paid pieces are now worth Tk {model.exact(worth)}."
+      )
+    }
+
+    if paper.paid_to is some(name) and name != paper.job.operator {
+      lines.push("{start} it was paid to {name}.")
+    }
+  }
+
+  lines
+}
+
+fn expect_payments_listed(payday: Payday, factory: Factory) {
+  listed = warnings(payday)
+  first = listed.find_where(line => line.contains(", row ")) else listed.size
+  expect listed[first..] == model_payments(factory)
+}
+
+test "the records to check end with the payments, whatever paid_tk and paid_to say" (draw: Draw) {
+  factory = draw.factory()
+  expect_payments_listed(Payday.of(factory.files()), factory)
+}
+
+test "no correction after payday hides or changes what was handed over" (draw: Draw) {
+  var first = draw.factory()
+  for edit paper in first.papers {
+    paper = Paper { ..paper, paid: 0, paid_tk: none, paid_to: none }
+  }
+
+  files = first.files()
+  carried = exports.carried_tickets(Payday.of(files), files.tickets)
+
+  // This is the cashier's own account of the first payday.
+  papers = model.entries(first).map(entry => {
+    if entry.paid_now == 0 { return entry.paper }
+    paid_tk = entry.rate.map(rate => entry.paid_now * rate)
+    Paper { ..entry.paper, paid: entry.paid_now, paid_tk, paid_to: entry.paper.job.operator }
+  })
+
+  // The clerk retypes each row as far as `paid`, and leaves the two cells that the program wrote.
+  second = Factory { ..first, papers }.corrected(draw.seed)
+  rows = carried.lines()
+  var typed = "{rows[0]}\n"
+  for at, paper in second.papers {
+    retyped = paper.typed()
+    typed += "{retyped.split(',').list()[..7].join(",")},{rows[at + 1].split_n(',', 8)[7]}\n"
+  }
+
+  payday = Payday.of(Files { ..second.files(), tickets: typed })
+  expect_payments_listed(payday, second)
+  third = Factory { ..second, papers: model.entries(second).map(entry => entry.carried()) }
+  expect exports.carried_tickets(payday, typed) == third.files().tickets
 }

@@ -139,6 +139,38 @@ fn draw_paper(edit rng: Rng, factory: Factory) -> Paper {
   Paper { number: rng.between(1, 20), job, pieces, paid: draw_paid(edit rng, pieces) }
 }
 
+// The same rows after a clerk has changed any of their cells but paid_tk and paid_to, or some
+// rates.
+pub fn Factory.corrected(self, seed: u32) -> Factory {
+  var rng = random.new(u64(seed)), next = self
+  for edit cut in next.cuts {
+    if rng.chance(0.2) { cut.style = "P" }
+  }
+
+  for edit paper in next.papers {
+    other = if rng.chance(0.5) { pick(edit rng, @papers) } else { draw_paper(edit rng, self) }
+    while rng.chance(0.5) {
+      match rng.below(6) {
+        0 => paper.job.operator = other.job.operator
+        1 => paper.job.step = other.job.step
+        2 => paper.job = other.job
+        3 => paper.pieces = other.pieces
+        4 => paper.paid = rng.between(0, paper.pieces)
+        else => paper = Paper {
+          ..paper,
+          number: other.number,
+          job: other.job,
+          pieces: other.pieces,
+        }
+      }
+    }
+
+    paper.paid = min(paper.paid, paper.pieces)
+  }
+
+  next
+}
+
 fn draw_paid(edit rng: Rng, pieces: Int) -> Int {
   counts = [0, 0, 0, 0, pieces, rng.between(0, pieces)]
   pick(edit rng, counts)
