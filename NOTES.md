@@ -2,13 +2,12 @@
 
 ## Open questions about the spec
 
-- **What if a ticket is corrected after some of it was paid?** Its paid pieces move with it, to the
-  new step, repair or operator. The difference in money isn't paid, taken back or listed, even if
-  the report suggested the correction: 20 pieces paid at Tk 1 and moved to a Tk 2 step leave the
-  operator Tk 20 short. To settle that, tickets.csv would need a column for the taka paid.
-- **What if a ruling gives an operator fewer pieces than they were paid?** A ticket whose `paid` is
-  more than its pieces stops the run. Lowering `paid` releases the rival's pieces, but erases the
-  overpayment. The program could take such a row and list it, if the factory bears that cost.
+- **Should a repeat that shows a payment stay in the next payday's file until it's settled?** Like
+  any repeat it's left out, so it's listed on one payday only, and its `paid_tk` goes with it. Its
+  `paid` doesn't count against its step either, since the row may be a mere copy. If 007 and 7 were
+  really both paid, the step's other operators are still paid in full, and the clerk settles it.
+- **Should a paid ticket be listed if it's corrected to a bundle that doesn't exist?** It isn't. It
+  has no rate, and looks just like a paid ticket of a finished bundle that was removed.
 
 ## Rules that must always hold
 
@@ -62,6 +61,8 @@ The rest are the program's own choices:
 - Pieces that an earlier payday overpaid are listed, and never deducted. That includes a step that
   was taken off its bundle, and a repair that was withdrawn or given to someone else. The new
   operator is paid in full.
+- `paid_to` keeps the first name. If a partly paid ticket goes to another operator, who is paid the
+  rest, `paid_tk` then adds up what both of them got.
 - Work was evidently done if the final count, rejects at or after the step, or undisputed tickets
   for sewing a later step show it. A repair is never evidence, and one with no ticket isn't listed.
 - A mistyped number has one character wrong, extra or missing, or two neighbors swapped.

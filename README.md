@@ -11,8 +11,7 @@ evidently done but never claimed. It only reads files.
     tmp/piecework example --operator Rahima   # one operator's pay slip
     tmp/piecework example --csv pay           # a row for each operator, for the payroll
 
-To settle a dispute, check the paper tickets, edit the files and run it again. If you move paid
-pieces to another rate or operator, settle the difference by hand, since the program won't see it.
+To settle a dispute, check the paper tickets, edit the files and run it again.
 
 Once the operators are paid, start the next payday in a **new** folder, and add to its files. The
 `paid` column then stops a piece from being paid twice, and held pieces come up again. The new file
@@ -25,6 +24,23 @@ stays blank if there's no rate, and this payday's money is added to it unrounded
 The exit code is 0 if the output was printed, even with disputes, 2 for a mistake in the command or
 the files, 3 if the output couldn't be written, and 141 if a pipe's reader stopped early. A million
 tickets take about 6 seconds and 1.1 GB.
+
+## Correcting a paid ticket
+
+Correct its other cells, and leave `paid_tk` and `paid_to` as they are. If a ruling leaves it fewer
+pieces than were paid, lower `paid` too. RECORDS TO CHECK then ends with lines like these:
+
+    Ticket 1 (A, row 2): Tk 20.00 was paid, but its paid pieces are now worth Tk 40.00.
+    Ticket 1 (A, row 2): it was paid to B.
+    Ticket 7 (A, row 5): this repeat shows a payment, so it may have been paid twice.
+
+The program neither pays a difference nor takes it back. Settle it by hand, and then clear that
+cell, `paid_tk` or `paid_to`. There are limits:
+
+- A deleted row leaves no trace, and nor does one that's corrected while those cells are blank.
+- Changing a rate lists the tickets that were paid at the old one.
+- A ticket with no rate gets neither of the first two lines.
+- A repeat is left out of the next payday's file with its cells, so settle it on this payday.
 
 ## The files
 

@@ -1,10 +1,15 @@
 // Oddities in the files that hold back no pay, but that a clerk should look into.
 import ./bundles { Bundle }
+import ./money
 import ./payday { Payday }
-import ./tickets { Work }
+import ./tickets { Ticket, Work }
 
 pub fn warnings(payday: Payday) -> List<Text> {
-  reused_numbers(payday) + final_counts(payday) + large_repairs(payday) + overpayments(payday)
+  reused_numbers(payday)
+    + final_counts(payday)
+    + large_repairs(payday)
+    + overpayments(payday)
+    + corrected_payments(payday)
 }
 
 fn reused_numbers(payday: Payday) -> List<Text> {
@@ -67,4 +72,41 @@ fn overpayments(payday: Payday) -> List<Text> {
   }
 
   found
+}
+
+// A correction moves a ticket's paid pieces but not its money, so the clerk settles these by hand.
+fn corrected_payments(payday: Payday) -> List<Text> {
+  var found = List<RowWarning>()
+  for line in payday.lines {
+    ticket = line.outcome.ticket
+    rate = line.rate else continue
+    if ticket.paid_tk is some(paid) {
+      worth = money.worth(ticket.paid_before, rate)
+      if paid != worth {
+        (was, now) = (money.exact_text(paid), money.exact_text(worth))
+        found.push(about(ticket, "Tk {was} was paid, but its paid pieces are now worth Tk {now}"))
+      }
+    }
+
+    if ticket.paid_to is some(payee) and payee != ticket.operator {
+      found.push(about(ticket, "it was paid to {payee}"))
+    }
+  }
+
+  for repeat in payday.repeats {
+    ticket = repeat.ticket
+    if ticket.paid_before > 0 or (ticket.paid_tk is some(paid) and paid > 0) {
+      found.push(about(ticket, "this repeat shows a payment, so it may have been paid twice"))
+    }
+  }
+
+  found.sort_by_int(warning => warning.row)
+  found.map(warning => warning.text)
+}
+
+data RowWarning { row: Int, text: Text }
+
+fn about(ticket: Ticket, problem: Str) -> RowWarning {
+  text = "Ticket {ticket.number} ({ticket.operator}, row {ticket.row}): {problem}."
+  RowWarning { row: ticket.row, text }
 }

@@ -131,6 +131,14 @@ test "a paid row that's corrected into a repeat" {
     == ["Ticket 7 (A, row 3): this repeat shows a payment, so it may have been paid twice."]
 }
 
+test "a difference is listed on each payday until the clerk clears its cell" {
+  (cells, listed) = each(("20,B", 2), (",B", 1), ("20,", 1), (",", 0))
+  typed = "ticket,operator,bundle,step,pieces,repair,paid,paid_tk,paid_to\n1,A,41,20,20,,20,{cells}"
+  payday = samples.owners_payday(typed)
+  expect warnings(payday).size == listed
+  expect warnings(samples.owners_payday(exports.carried_tickets(payday, typed))) == warnings(payday)
+}
+
 // The lines that have to be listed, if each row's paid_tk and paid_to are what really happened.
 fn model_payments(factory: Factory) -> List<Text> {
   entries = model.entries(factory)

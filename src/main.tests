@@ -32,6 +32,18 @@ test "bad input is refused, and nothing is printed" with scenarios {
   })
 }
 
+test "a negative paid_tk, and a paid above pieces, stop the run" with scenarios {
+  with_example(() => {
+    rows = "1,A,41,10,20,,20,-20,A\n1,A,41,10,8,,10,10.00,A\n"
+    write_file("day/tickets.csv", "{ticket_header.trim()},paid_tk,paid_to\n{rows}")
+    expect run_command("day") == refusal("""
+      piecework: tickets.csv, row 2: paid_tk is "-20", but has to be 0 or more taka, with up to 4 decimal places
+      piecework: tickets.csv, row 3: paid is more than pieces; lower paid, and leave paid_tk as it is
+
+      """)
+  })
+}
+
 test "an amount that can't be held is refused" with scenarios {
   with_example(() => {
     write_file(

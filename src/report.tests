@@ -220,3 +220,138 @@ test "a suggestion that would make a repeat says so, and doesn't promise to fill
   expect full(payday_of("101,P,40,10,40", "7,A,101,10,2,,\n7,A,101,10,20,,"))
     .contains("on ticket 7 (row 2), pieces 20 would make it a repeat of another row.")
 }
+
+test "a difference in money is listed, and neither paid nor taken back" {
+  typed = """
+    ticket,operator,bundle,step,pieces,repair,paid,paid_tk,paid_to
+    1,A,41,20,20,,20,20.00,B
+    2,B,41,10,20,,20,২০,b
+    3,B,68,10,1001,,1001,1001,B
+    4,B,55,10,20,,20,,
+    5,B,900,10,20,,20,7.00,A
+    """
+  expect full(samples.owners_payday(typed)) == """
+    EARNINGS
+    Operator  Sewn  Repaired  Pay Tk  Held pieces  Held Tk
+    A            0         0    0.00            0     0.00
+    B            0         0    0.00            0     0.00
+    Total        0         0    0.00            0     0.00
+
+    DISPUTED TICKETS
+    None.
+
+    WORK DONE BUT NEVER CLAIMED
+    None.
+
+    TICKETS ENTERED TWICE, COUNTED ONCE
+    None.
+
+    SHARED BUNDLES AND REPAIRS, PAID IN FULL
+    None.
+
+    RECORDS TO CHECK
+    Ticket 1 (A, row 2): Tk 20.00 was paid, but its paid pieces are now worth Tk 40.00.
+    Ticket 1 (A, row 2): it was paid to B.
+    Ticket 3 (B, row 4): Tk 1,001.00 was paid, but its paid pieces are now worth Tk 1,126.125.
+
+    """
+}
+
+test "a ruling releases the rival's pieces, and the overpayment stays listed" {
+  typed = """
+    ticket,operator,bundle,step,pieces,repair,paid,paid_tk,paid_to
+    1,A,41,10,8,,8,10.00,A
+    2,B,41,10,12,,8,8.00,B
+    """
+  expect full(samples.owners_payday(typed)) == """
+    EARNINGS
+    Operator  Sewn  Repaired  Pay Tk  Held pieces  Held Tk
+    A            0         0    0.00            0     0.00
+    B            4         0    4.00            0     0.00
+    Total        4         0    4.00            0     0.00
+
+    DISPUTED TICKETS
+    None.
+
+    WORK DONE BUT NEVER CLAIMED
+    None.
+
+    TICKETS ENTERED TWICE, COUNTED ONCE
+    None.
+
+    SHARED BUNDLES AND REPAIRS, PAID IN FULL
+    Bundle 41, step 10: A 8 + B 12 of 20 pieces
+
+    RECORDS TO CHECK
+    Ticket 1 (A, row 2): Tk 10.00 was paid, but its paid pieces are now worth Tk 8.00.
+
+    """
+}
+
+test "a report on numbers that differ only in leading zeros" {
+  typed = """
+    ticket,operator,bundle,step,pieces,repair,paid
+    007,A,41,10,10,,10
+    7,A,41,10,10,,
+    08,B,41,10,5,,5
+    8,B,55,10,6,,
+    """
+  expect full(samples.owners_payday(typed)) == """
+    EARNINGS
+    Operator  Sewn  Repaired  Pay Tk  Held pieces  Held Tk
+    A            0         0    0.00            0     0.00
+    B            6         0    6.00            0     0.00
+    Total        6         0    6.00            0     0.00
+
+    DISPUTED TICKETS
+    None.
+
+    WORK DONE BUT NEVER CLAIMED
+    None.
+
+    TICKETS ENTERED TWICE, COUNTED ONCE
+    Ticket 7 (A): row 3 repeats row 2.
+
+    SHARED BUNDLES AND REPAIRS, PAID IN FULL
+    None.
+
+    RECORDS TO CHECK
+    Ticket 08 has different details in rows 4, 5. Each was taken as a ticket.
+
+    """
+}
+
+test "paid repeats are listed among the other payments, by row" {
+  typed = """
+    ticket,operator,bundle,step,pieces,repair,paid,paid_tk,paid_to
+    7,A,41,10,10,,10,10.00,A
+    7,A,41,10,10,,10,20.00,B
+    9,A,55,10,20,,20,20.00,C
+    7,A,41,10,10,,0,4.00,A
+    """
+  expect full(samples.owners_payday(typed)) == """
+    EARNINGS
+    Operator  Sewn  Repaired  Pay Tk  Held pieces  Held Tk
+    A            0         0    0.00            0     0.00
+    Total        0         0    0.00            0     0.00
+
+    DISPUTED TICKETS
+    None.
+
+    WORK DONE BUT NEVER CLAIMED
+    None.
+
+    TICKETS ENTERED TWICE, COUNTED ONCE
+    Ticket 7 (A): row 3 repeats row 2.
+    Ticket 7 (A): row 5 repeats row 2.
+
+    SHARED BUNDLES AND REPAIRS, PAID IN FULL
+    None.
+
+    RECORDS TO CHECK
+    Ticket 7 (A, row 3): this repeat shows a payment, so it may have been paid twice.
+    Ticket 9 (A, row 4): it was paid to C.
+    Ticket 7 (A, row 5): this repeat shows a payment, so it may have been paid twice.
+
+    """
+}
