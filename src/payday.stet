@@ -1,9 +1,9 @@
 // Everything that's worked out from the files, which each kind of output then shows a part of.
-part proofs/payday
+part proofs/payday, proofs/payments
 
 import ./earnings { Line, outcomes_for }
 import ./input { Files }
-import ./pools { Outcome, Pool, holds_only_contested }
+import ./pools { Outcome, Pool, holds_only_contested, payable_to }
 import ./reconcile
 import ./records { Records }
 import ./repeats { Repeat, is_same_paper }
@@ -98,4 +98,34 @@ fn Payday.settle(take records: Records, take tickets: List<Ticket>) -> Payday {
   }
 
   Payday { records, pools, lines, repeats: entries.repeats }
+}
+
+// Whatever paid_tk and paid_to say, each operator has the same pieces paid and held for each work.
+pub proof fn payments_decide_no_pay(
+  records: Records,
+  a: List<Ticket>,
+  b: List<Ticket>,
+  work: Work,
+  operator: Text,
+) {
+  require a.map(ticket => without_payment(ticket)) == b.map(ticket => without_payment(ticket))
+
+  claim if Payday.settle(records, a) returns first
+      and Payday.settle(records, b) returns second
+      and records.allowance(work) returns _ {
+    paid_and_held(operator, outcomes_for(work, first.lines))
+      == paid_and_held(operator, outcomes_for(work, second.lines))
+  } by {
+    same_pay(a, b, Payday.settle(records, a), Payday.settle(records, b), work, operator)
+  }
+}
+
+spec fn without_payment(ticket: Ticket) -> Ticket {
+  Ticket { ..ticket, paid_tk: none, paid_to: none }
+}
+
+spec fn paid_and_held(operator: Text, outcomes: [Outcome]) -> (Int, Int) {
+  held =
+    outcomes.sum(outcome => if outcome.ticket.operator == operator { outcome.held() } else { 0 })
+  (payable_to(operator, outcomes), held)
 }

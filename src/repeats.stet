@@ -34,7 +34,7 @@ pub spec fn is_same_paper(a: Ticket, b: Ticket) -> Bool {
 }
 
 // Two rows are grouped together just if they're the same paper ticket.
-proof fn same_paper_is_equal(a: Ticket, b: Ticket) {
+pub proof fn same_paper_is_equal(a: Ticket, b: Ticket) {
   claim is_same_paper(a, b) == (paper(a) == paper(b))
 
   padding_is_trimmed(a.number.bytes, b.number.bytes)
