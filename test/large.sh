@@ -38,6 +38,12 @@ cp month/*.csv next/
 "$PROGRAM" month --csv tickets > next/tickets.csv
 "$PROGRAM" next > report
 grep -Eq '^Total +0 +0 +0.00 +40,000 ' report
+test "$(tail -n 1 report)" = None.
+
+# A new rate lists every ticket that was paid at the old one.
+sed 's/,0.5$/,0.6/' month/rates.csv > next/rates.csv
+"$PROGRAM" next > report
+test "$(grep -c 'Tk 10.00 was paid, but its paid pieces are now worth Tk 12.00.$' report)" = 998000
 
 # Every ticket claims the same step.
 awk 'BEGIN {
