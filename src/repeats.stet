@@ -36,19 +36,6 @@ pub spec fn is_same_paper(a: Ticket, b: Ticket) -> Bool {
 // Two rows are grouped together just if they're the same paper ticket.
 pub proof fn same_paper_is_equal(a: Ticket, b: Ticket) {
   claim is_same_paper(a, b) == (paper(a) == paper(b))
-
-  padding_is_trimmed(a.number.bytes, b.number.bytes)
-  padding_is_trimmed(b.number.bytes, a.number.bytes)
-}
-
-proof fn padding_is_trimmed(long: [u8], short: [u8]) {
-  claim if long.size >= short.size {
-    is_padded(long, short) == (long.trim_start_chars("0") == short.trim_start_chars("0"))
-  }
-
-  if is_padded(long, short) {
-    prove long.skip(0, "0") == long.size - short.size + short.skip(0, "0")
-  }
 }
 
 // Whether this is one of the rows, and no other row for its paper ticket shows more already paid.
