@@ -53,7 +53,8 @@ The rest are the program's own choices:
 - Invisible characters in a cell, such as joiners, are dropped, and a run of spaces is one space.
   The two ways to type আ are one letter, and so are those for ৎ. Names are printed in that spelling.
 - Rows with the same ticket number, operator, bundle, step, pieces and repair are one ticket, with
-  the largest `paid` among them. `--csv tickets` leaves out the repeats.
+  the largest `paid` among them. The first row that shows that is counted, and keeps its own
+  `paid_tk` and `paid_to`. `--csv tickets` leaves out the repeats.
 - Each row's number is printed with its own leading zeros. The line about one number with different
   details spells it as the first row that it lists.
 - Where one operator has several tickets in a dispute, the later rows are held first.

@@ -23,7 +23,7 @@ stays blank if there's no rate, and this payday's money is added to it unrounded
 
 The exit code is 0 if the output was printed, even with disputes, 2 for a mistake in the command or
 the files, 3 if the output couldn't be written, and 141 if a pipe's reader stopped early. A million
-tickets take about 6 seconds and 1.1 GB.
+tickets take up to about 6 seconds and 1.4 GB.
 
 ## Correcting a paid ticket
 
@@ -78,8 +78,9 @@ NOTES.md has the finer rules, and the questions that the spec leaves open.
 Proved, for any records and ticket rows once they've been read:
 
 - Rows with the same number, operator, bundle, step, pieces and repair are settled as one ticket,
-  with the most that any of them shows as paid, and the other rows are its repeats. Each of its
-  pieces was paid before, is paid now or is held. A row that differs is settled as another ticket.
+  however many zeros begin the number. It has the most pieces that any of them shows as paid, and
+  the other rows are its repeats. Each of its pieces was paid before, is paid now or is held. A row
+  that differs in one of those is settled as another ticket.
 - A step is never paid for more ordinary pieces than were cut, less the rejects recorded before it.
   That counts what the `paid` column shows. If that is already too many, nothing more is paid.
 - A reject at a step or after it, the final count, authorizations and tickets that give a repair's
@@ -92,6 +93,11 @@ Proved, for any records and ticket rows once they've been read:
 - A ticket is paid at the rate that the records give its step or repair, and never without one.
 - Each operator's earnings add up their own tickets and nobody else's, with the money exact to the
   nearest poisha. Each column of the total is the sum of the operators'.
+- Whatever `paid_tk` and `paid_to` say, each operator has the same pieces paid and held at each step
+  and repair.
+- The `paid_tk` that's worked out for a ticket's next payday is the old one plus exactly this
+  payday's money, whatever its other cells say. Once it has paid pieces, a blank one becomes their
+  worth if there's a rate, and a blank `paid_to` becomes its operator. Any other `paid_to` stays.
 - The unclaimed work that's found at a step is just what the final count, the rejects and the pieces
   paid at later steps show, on any payday. No step's is missed.
 
@@ -103,16 +109,17 @@ Only tested:
 - Reading the files, which includes looking up each style's rates, placing each reject, and telling
   which spellings are the same name.
 - All the printing: the report, the pay slip, the payroll and the next payday's tickets. So it's
-  only tested that the next `paid` column is right, and that a slip's rows add up to its sum.
+  only tested that the next `paid`, `paid_tk` and `paid_to` are written in the right cells, and that
+  a slip's rows add up to its sum.
 - Which suggestions are offered, that they do what they say, and that they leave pay alone.
 - The worth of unclaimed work, which evidence is named for it, and that it's listed just once.
 - Which of an operator's tickets is held first, which row a repeat is said to repeat, and the
-  records to check.
+  records to check, including the lines about corrected payments.
 
 The tests compare each output with a separate slow model, on generated factories that have several
-styles, repair rates and a `paid` column, and over two paydays. The records to check, apart
-from overpayments, and most refusals of bad files have fixed examples. Scripts run the built program
-on a million tickets, and with its output going to a full disk.
+styles, repair rates and earlier payments, and over two paydays with corrections between them. The
+lines about final counts and large repairs, and most refusals of bad files, have fixed examples.
+Scripts run the built program on a million tickets, and with its output going to a full disk.
 
 Checked at run time: an amount that's too large to hold exactly is refused, and the program can only
 read files in the folder that it's given.
