@@ -2,12 +2,9 @@
 
 ## Open questions about the spec
 
-- **Should a repeat that shows a payment stay in the next payday's file until it's settled?** Like
-  any repeat it's left out, so it's listed on one payday only, and its `paid_tk` goes with it. Its
-  `paid` doesn't count against its step either, since the row may be a mere copy. If 007 and 7 were
-  really both paid, the step's other operators are still paid in full, and the clerk settles it.
-- **Should a paid ticket be listed if it's corrected to a bundle that doesn't exist?** It isn't. It
-  has no rate, and looks just like a paid ticket of a finished bundle that was removed.
+- **Should a suggestion take a cancelled ticket into account?** It does in one way. If the corrected
+  ticket would be the cancelled one, the suggestion says that it would be a repeat, and not that it
+  would fill the step, since following it would pay nothing.
 
 ## Rules that must always hold
 
@@ -16,12 +13,17 @@
 3. A dispute holds back only my contested pieces, and the rest of my pay goes through.
 4. If we shared a bundle and our tickets fit it, each of us is paid in full.
 5. A repair is paid only as far as it was authorized, and takes nothing from whoever sewed the step.
-6. No ticket is lost or paid twice: each piece on it is either paid or shown as held.
+6. No ticket is lost or paid twice: each piece on it is either paid or shown as held, unless the
+   ticket is shown as cancelled.
 7. A suggested correction changes nobody's pay until a clerk makes it.
 8. My ticket is paid once, however many zeros begin its number.
-9. What `paid_tk` and `paid_to` say never changes anyone's pay or held pieces.
+9. On an unmarked row, `paid_tk` and `paid_to` change nobody's pay, and on any row they change
+   nobody's paid or held pieces.
 10. Every taka paid on my ticket is added exactly to its next `paid_tk`, and no correction to its
-    other cells changes what's recorded there.
+    other cells changes what's recorded there, until it's settled or cancelled through the payroll.
+11. Before rounding, my pay less what I still owe is exactly my earnings plus my balance, and no
+    correction is settled twice.
+12. A deduction never takes more than a quarter of what I earned on this payday.
 
 ## Other rules
 
@@ -40,6 +42,13 @@ The owner has settled these:
 - A repair ticket without its authorization's number is an ordinary claim until the clerk adds it.
 - An undisputed ticket gets no suggested bundle, even if it was mistyped onto an open step.
 - The payroll file is for a program, so it has no byte-order mark.
+- A repeat that shows a payment is listed on one payday only, and its `paid` doesn't count against
+  its step. The clerk enters money that was paid twice in debts.csv.
+- An unmarked paid ticket that's corrected to a bundle that doesn't exist isn't listed.
+- A cancelled ticket claims no pieces, and is no evidence of work. Its repeats are still repeats.
+- An account has a line for each ticket that changes its balance, and for the operator's own
+  cancelled tickets on every payday that they're in the file. Anyone with such a line or a debt
+  above 0 has an account, an earnings row, a payroll row and a slip.
 
 The rest are the program's own choices:
 
@@ -59,11 +68,14 @@ The rest are the program's own choices:
   details spells it as the first row that it lists.
 - Where one operator has several tickets in a dispute, the later rows are held first.
 - A repair for more pieces than reached its step is paid as authorized, and listed for checking.
-- Pieces that an earlier payday overpaid are listed, and never deducted. That includes a step that
-  was taken off its bundle, and a repair that was withdrawn or given to someone else. The new
-  operator is paid in full.
-- `paid_to` keeps the first name. If a partly paid ticket goes to another operator, who is paid the
-  rest, `paid_tk` then adds up what both of them got.
+- Pieces that an earlier payday overpaid are listed, and deducted only once the clerk marks their
+  ticket. That includes a step that was taken off its bundle, and a repair that was withdrawn or
+  given to someone else. The new operator is paid in full.
+- On a settled row, a `paid_tk` or `paid_to` whose value doesn't change stays as it was typed. If
+  the row has no paid pieces, both are blanked.
+- A debts.csv that's there needs its header, so an empty one stops the run. It's checked last.
+- `paid_to` keeps the first name until the ticket is settled. If a partly paid ticket goes to another
+  operator unmarked, and they're paid the rest, `paid_tk` then adds up what both of them got.
 - Work was evidently done if the final count, rejects at or after the step, or undisputed tickets
   for sewing a later step show it. A repair is never evidence, and one with no ticket isn't listed.
 - A mistyped number has one character wrong, extra or missing, or two neighbors swapped.
