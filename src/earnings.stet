@@ -1,4 +1,5 @@
 // Turns settled tickets into each operator's pay.
+import ./accounts { Account, Posting }
 import ./money { Pay, Rate, Taka }
 import ./pools { Outcome, Pool }
 import ./records { Records }
@@ -63,12 +64,19 @@ pub data Earnings {
   held: Int = 0,
   held_worth: Pay = 0,
   held_without_rate: Int = 0,  // These are among the held pieces, but add nothing to their worth.
+  account: Account? = none,    // Only an operator with postings has one.
 }
 
-// Adds up one operator's lines, and rounds only at the end.
-pub fn Earnings.of(lines: [Line]) -> Earnings {
-  // The pay is each payable piece at its rate, to the nearest poisha, whatever else is held.
-  claim if succeeds { -50 < result.pay.units * 100 - exact_units(lines) <= 50 }
+// Adds up one operator's lines and postings, and rounds only at the end.
+pub fn Earnings.of(lines: [Line], postings: [Posting]) -> Earnings {
+  // The pay is each payable piece at its rate, whatever else is held, and any adjustment, to the
+  // nearest poisha.
+  claim if succeeds {
+    -50
+      < result.pay.units * 100 - exact_units(lines) - (result.account?.adjustment.units else 0)
+      <= 50
+  }
+
   claim if succeeds {
     -50 < result.held_worth.units * 100 - held_units(lines) <= 50
   }
@@ -104,7 +112,14 @@ pub fn Earnings.of(lines: [Line]) -> Earnings {
     }
   }
 
-  Earnings { ..earnings, pay: money.to_pay(earned), held_worth: money.to_pay(held_worth) }
+  var pay = earned
+  if not postings.is_empty() {
+    account = Account.of(earned, postings)
+    pay = money.add(earned, account.adjustment)
+    earnings.account = account
+  }
+
+  Earnings { ..earnings, pay: money.to_pay(pay), held_worth: money.to_pay(held_worth) }
 }
 
 // What these lines are paid on this payday, before rounding.
@@ -121,8 +136,8 @@ spec fn held_units(lines: [Line]) -> Int {
 }
 
 // Returns each operator's earnings, in the order of their card numbers or names.
-pub fn by_operator(lines: [Line]) -> List<(Text, Earnings)> {
-  // Everyone with a ticket has one row, which adds up their own lines and nobody else's.
+pub fn by_operator(lines: [Line], postings: [Posting]) -> List<(Text, Earnings)> {
+  // Everyone with a ticket or a posting has one row, which adds up their own and nobody else's.
   claim if succeeds {
     every line in lines {
       result.count(row => row.0 == line.outcome.ticket.operator) == 1
@@ -130,17 +145,28 @@ pub fn by_operator(lines: [Line]) -> List<(Text, Earnings)> {
   }
 
   claim if succeeds {
+    every posting in postings { result.count(row => row.0 == posting.operator) == 1 }
+  }
+
+  claim if succeeds {
     every row in result {
-      row.1 == Earnings.of(lines.filter(line => line.outcome.ticket.operator == row.0))
+      row.1 == Earnings.of(
+        lines.filter(line => line.outcome.ticket.operator == row.0),
+        postings.filter(posting => posting.operator == row.0),
+      )
     }
   }
 
-  groups = lines.group_by(line => line.outcome.ticket.operator)
+  var groups = lines.group_by(line => line.outcome.ticket.operator)
+  var posted = postings.group_by(posting => posting.operator)
+  for operator, _ in posted { _ = groups.get_or_insert(operator, []) }
+  for operator, _ in groups { _ = posted.get_or_insert(operator, []) }
+
   operators = groups.keys().sorted_by(operator => listing_order(operator))
   prove is_permutation(operators, groups.keys())
   prove every operator, _ in groups { groups.keys().count(each => each == operator) == 1 }
   prove every operator, _ in groups { operators.count(each => each == operator) == 1 }
-  operators.map(operator => (operator, Earnings.of(groups[operator])))
+  operators.map(operator => (operator, Earnings.of(groups[operator], posted[operator])))
 }
 
 // Puts OP9 before OP10, and names in alphabetical order.

@@ -10,7 +10,7 @@ import ./tickets { Ticket }
 pub fn pay_sheet(payday: Payday) -> Text {
   var out = csv.Writer.for_people(',', line_ending: :lf)
   out.write_row(["operator", "sewn", "repaired", "pay", "held"])
-  for (operator, each) in earnings.by_operator(payday.lines) {
+  for (operator, each) in payday.payroll() {
     out.write_row([operator, "{each.sewn}", "{each.repaired}", "{each.pay}", "{each.held}"])
   }
 

@@ -14,6 +14,7 @@ pub const rates: Map<(Text, Text), Int> = Map.of_pairs([
 ])
 
 pub const operators: List<Text> = ["A", "B", "C"]
+pub const people: List<Text> = ["A", "B", "C", "D"]              // The last has no tickets.
 pub const bundle_numbers: List<Text> = ["12", "13", "31", "32"]  // The last is never cut.
 pub const step_codes: List<Text> = ["10", "20", "21"]
 pub const repair_numbers: List<Text> = ["R1", "R2", "R3"]  // The last is never authorized.
@@ -49,7 +50,12 @@ pub data Paper {
 
 pub fn Paper.spelling(self) -> Text { "{"0".repeat(@zeros)}{@number}" }
 
-pub data Factory { cuts: List<Cut>, permits: List<Permit>, papers: List<Paper> }
+pub data Factory {
+  cuts: List<Cut>,
+  permits: List<Permit>,
+  papers: List<Paper>,
+  debts: List<(Text, Int)> = [],
+}
 
 // A test takes one of these. If it fails, the number of tickets shrinks.
 pub data Draw { seed: u32, tickets: Int } where 0 <= tickets <= 16
@@ -78,6 +84,11 @@ pub fn Draw.factory(self) -> Factory {
     ]
     paper.paid_tk = pick(edit rng, amounts)
     if rng.chance(0.4) { paper.paid_to = pick(edit rng, operators) }
+  }
+
+  while rng.chance(0.5) {
+    amounts = [0, rng.below(200), rng.below(30_000), rng.below(20_000_000)]
+    factory.debts.push((pick(edit rng, people), pick(edit rng, amounts)))
   }
 
   factory
@@ -220,5 +231,6 @@ pub fn Factory.files(self) -> Files {
       "ticket,operator,bundle,step,pieces,repair,paid,paid_tk,paid_to",
       @papers.map(each => each.typed()),
     ),
+    debts: sheet("operator,owed", @debts.map(((name, owed)) => "{name},{amount_cell(owed)}")),
   }
 }

@@ -1,5 +1,6 @@
-// Turns the five CSV files into records and tickets.
+// Turns the CSV files into records, tickets and debts.
 import unicode
+import ./accounts { Debt }
 import ./bundles { Bundle }
 import ./money { Rate }
 import ./records { Records, Repair }
@@ -7,7 +8,14 @@ import ./sheets { BadRow, Row, each_row }
 import ./tickets { Pieces, Ticket }
 
 // The text of each file.
-pub data Files { rates: Text, bundles: Text, rejects: Text, repairs: Text, tickets: Text }
+pub data Files {
+  rates: Text,
+  bundles: Text,
+  rejects: Text,
+  repairs: Text,
+  tickets: Text,
+  debts: Text? = none,
+}
 
 // The rate for each style and step.
 type Rates = Map<(Text, Text), Rate>
@@ -27,6 +35,16 @@ pub fn read_tickets(text: Str) -> List<Ticket> {
   var tickets = List<Ticket>()
   each_row(:tickets, text, row => tickets.push(read_ticket(row)))
   tickets
+}
+
+pub fn read_debts(file: Text?) -> List<Debt> {
+  text = file else return []
+  var debts = List<Debt>()
+  each_row(:debts, text, row => {
+    debts.push(Debt { operator: row.id("operator"), owed: row.rate("owed") })
+  })
+
+  debts
 }
 
 fn add_rate(edit rates: Rates, row: Row) {

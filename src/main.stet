@@ -12,7 +12,7 @@ import ./sheets { Sheet }
 import ./slips
 
 // Reconciles piecework tickets with bundles. FOLDER has rates.csv, bundles.csv, rejects.csv,
-// repairs.csv and tickets.csv.
+// repairs.csv and tickets.csv, and may have debts.csv.
 data Options {
   folder: cli.File,
   csv: Export?,     // print the payroll, or the next payday's tickets.csv, in place of the report
@@ -32,6 +32,10 @@ const output_lost: u8 = 3
 
 fn read_sheet(folder: Path, sheet: Sheet) -> Text { io.read_text("{folder}/{sheet.file_name()}") }
 
+fn read_optional_sheet(folder: Path, sheet: Sheet) -> Text? {
+  read_sheet(folder, sheet) catch io.Error { reason: :missing, .. } { return none }
+}
+
 fn read_files(folder: Path) -> Files {
   Files {
     rates: read_sheet(folder, :rates),
@@ -39,6 +43,7 @@ fn read_files(folder: Path) -> Files {
     rejects: read_sheet(folder, :rejects),
     repairs: read_sheet(folder, :repairs),
     tickets: read_sheet(folder, :tickets),
+    debts: read_optional_sheet(folder, :debts),
   }
 }
 
@@ -47,7 +52,7 @@ fn output_for(options: Options) -> Text {
   payday = Payday.of(files)
   if options.operator is some(typed) {
     operator = sheets.standard_spelling(typed)
-    return slips.slip(payday.lines, operator) else fail UnknownOperator { operator }
+    return slips.slip(payday, operator) else fail UnknownOperator { operator }
   }
 
   match options.csv {

@@ -105,3 +105,38 @@ test "a reader that stops early ends the program quietly, as with `| head`" with
     expect command.stderr().is_empty()
   })
 }
+
+test "a debt is deducted, and a debtor with no tickets has a row and a slip" with scenarios {
+  with_example(() => {
+    write_file("day/debts.csv", "operator,owed\nRahima,1\nSumi,1200\nrahima,২\nTania,0\n")
+    expect run_command("day --csv pay").stdout.lines()[3..]
+      == ["RAHIMA,74,0,59.90,20", "SHIRIN,61,3,42.60,0", "SUMI,0,0,0.00,0"]
+    expect run_command("day --operator Sumi").stdout == """
+      PAY SLIP FOR SUMI
+      Ticket  Bundle  Step  Repair  Paid now  Held  Rate Tk  Pay Tk
+      SUMI: earned Tk 0.00, owed Tk 1,200.00, adjusted by Tk +0.00, still owes Tk 1,200.00.
+      To pay, to the nearest poisha: Tk 0.00
+
+      """
+    expect run_command("day --operator Tania")
+      == refusal("piecework: operator TANIA has no tickets\n")
+  })
+}
+
+test "a debts.csv that can't be read is never taken for no debts" with scenarios {
+  with_example(() => {
+    write_file("day/debts.csv", "operator,owed\n,1\nA,\nA,-1\n")
+    expect run_command("day") == refusal("""
+      piecework: debts.csv, row 2: operator is blank
+      piecework: debts.csv, row 3: owed is blank
+      piecework: debts.csv, row 4: owed is "-1", but has to be 0 or more taka, with up to 4 decimal places
+
+      """)
+
+    too_much = "operator,owed\nA,900000000000000\nA,900000000000000"
+    for contents in [concat([""]), concat(["operator,owes"]), [0xff], concat([too_much])] {
+      write_file("day/debts.csv", contents)
+      expect run_command("day") is CommandResult { exit_code: 2, stdout: "", .. }
+    }
+  })
+}

@@ -2,7 +2,7 @@
 // paydays with it, from the files to the pay sheet.
 import ./corrections { Field }
 import ./exports
-import ./factory { Cut, Draw, Factory, Job, Paper, amount_cell, operators, rates }
+import ./factory { Cut, Draw, Factory, Job, Paper, amount_cell, people, rates }
 import ./input { Files }
 import ./payday { Payday }
 import ./report
@@ -87,12 +87,41 @@ pub fn Entry.carried(self) -> Paper {
   next
 }
 
-// Each operator who has a ticket, with their tickets.
-pub fn by_operator(factory: Factory) -> List<(Text, List<Entry>)> {
+pub data Person { name: Text, own: List<Entry>, owed: Int }
+
+// Everyone who has a ticket or an account.
+pub fn by_operator(factory: Factory) -> List<Person> {
   all = entries(factory)
-  operators
-    .map(operator => (operator, all.filter(entry => entry.paper.job.operator == operator)))
-    .filter(((_, own)) => not own.is_empty())
+  people
+    .map(name => Person {
+      name,
+      own: all.filter(entry => entry.paper.job.operator == name),
+      owed: factory.debts.sum(((debtor, owed)) => if debtor == name { owed } else { 0 }),
+    })
+    .filter(person => not person.own.is_empty() or person.has_account())
+}
+
+fn Person.has_account(self) -> Bool { @owed > 0 }
+
+pub fn Person.earned(self) -> Int { @own.sum(entry => entry.paid_now * (entry.rate else 0)) }
+
+fn Person.balance(self) -> Int { -@owed }
+
+pub fn Person.adjustment(self) -> Int {
+  if @balance() >= 0 { return @balance() }
+  quarter = @earned() / 4
+  -min(-@balance(), quarter - quarter % 100)
+}
+
+pub fn Person.still_owed(self) -> Int { @adjustment() - @balance() }
+
+pub fn Person.pay(self) -> Int { poisha(@earned() + @adjustment()) }
+
+// The lines that are printed, without their indents.
+pub fn Person.account(self) -> List<Text> {
+  if not @has_account() { return [] }
+  start = "{@name}: earned Tk {exact(@earned())}, owed Tk {exact(@owed)}"
+  ["{start}, adjusted by Tk {signed(@adjustment())}, still owes Tk {exact(@still_owed())}."]
 }
 
 // The tickets for each piece of work, in the order of their first rows.
@@ -116,8 +145,8 @@ pub fn taka(amount: Int) -> Text { "{amount / 100}.{(amount % 100).zero_pad(2)}"
 
 pub fn exact(units: Int) -> Text { amount_cell(units).with_commas() }
 
-pub fn pay_of(own: [Entry]) -> Int {
-  poisha(own.sum(entry => entry.paid_now * (entry.rate else 0)))
+fn signed(units: Int) -> Text {
+  if units < 0 { "-{exact(-units)}" } else { "+{exact(units)}" }
 }
 
 pub fn sewn_of(own: [Entry]) -> Int {
@@ -186,9 +215,9 @@ pub fn openings(factory: Factory) -> List<Opening> {
 pub fn squeezed(text: Str) -> List<Text> { text.lines().map(line => line.words().list().join(" ")) }
 
 fn model_pay_rows(factory: Factory) -> List<Text> {
-  by_operator(factory).map(((operator, own)) => {
-    held = own.sum(entry => entry.held)
-    "{operator},{sewn_of(own)},{repaired_of(own)},{taka(pay_of(own))},{held}"
+  by_operator(factory).map(person => {
+    held = person.own.sum(entry => entry.held)
+    "{person.name},{sewn_of(person.own)},{repaired_of(person.own)},{taka(person.pay())},{held}"
   })
 }
 
@@ -317,8 +346,15 @@ test "a damaged file is refused or reported, and never crashes" (
   typed: Char?,
 ) {
   given = draw.factory().files()
-  var texts: List<Text> = [given.rates, given.bundles, given.rejects, given.repairs, given.tickets]
-  edit text = texts[which.floor_mod(5)]
+  var texts: List<Text> = [
+    given.rates,
+    given.bundles,
+    given.rejects,
+    given.repairs,
+    given.tickets,
+    given.debts else "",
+  ]
+  edit text = texts[which.floor_mod(6)]
   at = Int(position) % text.size
   text = if typed is some(char) { "{text[..at]}{char}{text[at + 1..]}" } else { Text(text[..at]) }
 
@@ -328,6 +364,7 @@ test "a damaged file is refused or reported, and never crashes" (
     rejects: texts[2],
     repairs: texts[3],
     tickets: texts[4],
+    debts: texts[5],
   }
 
   payday = Payday.of(damaged) catch _ { return }

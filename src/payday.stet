@@ -1,7 +1,8 @@
 // Everything that's worked out from the files, which each kind of output then shows a part of.
 part proofs/payday, proofs/payments
 
-import ./earnings { Line, outcomes_for }
+import ./accounts { Debt, Posting }
+import ./earnings { Earnings, Line, outcomes_for }
 import ./input { Files }
 import ./pools { Outcome, Pool, holds_only_contested, payable_to }
 import ./reconcile
@@ -14,14 +15,21 @@ pub data Payday {
   pools: Map<Work, Pool>,
   lines: List<Line>,
   repeats: List<Repeat>,
+  postings: List<Posting>,
 }
 
 pub fn Payday.of(files: Files) -> Payday {
-  Payday.settle(input.read_records(files), input.read_tickets(files.tickets))
+  Payday.settle(
+    input.read_records(files),
+    input.read_tickets(files.tickets),
+    input.read_debts(files.debts),
+  )
 }
 
+pub fn Payday.payroll(self) -> List<(Text, Earnings)> { earnings.by_operator(@lines, @postings) }
+
 // These claims join up the stages, from the rows as they were read to the lines that are paid.
-fn Payday.settle(take records: Records, take tickets: List<Ticket>) -> Payday {
+fn Payday.settle(take records: Records, take tickets: List<Ticket>, debts: [Debt]) -> Payday {
   claim identical(result.records, old records)
 
   // Each paper ticket has just one line, which shows the most that was paid on it.
@@ -97,7 +105,13 @@ fn Payday.settle(take records: Records, take tickets: List<Ticket>) -> Payday {
     prove pools[work].outcomes.has(line.outcome)
   }
 
-  Payday { records, pools, lines, repeats: entries.repeats }
+  Payday {
+    records,
+    pools,
+    lines,
+    repeats: entries.repeats,
+    postings: accounts.debt_postings(debts),
+  }
 }
 
 // Whatever paid_tk and paid_to say, each operator has the same pieces paid and held for each work.
@@ -105,18 +119,26 @@ pub proof fn payments_decide_no_pay(
   records: Records,
   a: List<Ticket>,
   b: List<Ticket>,
+  debts: List<Debt>,
   work: Work,
   operator: Text,
 ) {
   require a.map(ticket => without_payment(ticket)) == b.map(ticket => without_payment(ticket))
 
-  claim if Payday.settle(records, a) returns first
-      and Payday.settle(records, b) returns second
+  claim if Payday.settle(records, a, debts) returns first
+      and Payday.settle(records, b, debts) returns second
       and records.allowance(work) returns _ {
     paid_and_held(operator, outcomes_for(work, first.lines))
       == paid_and_held(operator, outcomes_for(work, second.lines))
   } by {
-    same_pay(a, b, Payday.settle(records, a), Payday.settle(records, b), work, operator)
+    same_pay(
+      a,
+      b,
+      Payday.settle(records, a, debts),
+      Payday.settle(records, b, debts),
+      work,
+      operator,
+    )
   }
 }
 

@@ -15,7 +15,7 @@ pub fn full(payday: Payday) -> Text {
   suggestions = corrections.suggest(payday, gaps)
   short_counts = suggestions.for_gaps.map(each => suggestion_line("Suggestion", each)).join("")
   [
-    section("EARNINGS", earnings_table(earnings.by_operator(payday.lines))),
+    earnings_and_accounts(payday.payroll()),
     section("DISPUTED TICKETS", disputes(payday, suggestions).join("\n")),
     section("WORK DONE BUT NEVER CLAIMED", unclaimed_table(gaps) + short_counts),
     section("TICKETS ENTERED TWICE, COUNTED ONCE", repeated_tickets(payday)),
@@ -26,6 +26,13 @@ pub fn full(payday: Payday) -> Text {
 
 fn section(title: Str, body: Str) -> Text {
   "{title}\n{if body.is_empty() { "None.\n" } else { body }}"
+}
+
+// Unlike the other sections, ACCOUNTS is left out if it's empty.
+fn earnings_and_accounts(all: [(Text, Earnings)]) -> Text {
+  text = section("EARNINGS", earnings_table(all))
+  accounts = all.filter_map(((operator, each)) => each.account?.describe(operator)).join("")
+  if accounts.is_empty() { text } else { "{text}\n{section("ACCOUNTS", accounts)}" }
 }
 
 fn earnings_table(all: [(Text, Earnings)]) -> Text {

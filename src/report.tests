@@ -1,5 +1,5 @@
 import ./factory { Draw, Factory, Job }
-import ./model { Entry }
+import ./model { Entry, Person }
 import ./samples { payday_of }
 
 fn disputes_of(payday: Payday) -> List<Text> { disputes(payday, corrections.suggest(payday, [])) }
@@ -44,20 +44,19 @@ test "a count that may be too small is shown with the unclaimed work" {
 // The lines under one of the report's titles, with one space between cells and no blank lines.
 fn printed_under(title: Str, factory: Factory) -> List<Text> {
   lines = model.squeezed(full(Payday.of(factory.files())))
-  below = lines[(lines.find(title) else panic("every section is always printed")) + 1..]
-  end = below.find_where(
-    line => line.size > 10 and not line.bytes.any(c => c is 'a'..='z' | '0'..='9')
-  )
+  below = lines[(lines.find(title) else panic("the section is printed")) + 1..]
+  end = below.find_where(line => line != "" and not line.bytes.any(c => c is 'a'..='z' | '0'..='9'))
   below[..end else below.size].filter(line => line != "" and line != "None.")
 }
 
 fn amount(poisha: Int) -> Text { model.taka(poisha).with_commas() }
 
 // A row of earnings for these operators. Each one's money is rounded before it's added.
-fn model_earnings(label: Str, people: [List<Entry>]) -> Text {
-  all = people.flat_map(own => own)
-  pay = people.sum(own => model.pay_of(own))
-  held_worth = people.sum(own => model.poisha(own.sum(entry => entry.held * (entry.rate else 0))))
+fn model_earnings(label: Str, people: [Person]) -> Text {
+  all = people.flat_map(person => person.own)
+  pay = people.sum(person => person.pay())
+  held_worth =
+    people.sum(person => model.poisha(person.own.sum(entry => entry.held * (entry.rate else 0))))
   mark = if all.any(entry => entry.held > 0 and entry.rate is none) { "+" } else { "" }
   held = "{all.sum(entry => entry.held)} {amount(held_worth)}{mark}"
   "{label} {model.sewn_of(all)} {model.repaired_of(all)} {amount(pay)} {held}"
@@ -67,13 +66,23 @@ fn model_earnings(label: Str, people: [List<Entry>]) -> Text {
 test "the earnings and their total match the model" (draw: Draw) {
   factory = draw.factory()
   people = model.by_operator(factory)
-  total = model_earnings("Total", people.map(((_, own)) => own))
-  var expected = people.map(((operator, own)) => model_earnings(operator, [own])) + [total]
+  total = model_earnings("Total", people)
+  var expected = people.map(person => model_earnings(person.name, [person])) + [total]
   if total.ends_with("+") {
     expected.push("+ Some held pieces match no record, so they have no rate yet.")
   }
 
   expect printed_under("EARNINGS", factory)[1..] == expected
+}
+
+test "the accounts match the model, and are left out if there are none" (draw: Draw) {
+  factory = draw.factory()
+  expected = model.by_operator(factory).flat_map(person => person.account())
+  if expected.is_empty() {
+    expect not full(Payday.of(factory.files())).contains("ACCOUNTS")
+  } else {
+    expect printed_under("ACCOUNTS", factory) == expected
+  }
 }
 
 fn claimed_by(group: [Entry]) -> Int { group.sum(entry => entry.paper.pieces) }

@@ -12,6 +12,7 @@ pub table Sheet | columns: Str                                     | optional_co
   rejects       | "bundle after pieces"                            | ""
   repairs       | "repair operator bundle step pieces rate"        | ""
   tickets       | "ticket operator bundle step pieces repair paid" | "paid_tk paid_to"
+  debts         | "operator owed"                                  | ""
 }
 
 pub fn Sheet.file_name(self) -> Text { "{@name}.csv" }

@@ -2,11 +2,13 @@
 import unicode
 import ./earnings { Earnings, Line }
 import ./money
+import ./payday { Payday }
 
-// Returns none if the operator has no tickets.
-pub fn slip(lines: [Line], operator: Str) -> Text? {
-  own = lines.filter(line => line.outcome.ticket.operator == operator)
-  if own.is_empty() { return none }
+// Returns none if the operator has no tickets and no account.
+pub fn slip(payday: Payday, operator: Str) -> Text? {
+  own = payday.lines.filter(line => line.outcome.ticket.operator == operator)
+  postings = payday.postings.filter(posting => posting.operator == operator)
+  if own.is_empty() and postings.is_empty() { return none }
 
   var rows: List<List<Text>> = [
     ["Ticket", "Bundle", "Step", "Repair", "Paid now", "Held", "Rate Tk", "Pay Tk"],
@@ -17,8 +19,10 @@ pub fn slip(lines: [Line], operator: Str) -> Text? {
 
   table_text =
     unicode.format_table(rows, [:left, :left, :left, :left, :right, :right, :right, :right])
-  pay = Earnings.of(own).pay.text().with_commas()
-  "PAY SLIP FOR {operator}\n{table_text}To pay, to the nearest poisha: Tk {pay}\n"
+  sums = Earnings.of(own, postings)
+  account = sums.account?.describe(operator) else ""
+  pay = sums.pay.text().with_commas()
+  "PAY SLIP FOR {operator}\n{table_text}{account}To pay, to the nearest poisha: Tk {pay}\n"
 }
 
 fn slip_row(line: Line) -> List<Text> {

@@ -1,6 +1,5 @@
 import ./factory { Draw }
 import ./model { Entry, exact }
-import ./payday { Payday }
 import ./samples { payday_of }
 
 test "a slip has each ticket that wasn't already paid" {
@@ -13,8 +12,8 @@ test "a slip has each ticket that wasn't already paid" {
     6,A,999,10,5,,
     """
   payday = payday_of("101,P,20,10 20 30,", tickets, repairs: "R1,A,101,10,2,2.5")
-  expect slip(payday.lines, "C") is none
-  expect slip(payday.lines, "A") == """
+  expect slip(payday, "C") is none
+  expect slip(payday, "A") == """
     PAY SLIP FOR A
     Ticket  Bundle  Step  Repair  Paid now  Held  Rate Tk  Pay Tk
     2       101     20                  10     2     2.00   20.00
@@ -28,7 +27,7 @@ test "a slip has each ticket that wasn't already paid" {
 
 test "a slip has the tickets that an earlier payday paid in part" {
   payday = payday_of("101,P,20,10 20,", "1,A,101,20,12,,10\n2,A,101,10,22,,20")
-  expect slip(payday.lines, "A") == """
+  expect slip(payday, "A") == """
     PAY SLIP FOR A
     Ticket  Bundle  Step  Repair  Paid now  Held  Rate Tk  Pay Tk
     1       101     20                   2     0     2.00    4.00
@@ -47,27 +46,29 @@ fn model_row(entry: Entry) -> Text {
 
 test "each slip matches the model" (draw: Draw) {
   factory = draw.factory()
-  lines = Payday.of(factory.files()).lines
-  for (operator, own) in model.by_operator(factory) {
-    printed = model.squeezed(slip(lines, operator) else "")
-    expect printed[0] == "PAY SLIP FOR {operator}"
+  payday = Payday.of(factory.files())
+  for person in model.by_operator(factory) {
+    printed = model.squeezed(slip(payday, person.name) else "")
+    expect printed[0] == "PAY SLIP FOR {person.name}"
     expect printed[2..]
-      == own.filter(entry => entry.paid_now + entry.held > 0).map(entry => model_row(entry))
-        + ["To pay, to the nearest poisha: Tk {model.taka(model.pay_of(own)).with_commas()}"]
+      == person.own.filter(entry => entry.paid_now + entry.held > 0).map(entry => model_row(entry))
+        + person.account()
+        + ["To pay, to the nearest poisha: Tk {model.taka(person.pay()).with_commas()}"]
   }
 }
 
-// The amount that ends a line. A row with no rate ends in a count, and pays nothing.
+// The amount that ends a line, or an account's adjustment. A row with no rate ends in a count, and
+// pays nothing.
 fn last_amount(line: Str) -> Int {
-  last = line.words().last() else ""
+  last = line.cut_text(", still owes").0.words().last() else ""
   if not last.has('.') { return 0 }
-  (money.Taka.read(last.replace(",", "")) else panic("this is an amount")).units
+  (money.Taka.read(last.replace(",", "").trim_prefix("+")) else panic("this is an amount")).units
 }
 
 test "an operator who adds up their slip gets the sum under it" (draw: Draw) {
-  lines = Payday.of(draw.factory().files()).lines
-  for operator in factory.operators {
-    printed = slip(lines, operator) else continue
+  payday = Payday.of(draw.factory().files())
+  for operator in factory.people {
+    printed = slip(payday, operator) else continue
     amounts = printed.lines().map(line => last_amount(line))
     sum = amounts[amounts.size - 1]
     expect -50 < sum - amounts[..amounts.size - 1].sum() <= 50
