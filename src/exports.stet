@@ -17,6 +17,20 @@ pub fn pay_sheet(payday: Payday) -> Text {
   out.take_text()
 }
 
+// The debts file for the next payday. Its names have to read back, so they aren't guarded against
+// formulas as the payroll's are.
+pub fn carried_debts(payday: Payday) -> Text {
+  var out = csv.Writer.for_programs(',', line_ending: :lf)
+  out.write_row(["operator", "owed"])
+  for (operator, each) in payday.payroll() {
+    if each.account is some(account) and account.still_owed > 0 {
+      out.write_row([operator, money.exact_cell(account.still_owed)])
+    }
+  }
+
+  out.take_text()
+}
+
 // A ticket as the next payday should find it.
 fn carry(line: Line) -> Ticket {
   spec before = line.outcome.ticket

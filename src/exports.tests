@@ -1,5 +1,5 @@
 import random
-import ./factory { Draw, Paper }
+import ./factory { Draw, Paper, amount_cell }
 import ./input { Files }
 import ./model
 import ./samples { payday_of }
@@ -110,4 +110,28 @@ test "paid_to reads back as the operator, whatever the name" (name: Text) {
   typed = "{old_header}\n1,\"{name.replace("\"", "\"\"")}\",41,10,5,,"
   given = input.read_tickets(typed) catch _ { return }
   expect input.read_tickets(carried_from(typed))[0].paid_to == given[0].operator
+}
+
+test "the next debts match the model" (draw: Draw) {
+  factory = draw.factory()
+  rows = model.by_operator(factory)
+    .filter(person => person.still_owed() > 0)
+    .map(person => "{person.name},{amount_cell(person.still_owed())}\n")
+  expect carried_debts(Payday.of(factory.files())) == "operator,owed\n{rows.join("")}"
+}
+
+fn debts_from(rows: Str) -> Text {
+  carried_debts(Payday.of(Files { ..samples.files_of("", ""), debts: "operator,owed\n{rows}" }))
+}
+
+test "debts are listed like earnings, with exact amounts and unguarded names" {
+  expect debts_from("op10,1200\nop9,0.0001\n=A1,1\n'=A1,2\n\"B, \"\"C\"\"\",0.125\nZ,0")
+    == "operator,owed\n'=A1,2.00\n=A1,1.00\n\"B, \"\"C\"\"\",0.125\nOP9,0.0001\nOP10,1200.00\n"
+}
+
+// Otherwise the debt would never be deducted from that operator's pay.
+test "a debtor's name reads back, whatever it is" (name: Text) {
+  row = "\"{name.replace("\"", "\"\"")}\",1"
+  given = input.read_debts("operator,owed\n{row}") catch _ { return }
+  expect input.read_debts(debts_from(row)) == given
 }

@@ -1,4 +1,4 @@
-// piecework FOLDER [--csv pay|tickets | --operator ID]
+// piecework FOLDER [--csv pay|tickets|debts | --operator ID]
 //
 // Reads a payday's files from the folder, and prints the reconciliation. It changes no file.
 import cli
@@ -15,11 +15,11 @@ import ./slips
 // repairs.csv and tickets.csv, and may have debts.csv.
 data Options {
   folder: cli.File,
-  csv: Export?,     // print the payroll, or the next payday's tickets.csv, in place of the report
+  csv: Export?,     // print the payroll, or the next tickets.csv or debts.csv, and no report
   operator: Text?,  // print one operator's pay slip in place of the report
 } where csv is none or operator is none, "give only one of --csv and --operator"
 
-type Export = pay | tickets
+type Export = pay | tickets | debts
 
 Options is cli.Cli {
   folder as "FOLDER", csv as "--csv", operator as "--operator ID"
@@ -59,6 +59,7 @@ fn output_for(options: Options) -> Text {
     none => report.full(payday)
     some(:pay) => exports.pay_sheet(payday)
     some(:tickets) => exports.carried_tickets(payday, files.tickets)
+    some(:debts) => exports.carried_debts(payday)
   }
 }
 

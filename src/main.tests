@@ -140,3 +140,9 @@ test "a debts.csv that can't be read is never taken for no debts" with scenarios
     }
   })
 }
+
+test "the next debts have just a header if nobody owes" with scenarios {
+  with_example(() => {
+    expect run_command("day --csv debts") == CommandResult { stdout: "operator,owed\n" }
+  })
+}
