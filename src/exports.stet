@@ -3,7 +3,7 @@ import csv
 import ./earnings { Line }
 import ./money
 import ./payday { Payday }
-import ./sheets { Sheet }
+import ./sheets
 import ./tickets { Ticket }
 
 // A row for each operator, for the payroll.
@@ -70,7 +70,7 @@ fn carry(line: Line) -> Ticket {
 // The tickets file for the next payday to add to. `typed` is the text that this payday was read
 // from. What it shows as paid is brought up to date, its repeats go, and the rest stays as it was.
 pub fn carried_tickets(payday: Payday, typed: Str) -> Text {
-  update_tickets(payday, with_optional_columns(payday.lines, typed)) catch e {
+  update_tickets(payday, with_payment_columns(payday.lines, typed)) catch e {
     match e {
       money.TooMuchMoney(too_much) => fail too_much
       else => panic("the tickets were already read: {e}")
@@ -78,11 +78,12 @@ pub fn carried_tickets(payday: Payday, typed: Str) -> Text {
   }
 }
 
-// Adds the missing columns after the last, with blank cells in the rows of these lines.
-fn with_optional_columns(lines: [Line], typed: Str) -> Text {
+// Adds a missing paid_tk or paid_to after the last column, with blank cells in the rows of these
+// lines.
+fn with_payment_columns(lines: [Line], typed: Str) -> Text {
   var reader = csv.reader(typed, ',')
   names = sheets.read_header(edit reader)
-  missing = Sheet.tickets.optional_columns.words().filter(name => not names.has(name))
+  missing = ["paid_tk", "paid_to"].filter(name => not names.has(name))
   if missing.is_empty() { return typed }
 
   // csv.with_changes won't lengthen a row for a blank cell, so the last is filled and then cleared.

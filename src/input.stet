@@ -4,8 +4,9 @@ import ./accounts { Debt }
 import ./bundles { Bundle }
 import ./money { Rate }
 import ./records { Records, Repair }
-import ./sheets { BadRow, Row, each_row }
-import ./tickets { Pieces, Ticket }
+import ./repeats
+import ./sheets { BadRow, Mistake, Row, each_row }
+import ./tickets { Mark, Pieces, Ticket }
 
 // The text of each file.
 pub data Files {
@@ -33,7 +34,13 @@ pub fn read_records(files: Files) -> Records {
 // A ticket for work that the records don't have is a dispute and not a mistake, so it's read too.
 pub fn read_tickets(text: Str) -> List<Ticket> {
   var tickets = List<Ticket>()
-  each_row(:tickets, text, row => tickets.push(read_ticket(row)))
+  var mistakes = sheets.mistakes_in(:tickets, text, row => tickets.push(read_ticket(row)))
+  for repeat in repeats.marked(tickets) {
+    problem = "it repeats row {repeat.counted_row}, so settle has to be blank"
+    mistakes.push(Mistake.in_row(repeat.ticket.row, problem))
+  }
+
+  sheets.refuse_any(:tickets, mistakes)
   tickets
 }
 
@@ -120,6 +127,11 @@ fn read_ticket(row: Row) -> Ticket {
     fail BadRow { message: "paid is more than pieces; lower paid, and leave paid_tk as it is" }
   }
 
+  mark = read_mark(row)
+  if mark is not none and paid_before > 0 and row.is_blank("paid_tk") {
+    fail BadRow { message: "settle needs paid_tk, since paid is above 0" }
+  }
+
   Ticket {
     row: row.number(),
     number: row.id("ticket"),
@@ -131,7 +143,15 @@ fn read_ticket(row: Row) -> Ticket {
     paid_before,
     paid_tk: if row.is_blank("paid_tk") { none } else { row.rate("paid_tk") },
     paid_to: if row.is_blank("paid_to") { none } else { row.id("paid_to") },
+    mark,
   }
+}
+
+fn read_mark(row: Row) -> Mark? {
+  if row.is_blank("settle") { return none }
+  text = row.id("settle")
+  Mark.from_name(text.lower_ascii())
+    else fail BadRow { message: "settle is \"{text}\", but has to be yes, cancel or blank" }
 }
 
 fn no_bundle(number: Str) -> BadRow { BadRow { message: "there's no bundle {number}" } }

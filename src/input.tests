@@ -1,3 +1,4 @@
+import csv
 import ./tickets { Work }
 
 fn files(rates: Str = "", bundles: Str = "", rejects: Str = "", repairs: Str = "") -> Files {
@@ -158,8 +159,8 @@ fn ticket_mistakes(text: Str) -> List<Text> {
   []
 }
 
-test "a doubled paid_tk or paid_to stops the run" {
-  column = each("paid_tk", "paid_to")
+test "a doubled paid_tk, paid_to or settle stops the run" {
+  column = each("paid_tk", "paid_to", "settle")
   expect ticket_mistakes("{column},{ticket_header},{column.upper_ascii()}")
     == ["row 1: there's more than one column named {column}"]
 }
@@ -171,4 +172,40 @@ test "a bad paid_tk or paid_to makes a bad row" {
     "row 2: paid_tk is \"{amount}\", but has to be 0 or more taka, with up to 4 decimal places",
     "row 3: paid_to has a control character",
   ]
+}
+
+const marked_header = "{ticket_header},paid_tk,settle"
+
+test "a mark is read in any case, and needs no paid_tk if nothing was paid" {
+  rows = "1,A,9,10,5,,5,0, Yes\n2,A,9,10,5,,0,,CANCEL\n3,A,9,10,5,,,,yes\n4,A,9,10,5,,5,, "
+  expect read_tickets("{marked_header}\n{rows}").map(each => each.mark)
+    == [:yes, :cancel, :yes, none]
+}
+
+test "every bad mark is listed among the other bad rows, in order" {
+  typed = """
+    {marked_header}
+    7,A,9,10,5,,,,yes
+    1,A,9,10,5,,,,no
+    007,A,9,10,5,,5,5,
+    2,A,9,10,5,,5,,yes
+    7,A,9,10,5,,5,5,cancel
+    3,,9,10,5,,,,
+    4,A,9,10,5,,1,,cancel
+    5,A"B,9,10,5,,,,
+    """
+  expect ticket_mistakes(typed) == [
+    "row 2: it repeats row 4, so settle has to be blank",
+    `row 3: settle is "NO", but has to be yes, cancel or blank`,
+    "row 5: settle needs paid_tk, since paid is above 0",
+    "row 6: it repeats row 4, so settle has to be blank",
+    "row 7: operator is blank",
+    "row 8: settle needs paid_tk, since paid is above 0",
+    "line 9: {csv.ErrorKind.bare_quote.message()}",
+  ]
+}
+
+test "the row that counts may have a mark, whatever repeats it or shares its number" {
+  rows = "7,A,9,10,5,,,,\n07,A,9,10,5,,5,5,cancel\n7,A,9,10,5,,5,5,\n7,B,9,10,5,,,,yes"
+  expect ticket_mistakes("{marked_header}\n{rows}").is_empty()
 }

@@ -146,3 +146,20 @@ test "the next debts have just a header if nobody owes" with scenarios {
     expect run_command("day --csv debts") == CommandResult { stdout: "operator,owed\n" }
   })
 }
+
+const marked_header = "ticket,operator,bundle,step,pieces,repair,paid,paid_tk,paid_to,settle\n"
+
+test "a mark on a repeat, or on a paid row with no paid_tk, stops the run" with scenarios {
+  with_example(() => {
+    write_file(
+      "day/tickets.csv",
+      "{marked_header}7,A,41,10,10,,10,10.00,A,\n007,A,41,10,10,,,,,cancel\n",
+    )
+    expect run_command("day")
+      == refusal("piecework: tickets.csv, row 3: it repeats row 2, so settle has to be blank\n")
+
+    write_file("day/tickets.csv", "{marked_header}1,A,41,10,20,,20,,,cancel\n")
+    expect run_command("day --csv pay")
+      == refusal("piecework: tickets.csv, row 2: settle needs paid_tk, since paid is above 0\n")
+  })
+}

@@ -15,6 +15,7 @@ pub fn paper(ticket: Ticket) -> Ticket {
     paid_before: 0,
     paid_tk: none,
     paid_to: none,
+    mark: none,
   }
 }
 
@@ -98,4 +99,16 @@ pub fn separate(tickets: [Ticket]) -> Entries {
   entries.counted.sort_by_int(ticket => ticket.row)
   entries.repeats.sort_by_int(repeat => repeat.ticket.row)
   entries
+}
+
+// The repeats that have a mark. Only the rows that share a marked row's number are compared, since
+// they're usually few.
+pub fn marked(tickets: [Ticket]) -> List<Repeat> {
+  var numbers = Set<Text>()
+  for ticket in tickets {
+    if ticket.mark is not none { numbers.add(ticket.bare_number()) }
+  }
+
+  related = tickets.filter(ticket => numbers.has(ticket.bare_number()))
+  separate(related).repeats.filter(repeat => repeat.ticket.mark is not none)
 }

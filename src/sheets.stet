@@ -11,7 +11,7 @@ pub table Sheet | columns: Str                                     | optional_co
   bundles       | "bundle style pieces steps final"                | ""
   rejects       | "bundle after pieces"                            | ""
   repairs       | "repair operator bundle step pieces rate"        | ""
-  tickets       | "ticket operator bundle step pieces repair paid" | "paid_tk paid_to"
+  tickets       | "ticket operator bundle step pieces repair paid" | "paid_tk paid_to settle"
   debts         | "operator owed"                                  | ""
 }
 
@@ -24,12 +24,32 @@ pub data BadRow { message: Text }
 // All that's wrong in one file. Each message begins with where it is.
 pub data BadSheet { sheet: Sheet, messages: List<Text> }
 
+// `place` is the row or the line that the message begins with.
+pub data Mistake { place: Int, message: Text }
+
+pub fn Mistake.in_row(row: Int, problem: Str) -> Mistake {
+  Mistake { place: row, message: "row {row}: {problem}" }
+}
+
 pub type Row { sheet: Sheet, reader: read csv.Reader, names: [Text] }
 
 // Passes each row that isn't blank to `handle`. It goes on past a bad row and fails at the end, so
 // that a clerk can mend them all at once.
 pub fn each_row(sheet: Sheet, text: Str, handle: fn(Row) fails BadRow) fails BadSheet {
-  var messages = List<Text>()
+  refuse_any(sheet, mistakes_in(sheet, text, handle))
+}
+
+pub fn refuse_any(sheet: Sheet, mistakes: [Mistake]) fails BadSheet {
+  if mistakes.is_empty() { return }
+  fail BadSheet {
+    sheet,
+    messages: mistakes.sorted_by(each => each.place).map(each => each.message),
+  }
+}
+
+// Like `each_row`, for a caller that has more mistakes to add.
+pub fn mistakes_in(sheet: Sheet, text: Str, handle: fn(Row) fails BadRow) -> List<Mistake> {
+  var mistakes = List<Mistake>()
   {
     // csv.named_reader would stop at an uneven row, and refuse two other columns of one name.
     var reader = csv.reader(text, ',')
@@ -38,21 +58,21 @@ pub fn each_row(sheet: Sheet, text: Str, handle: fn(Row) fails BadRow) fails Bad
       count = names.count(name => name == column)
       if count == 1 or (count == 0 and sheet.is_optional(column)) { continue }
       amount = if count == 0 { "no" } else { "more than one" }
-      messages.push("row {reader.row_number}: there's {amount} column named {column}")
+      mistakes.push(Mistake.in_row(reader.row_number, "there's {amount} column named {column}"))
     }
 
-    has_columns = messages.is_empty()
+    has_columns = mistakes.is_empty()
     while has_columns and reader.next() {
       if reader.row.all(cell => unicode.trim(cell).is_empty()) { continue }
       handle(Row.of(sheet, reader, names)) catch e {
-        messages.push("row {reader.row_number}: {e.message}")
+        mistakes.push(Mistake.in_row(reader.row_number, e.message))
       }
     }
   } catch e {
-    messages.push("line {e.line}: {e.kind.message()}")
+    mistakes.push(Mistake { place: e.line, message: "line {e.line}: {e.kind.message()}" })
   }
 
-  if not messages.is_empty() { fail BadSheet { sheet, messages } }
+  mistakes
 }
 
 // Reads the first row, and returns its column names, trimmed and in lower case.

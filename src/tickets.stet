@@ -4,6 +4,9 @@ import ./money { Taka }
 // Nine digits are far more than any bundle holds, and they let counts be added up safely.
 pub type Pieces = Int where 0 <= it <= 999_999_999
 
+// What the clerk wrote in `settle`.
+pub type Mark = yes | cancel
+
 pub data Ticket {
   row: Int,  // This is the row that a spreadsheet shows it in.
   number: Text,
@@ -13,9 +16,11 @@ pub data Ticket {
   pieces: Pieces,
   repair: Text? = none,     // This is the authorization's number, if the ticket is for a repair.
   paid_before: Pieces = 0,  // These were paid on an earlier payday.
-  // These two record what earlier paydays did, so that a correction shows. They decide no pay.
+  // These two record what earlier paydays did, so that a correction shows. They change pay only if
+  // the row is marked.
   paid_tk: Taka? = none,
   paid_to: Text? = none,
+  mark: Mark? = none,
 } where paid_before <= pieces
 
 // Numbers are compared in this form, so that 007 is 7. They're printed as they were typed.
