@@ -1,16 +1,39 @@
 // What an operator owes or is owed from earlier paydays, and how much of it this payday settles.
 import ./money { Rate, Taka }
+import ./tickets { Ticket }
 
 // A row of debts.csv.
 pub data Debt { operator: Text, owed: Rate }
 
-// One change to an operator's balance. A debt is negative.
-pub data Posting { operator: Text, amount: Taka }
+// One change to an operator's balance. A charge or a debt is negative.
+pub data Posting { operator: Text, amount: Taka, source: Source }
+
+pub type Source = debt | ticket(number: Text, row: Int, is_cancelled: Bool)
 
 pub fn debt_postings(debts: [Debt]) -> List<Posting> {
-  debts
-    .filter(debt => debt.owed > 0)
-    .map(debt => { Posting { operator: debt.operator, amount: -debt.owed } })
+  debts.filter(debt => debt.owed > 0).map(debt => {
+    Posting { operator: debt.operator, amount: -debt.owed, source: :debt }
+  })
+}
+
+// Charges the payee all that a marked ticket was paid, and credits its operator. One person who is
+// both gets one posting, for the difference.
+pub fn ticket_postings(ticket: Ticket, credit: Taka) -> List<Posting> {
+  source = Source.ticket(ticket.number, ticket.row, ticket.is_cancelled())
+  payee = ticket.paid_to else ticket.operator
+  charge = ticket.paid_tk else 0
+  own = if payee == ticket.operator { money.subtract(credit, charge) } else { credit }
+
+  var postings = List<Posting>()
+  if own != 0 or ticket.is_cancelled() {
+    postings.push(Posting { operator: ticket.operator, amount: own, source })
+  }
+
+  if payee != ticket.operator and charge != 0 {
+    postings.push(Posting { operator: payee, amount: -charge, source })
+  }
+
+  postings
 }
 
 pub data Account {
@@ -18,6 +41,7 @@ pub data Account {
   owed: Taka,        // This is the sum of the debts.
   adjustment: Taka,  // This is added to the pay, so a deduction is negative.
   still_owed: Taka,
+  postings: List<Posting>,
 }
 
 // `postings` are all one operator's.
@@ -25,11 +49,11 @@ pub fn Account.of(earned: Taka, postings: [Posting]) -> Account {
   var balance: Taka = 0, owed: Taka = 0
   for posting in postings {
     balance = money.add(balance, posting.amount)
-    owed = money.subtract(owed, posting.amount)
+    if posting.source is :debt { owed = money.subtract(owed, posting.amount) }
   }
 
   adjustment = max(balance, -deduction_limit(earned))
-  Account { earned, owed, adjustment, still_owed: money.subtract(adjustment, balance) }
+  Account { earned, owed, adjustment, still_owed: money.subtract(adjustment, balance), postings }
 }
 
 // A quarter of the earnings, rounded down to a poisha, which is 100 units.
@@ -43,5 +67,12 @@ pub fn Account.describe(self, operator: Str) -> Text {
     "adjusted by Tk {money.signed_text(@adjustment)}",
     "still owes Tk {money.exact_text(@still_owed)}",
   ]
-  "{operator}: {amounts.join(", ")}.\n"
+  var text = "{operator}: {amounts.join(", ")}.\n"
+  for posting in @postings {
+    :ticket(number, row, is_cancelled) = posting.source else continue
+    ending = if is_cancelled { ", cancelled" } else { "" }
+    text.add("  Ticket {number} (row {row}): Tk {money.signed_text(posting.amount)}{ending}\n")
+  }
+
+  text
 }

@@ -1,6 +1,7 @@
 // The adjustment and what's still owed.
 fn settled(earned: Taka, balance: Taka) -> (Taka, Taka) {
-  account = Account.of(earned, [Posting { operator: "A", amount: balance }])
+  account =
+    Account.of(earned, [Posting { operator: "A", amount: balance, source: :ticket("1", 2, false) }])
   (account.adjustment, account.still_owed)
 }
 

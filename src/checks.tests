@@ -145,6 +145,7 @@ fn model_payments(factory: Factory) -> List<Text> {
   var lines = List<Text>()
   for at, paper in factory.papers {
     start = "Ticket {paper.spelling()} ({paper.job.operator}, row {at + 2}):"
+    if paper.settle == "cancel" { continue }
     entry = entries.first_where(each => each.row == at + 2) else {
       if paper.paid + (paper.paid_tk else 0) > 0 {
         lines.push("{start} this repeat shows a payment, so it may have been paid twice.")
@@ -182,7 +183,7 @@ test "the records to check end with the payments, whatever paid_tk and paid_to s
 test "no correction after payday hides or changes what was handed over" (draw: Draw) {
   var first = draw.factory()
   for edit paper in first.papers {
-    paper = Paper { ..paper, paid: 0, paid_tk: none, paid_to: none }
+    paper = Paper { ..paper, paid: 0, paid_tk: none, paid_to: none, settle: "" }
   }
 
   files = first.files()
@@ -206,6 +207,6 @@ test "no correction after payday hides or changes what was handed over" (draw: D
 
   payday = Payday.of(Files { ..second.files(), tickets: typed })
   expect_payments_listed(payday, second)
-  third = Factory { ..second, papers: model.entries(second).map(entry => entry.carried()) }
+  third = Factory { ..second, papers: model.next_papers(second) }
   expect exports.carried_tickets(payday, typed) == third.files().tickets
 }

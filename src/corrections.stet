@@ -36,7 +36,7 @@ type Openings {
   gaps: Map<Work, Gap>,
   bundles_with_gaps: typos.Index,
   repair_numbers: Map<(Text, Text, Text), List<Text>>,  // By operator, bundle and step.
-  entered: Set<Ticket>,                                 // The paper tickets at gaps and repairs.
+  entered: Set<Ticket>,  // The cancelled paper tickets, and those at gaps and repairs.
 }
 
 pub fn suggest(payday: Payday, gaps: [Gap]) -> Suggestions {
@@ -77,7 +77,7 @@ fn Openings.of(payday: Payday, gaps: [Gap]) -> Openings {
   }
 
   gaps_by_work = Map.of(gaps, gap => (gap.work, gap))
-  var entered = Set<Ticket>()
+  var entered = Set.of(payday.cancelled.map(ticket => paper(ticket)))
   for work, pool in payday.pools {
     if work.repair is none and not gaps_by_work.has(work) { continue }
     for outcome in pool.outcomes { entered.add(paper(outcome.ticket)) }

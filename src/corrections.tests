@@ -147,7 +147,7 @@ fn Modeled.target(self, job: Job, pieces: Int) -> Target? {
 }
 
 fn Modeled.unless_repeat(self, corrected: Paper, target: Target) -> Target {
-  if @entries.any(entry => model.is_same_paper(entry.paper, corrected)) { :repeat } else { target }
+  if @factory.papers.any(other => model.is_same_paper(other, corrected)) { :repeat } else { target }
 }
 
 data Offer { entry: Entry, field: Field, value: Text, to: Job, target: Target, is_surplus: Bool }

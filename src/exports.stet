@@ -70,7 +70,7 @@ fn carry(line: Line) -> Ticket {
 // The tickets file for the next payday to add to. `typed` is the text that this payday was read
 // from. What it shows as paid is brought up to date, its repeats go, and the rest stays as it was.
 pub fn carried_tickets(payday: Payday, typed: Str) -> Text {
-  update_tickets(payday, with_payment_columns(payday.lines, typed)) catch e {
+  update_tickets(payday, with_payment_columns(payday, typed)) catch e {
     match e {
       money.TooMuchMoney(too_much) => fail too_much
       else => panic("the tickets were already read: {e}")
@@ -78,9 +78,9 @@ pub fn carried_tickets(payday: Payday, typed: Str) -> Text {
   }
 }
 
-// Adds a missing paid_tk or paid_to after the last column, with blank cells in the rows of these
-// lines.
-fn with_payment_columns(lines: [Line], typed: Str) -> Text {
+// Adds a missing paid_tk or paid_to after the last column, with blank cells in the rows that are
+// carried.
+fn with_payment_columns(payday: Payday, typed: Str) -> Text {
   var reader = csv.reader(typed, ',')
   names = sheets.read_header(edit reader)
   missing = ["paid_tk", "paid_to"].filter(name => not names.has(name))
@@ -88,10 +88,11 @@ fn with_payment_columns(lines: [Line], typed: Str) -> Text {
 
   // csv.with_changes won't lengthen a row for a blank cell, so the last is filled and then cleared.
   last = names.size + missing.size - 1
-  var fills = lines.map(line => csv.Change.set(line.outcome.ticket.row, last, "-"))
+  rows = payday.lines.map(line => line.outcome.ticket.row) + payday.cancelled.map(each => each.row)
+  var fills = rows.map(row => csv.Change.set(row, last, "-"))
   for at, name in missing { fills.push(:set(reader.row_number, names.size + at, name)) }
   filled = changed(typed, fills)
-  changed(filled, lines.map(line => csv.Change.set(line.outcome.ticket.row, last, "")))
+  changed(filled, rows.map(row => csv.Change.set(row, last, "")))
 }
 
 fn update_tickets(payday: Payday, typed: Str) -> Text {
@@ -104,6 +105,11 @@ fn update_tickets(payday: Payday, typed: Str) -> Text {
   ) else panic("the tickets have all their columns")
 
   var changes = payday.repeats.map(repeat => csv.Change.remove(repeat.ticket.row))
+  for ticket in payday.cancelled {
+    // Its payment is now on the payee's account, and mustn't be charged again.
+    for column in [paid, paid_tk, paid_to] { changes.push(:set(ticket.row, column, "")) }
+  }
+
   for line in payday.lines {
     ticket = line.outcome.ticket
     next = carry(line)

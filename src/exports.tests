@@ -19,10 +19,10 @@ test "carried tickets keep what the clerk typed" {
 
 // Types up tickets with shuffled columns, two columns of notes, and blank rows here and there.
 fn untidy(papers: [Paper], seed: u32) -> Text {
-  var rng = random.new(u64(seed)), order: List<Int> = [0, 1, 2, 3, 4, 5, 6, 7, 8, 9, 10]
+  var rng = random.new(u64(seed)), order: List<Int> = [0, 1, 2, 3, 4, 5, 6, 7, 8, 9, 10, 11]
   rng.shuffle(edit order)
 
-  header = "ticket,operator,bundle,step,pieces,repair,Paid,Paid_Tk,paid_to,note,note"
+  header = "ticket,operator,bundle,step,pieces,repair,Paid,Paid_Tk,paid_to,Settle,note,note"
   var text: Text = rng.choice(["", "\u{feff}", "\n"]) else ""
   for row in [Text(header)] + papers.map(paper => "{paper.typed()},\"torn\r\n\nin two\",") {
     cells = row.split(',').list()
@@ -38,11 +38,17 @@ test "each carried ticket shows all that it was paid, however the file is laid o
   typed = untidy(factory.papers, draw.seed)
   carried = carried_tickets(Payday.of(Files { ..factory.files(), tickets: typed }), typed)
   expect input.read_tickets(carried).map(each => {
-    (each.number, each.operator, Int(each.paid_before), each.paid_tk?.units, each.paid_to)
+    (
+      each.number,
+      each.operator,
+      Int(each.paid_before),
+      each.paid_tk?.units,
+      each.paid_to,
+      each.mark?.name else "",
+    )
   })
-    == model.entries(factory).map(each => {
-      next = each.carried()
-      (next.spelling(), next.job.operator, next.paid, next.paid_tk, next.paid_to)
+    == model.next_papers(factory).map(next => {
+      (next.spelling(), next.job.operator, next.paid, next.paid_tk, next.paid_to, next.settle[..])
     })
 }
 
@@ -134,4 +140,11 @@ test "a debtor's name reads back, whatever it is" (name: Text) {
   row = "\"{name.replace("\"", "\"\"")}\",1"
   given = input.read_debts("operator,owed\n{row}") catch _ { return }
   expect input.read_debts(debts_from(row)) == given
+}
+
+test "a cancelled row keeps its mark, loses its payment and its repeats, and gets any new columns" {
+  expect carried_from("{old_header},settle\n1,A,41,10,5,,0,Cancel\n01,A,41,10,5,,,")
+    == "{old_header},settle,paid_tk,paid_to\n1,A,41,10,5,,,Cancel,,"
+  expect carried_from("{old_header},paid_tk,paid_to,settle\n1,A,900,10,5,,৫,7,b,cancel")
+    == "{old_header},paid_tk,paid_to,settle\n1,A,900,10,5,,,,,cancel"
 }

@@ -2,6 +2,7 @@
 // often collide. Some of the numbers are one typing slip apart, and some aren't.
 import random { Rng }
 import ./input { Files }
+import ./model
 
 // Money is in ten-thousandths of a taka.
 pub const rates: Map<(Text, Text), Int> = Map.of_pairs([
@@ -46,6 +47,7 @@ pub data Paper {
   paid: Int,
   paid_tk: Int? = none,
   paid_to: Text? = none,
+  settle: Text = "",
 }
 
 pub fn Paper.spelling(self) -> Text { "{"0".repeat(@zeros)}{@number}" }
@@ -83,7 +85,7 @@ pub fn Draw.factory(self) -> Factory {
       rng.below(20_000_000),
     ]
     paper.paid_tk = pick(edit rng, amounts)
-    if rng.chance(0.4) { paper.paid_to = pick(edit rng, operators) }
+    if rng.chance(0.4) { paper.paid_to = pick(edit rng, people) }
   }
 
   while rng.chance(0.5) {
@@ -91,14 +93,34 @@ pub fn Draw.factory(self) -> Factory {
     factory.debts.push((pick(edit rng, people), pick(edit rng, amounts)))
   }
 
-  factory
+  if rng.chance(0.5) { factory } else { factory.marked(rng.below(1_000_000)) }
+}
+
+// The same rows, with a mark on some of those that may have one.
+pub fn Factory.marked(self, seed: Int) -> Factory {
+  var rng = random.new(u64(seed)), next = self
+  marks: List<Text> = ["", "", "", "cancel"]
+  for edit paper in next.papers { paper.settle = pick(edit rng, marks) }
+  next.without_bad_marks()
+}
+
+// Clears the marks that would stop the run.
+pub fn Factory.without_bad_marks(self) -> Factory {
+  var next = self
+  for at, paper in @papers {
+    if model.counted_at(self, paper) != at or (paper.paid > 0 and paper.paid_tk is none) {
+      next.papers[at].settle = ""
+    }
+  }
+
+  next
 }
 
 // A busy factory with only two ticket numbers, so one slip often makes a row repeat another.
 pub fn with_shared_numbers(seed: Int) -> Factory {
   var factory = Draw { seed: u32(seed), tickets: 5 + seed % 8 }.factory()
   for edit paper in factory.papers { paper.number %= 2 }
-  factory
+  factory.without_bad_marks()
 }
 
 fn pick<T: Copy>(edit rng: Rng, choices: [T]) -> T { choices[rng.below(choices.size)] }
@@ -179,7 +201,7 @@ pub fn Factory.corrected(self, seed: u32) -> Factory {
     paper.paid = min(paper.paid, paper.pieces)
   }
 
-  next
+  next.without_bad_marks()
 }
 
 fn draw_paid(edit rng: Rng, pieces: Int) -> Int {
@@ -202,7 +224,8 @@ fn sheet(header: Str, rows: [Text]) -> Text { "{header}\n{rows.map(row => "{row}
 // The row of tickets.csv for this ticket.
 pub fn Paper.typed(self) -> Text {
   paid = if @paid == 0 { "" } else { "{@paid}" }
-  payment = "{paid},{@paid_tk.map(units => amount_cell(units)) else ""},{@paid_to else ""}"
+  payment =
+    "{paid},{@paid_tk.map(units => amount_cell(units)) else ""},{@paid_to else ""},{@settle}"
   "{@spelling()},{@job.operator},{@job.bundle},{@job.step},{@pieces},{@job.repair else ""},{payment}"
 }
 
@@ -228,7 +251,7 @@ pub fn Factory.files(self) -> Files {
     rejects: sheet("bundle,after,pieces", rejects),
     repairs: sheet("repair,operator,bundle,step,pieces,rate", repairs),
     tickets: sheet(
-      "ticket,operator,bundle,step,pieces,repair,paid,paid_tk,paid_to",
+      "ticket,operator,bundle,step,pieces,repair,paid,paid_tk,paid_to,settle",
       @papers.map(each => each.typed()),
     ),
     debts: sheet("operator,owed", @debts.map(((name, owed)) => "{name},{amount_cell(owed)}")),

@@ -1,5 +1,6 @@
 // These tests run the real main on a simulated machine, whose folder `day` has the example's files.
 import server/scenarios { CommandResult, run_command, write_file }
+import ./samples { marked_header }
 
 const example = embed "../example/"
 const expected_report: Str = embed "../test/example.out"
@@ -146,8 +147,6 @@ test "the next debts have just a header if nobody owes" with scenarios {
     expect run_command("day --csv debts") == CommandResult { stdout: "operator,owed\n" }
   })
 }
-
-const marked_header = "ticket,operator,bundle,step,pieces,repair,paid,paid_tk,paid_to,settle\n"
 
 test "a mark on a repeat, or on a paid row with no paid_tk, stops the run" with scenarios {
   with_example(() => {

@@ -51,12 +51,18 @@ pub fn competes(a: Job, b: Job) -> Bool {
   if a.repair is none { Job { ..a, operator: b.operator } == b } else { a == b }
 }
 
-pub fn entries(factory: Factory) -> List<Entry> {
+// The rows that aren't repeats, with their numbers.
+fn counted_rows(factory: Factory) -> List<(Int, Paper)> {
   var counted = List<(Int, Paper)>()
   for at, paper in factory.papers {
     if counted_at(factory, paper) == at { counted.push((at + 2, paper)) }
   }
 
+  counted
+}
+
+pub fn entries(factory: Factory) -> List<Entry> {
+  counted = counted_rows(factory).filter(((_, paper)) => paper.settle != "cancel")
   counted.map(((row, paper)) => {
     allowance = allowed(factory, paper.job)
 
@@ -76,7 +82,7 @@ pub fn entries(factory: Factory) -> List<Entry> {
 }
 
 // The row that the next payday's file has for this ticket.
-pub fn Entry.carried(self) -> Paper {
+fn Entry.carried(self) -> Paper {
   var next = Paper { ..@paper, paid: @paper.paid + @paid_now }
   for piece in 0..next.paid {
     if next.paid_to is none { next.paid_to = @paper.job.operator }
@@ -87,7 +93,31 @@ pub fn Entry.carried(self) -> Paper {
   next
 }
 
-pub data Person { name: Text, own: List<Entry>, owed: Int }
+// The rows of the next payday's tickets.
+pub fn next_papers(factory: Factory) -> List<Paper> {
+  all = entries(factory)
+  counted_rows(factory).map(((row, paper)) => {
+    all.first_where(entry => entry.row == row)?.carried()
+      else Paper { ..paper, paid: 0, paid_tk: none, paid_to: none }
+  })
+}
+
+// What a ticket does to one person's balance.
+pub data Change { row: Int, paper: Paper, amount: Int }
+
+fn changes_for(name: Str, factory: Factory) -> List<Change> {
+  var changes = List<Change>()
+  for (row, paper) in counted_rows(factory) {
+    if paper.settle != "cancel" { continue }
+    var amount = 0
+    if (paper.paid_to else paper.job.operator) == name { amount -= paper.paid_tk else 0 }
+    if amount != 0 or paper.job.operator == name { changes.push(Change { row, paper, amount }) }
+  }
+
+  changes
+}
+
+pub data Person { name: Text, own: List<Entry>, owed: Int, changes: List<Change> }
 
 // Everyone who has a ticket or an account.
 pub fn by_operator(factory: Factory) -> List<Person> {
@@ -97,15 +127,16 @@ pub fn by_operator(factory: Factory) -> List<Person> {
       name,
       own: all.filter(entry => entry.paper.job.operator == name),
       owed: factory.debts.sum(((debtor, owed)) => if debtor == name { owed } else { 0 }),
+      changes: changes_for(name, factory),
     })
     .filter(person => not person.own.is_empty() or person.has_account())
 }
 
-fn Person.has_account(self) -> Bool { @owed > 0 }
+fn Person.has_account(self) -> Bool { @owed > 0 or not @changes.is_empty() }
 
 pub fn Person.earned(self) -> Int { @own.sum(entry => entry.paid_now * (entry.rate else 0)) }
 
-fn Person.balance(self) -> Int { -@owed }
+fn Person.balance(self) -> Int { @changes.sum(change => change.amount) - @owed }
 
 pub fn Person.adjustment(self) -> Int {
   if @balance() >= 0 { return @balance() }
@@ -121,7 +152,11 @@ pub fn Person.pay(self) -> Int { poisha(@earned() + @adjustment()) }
 pub fn Person.account(self) -> List<Text> {
   if not @has_account() { return [] }
   start = "{@name}: earned Tk {exact(@earned())}, owed Tk {exact(@owed)}"
-  ["{start}, adjusted by Tk {signed(@adjustment())}, still owes Tk {exact(@still_owed())}."]
+  first = "{start}, adjusted by Tk {signed(@adjustment())}, still owes Tk {exact(@still_owed())}."
+  [first] + @changes.map(each => {
+    line = "Ticket {each.paper.spelling()} (row {each.row}): Tk {signed(each.amount)}"
+    if each.paper.settle == "cancel" { "{line}, cancelled" } else { line }
+  })
 }
 
 // The tickets for each piece of work, in the order of their first rows.
@@ -225,21 +260,28 @@ fn pay_rows(files: Files) -> List<Text> {
   exports.pay_sheet(Payday.of(files)).lines()[1..].map(line => Text(line))
 }
 
-// The model's pay never looks at paid_tk or paid_to, which the factories fill at random.
+// The model's pay looks at paid_tk and paid_to only on a marked row, and the factories fill them at
+// random.
 test "the pay sheet matches the model" (draw: Draw) {
   factory = draw.factory()
   expect pay_rows(factory.files()) == model_pay_rows(factory)
 }
 
-test "the order of the tickets changes nobody's pay" (draw: Draw) {
-  factory = draw.factory()
-  backward = Factory { ..factory, papers: factory.papers.reversed() }
-  expect pay_rows(backward.files()) == pay_rows(factory.files())
+fn Factory.reversed(self) -> Factory {
+  Factory { ..self, papers: @papers.reversed() }.without_bad_marks()
 }
+
+test "the order of the tickets changes nobody's pay" (draw: Draw) {
+  // This clears the marks that would be on a repeat in either order.
+  factory = draw.factory().reversed().reversed()
+  expect pay_rows(factory.reversed().files()) == pay_rows(factory.files())
+}
+
+fn unmarked(papers: [Paper]) -> List<Paper> { papers.map(paper => Paper { ..paper, settle: "" }) }
 
 // The clerk adds all of `factory`'s tickets to those that were carried, even the early ones again.
 fn next_files(carried: Str, factory: Factory) -> Files {
-  rows = factory.papers.map(paper => paper.typed())
+  rows = unmarked(factory.papers).map(paper => paper.typed())
   Files { ..factory.files(), tickets: carried + rows.join("\n") }
 }
 
@@ -248,6 +290,7 @@ type Split = Int where 1 <= it <= 10
 test "over two paydays, nothing is paid twice" (draw: Draw, split: Split) {
   var factory = draw.factory()
   for edit paper in factory.papers { paper.paid = 0 }
+  factory = factory.without_bad_marks()
 
   early = Factory { ..factory, papers: factory.papers.first_items(split) }.files()
   first = Payday.of(early)
@@ -267,6 +310,14 @@ test "a second payday's money matches the model, after late records and tickets"
   split: Split,
 ) {
   factory = draw.factory()
+
+  // A cancelled ticket is entered again with nothing paid, or else its carried row is refused.
+  cancelled = factory.papers.filter(paper => paper.settle == "cancel")
+  var again = unmarked(factory.papers)
+  for edit paper in again {
+    if cancelled.any(other => is_same_paper(other, paper)) { paper.paid = 0 }
+  }
+
   early = Factory {
     cuts: factory.cuts.map(cut => Cut { ..cut, rejects: cut.rejects.first_items(1) }),
     permits: factory.permits.first_items(1),
@@ -274,11 +325,11 @@ test "a second payday's money matches the model, after late records and tickets"
   }
 
   files = early.files()
-  carried = exports.carried_tickets(Payday.of(files), files.tickets)
-  papers = entries(early).map(each => each.carried())
-  expect carried == Factory { ..early, papers }.files().tickets
-  expect pay_rows(next_files(carried, factory))
-    == model_pay_rows(Factory { ..factory, papers: papers + factory.papers })
+  typed = exports.carried_tickets(Payday.of(files), files.tickets)
+  papers = next_papers(early)
+  expect typed == Factory { ..early, papers }.files().tickets
+  expect pay_rows(next_files(typed, Factory { ..factory, papers: again }))
+    == model_pay_rows(Factory { ..factory, papers: papers + again })
 }
 
 fn corrected(paper: Paper, field: Field, value: Str) -> Paper {
@@ -318,7 +369,13 @@ fn expect_sound_advice(factory: Factory) {
         papers[row - 2] = corrected(papers[row - 2], advice.field, value)
       }
 
-      mended = Factory { ..factory, papers }.files()
+      paper = papers[advice.rows[0] - 2]
+      if factory.papers.any(other => other.settle == "cancel" and is_same_paper(other, paper)) {
+        expect not advice.would_fill
+        continue
+      }
+
+      mended = Factory { ..factory, papers }.without_bad_marks().files()
       after = Payday.of(mended)
       work = input.read_tickets(mended.tickets)[advice.rows[0] - 2].work()
       expect after.pools[work].held() == 0
@@ -370,5 +427,5 @@ test "a damaged file is refused or reported, and never crashes" (
   payday = Payday.of(damaged) catch _ { return }
   expect report.full(payday).starts_with("EARNINGS\n")
   expect input.read_tickets(exports.carried_tickets(payday, damaged.tickets)).size
-    == payday.lines.size
+    == payday.lines.size + payday.cancelled.size
 }

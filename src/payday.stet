@@ -15,7 +15,8 @@ pub data Payday {
   pools: Map<Work, Pool>,
   lines: List<Line>,
   repeats: List<Repeat>,
-  postings: List<Posting>,
+  cancelled: List<Ticket>,  // These are in no pool, and have no line.
+  debts: List<Debt>,
 }
 
 pub fn Payday.of(files: Files) -> Payday {
@@ -26,7 +27,14 @@ pub fn Payday.of(files: Files) -> Payday {
   )
 }
 
-pub fn Payday.payroll(self) -> List<(Text, Earnings)> { earnings.by_operator(@lines, @postings) }
+// All that changes anyone's balance.
+pub fn Payday.postings(self) -> List<Posting> {
+  var all = accounts.debt_postings(@debts)
+  for ticket in @cancelled { all.append(accounts.ticket_postings(ticket, credit: 0)) }
+  all
+}
+
+pub fn Payday.payroll(self) -> List<(Text, Earnings)> { earnings.by_operator(@lines, @postings()) }
 
 // These claims join up the stages, from the rows as they were read to the lines that are paid.
 fn Payday.settle(take records: Records, take tickets: List<Ticket>, debts: [Debt]) -> Payday {
@@ -68,8 +76,10 @@ fn Payday.settle(take records: Records, take tickets: List<Ticket>, debts: [Debt
     is_permutation(outcomes_for(work, result.lines), pool.outcomes)
   }
 
-  entries = repeats.separate(tickets)
+  var entries = repeats.separate(tickets)
   _ = take tickets  // The entries have copies, and a million rows take 200 MB.
+  cancelled = entries.counted.filter(ticket => ticket.is_cancelled())
+  entries.counted.retain(ticket => not ticket.is_cancelled())
   pools = reconcile.settle(records, entries.counted)
   lines = earnings.lines_of(records, pools)
   prove every work: Work {
@@ -105,13 +115,7 @@ fn Payday.settle(take records: Records, take tickets: List<Ticket>, debts: [Debt
     prove pools[work].outcomes.has(line.outcome)
   }
 
-  Payday {
-    records,
-    pools,
-    lines,
-    repeats: entries.repeats,
-    postings: accounts.debt_postings(debts),
-  }
+  Payday { records, pools, lines, repeats: entries.repeats, cancelled, debts }
 }
 
 // Whatever paid_tk and paid_to say, each operator has the same pieces paid and held for each work.

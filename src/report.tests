@@ -1,6 +1,6 @@
 import ./factory { Draw, Factory, Job }
 import ./model { Entry, Person }
-import ./samples { payday_of }
+import ./samples { marked_header, payday_of }
 
 fn disputes_of(payday: Payday) -> List<Text> { disputes(payday, corrections.suggest(payday, [])) }
 
@@ -363,4 +363,50 @@ test "paid repeats are listed among the other payments, by row" {
     Ticket 7 (A, row 5): this repeat shows a payment, so it may have been paid twice.
 
     """
+}
+
+test "a cancelled ticket makes no dispute, evidence or warning, but its repeat is still one" {
+  rows = """
+    1,A,41,20,20,,20,35.00,B,cancel
+    01,A,41,20,20,,,,,
+    1,C,55,10,20,,,,,
+    2,A,55,10,20,,,,,cancel
+    """
+  expect full(samples.owners_payday(marked_header + rows)) == """
+    EARNINGS
+    Operator  Sewn  Repaired  Pay Tk  Held pieces  Held Tk
+    A            0         0    0.00            0     0.00
+    B            0         0    0.00            0     0.00
+    C           20         0   20.00            0     0.00
+    Total       20         0   20.00            0     0.00
+
+    ACCOUNTS
+    A: earned Tk 0.00, owed Tk 0.00, adjusted by Tk +0.00, still owes Tk 0.00.
+      Ticket 1 (row 2): Tk +0.00, cancelled
+      Ticket 2 (row 5): Tk +0.00, cancelled
+    B: earned Tk 0.00, owed Tk 0.00, adjusted by Tk +0.00, still owes Tk 35.00.
+      Ticket 1 (row 2): Tk -35.00, cancelled
+
+    DISPUTED TICKETS
+    None.
+
+    WORK DONE BUT NEVER CLAIMED
+    None.
+
+    TICKETS ENTERED TWICE, COUNTED ONCE
+    Ticket 01 (A): row 3 repeats row 2.
+
+    SHARED BUNDLES AND REPAIRS, PAID IN FULL
+    None.
+
+    RECORDS TO CHECK
+    None.
+
+    """
+}
+
+test "a suggestion that would make a repeat of a cancelled ticket says so" {
+  rows = "7,A,41,10,20,,,,,cancel\n7,A,14,10,20,,,,,"
+  expect full(samples.owners_payday(marked_header + rows))
+    .contains("on ticket 7 (row 3), bundle 41 would make it a repeat of another row.")
 }

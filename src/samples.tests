@@ -33,6 +33,8 @@ pub fn payday_of(bundles: Str, tickets: Str, rejects: Str = "", repairs: Str = "
   Payday.of(files_of(bundles, tickets, rejects, repairs))
 }
 
+pub const marked_header = "ticket,operator,bundle,step,pieces,repair,paid,paid_tk,paid_to,settle\n"
+
 // A payday with the records of the owner's examples. `typed` is all of tickets.csv.
 pub fn owners_payday(typed: Str, repairs: Str = "") -> Payday {
   Payday.of(Files {

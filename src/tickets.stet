@@ -26,6 +26,8 @@ pub data Ticket {
 // Numbers are compared in this form, so that 007 is 7. They're printed as they were typed.
 pub fn Ticket.bare_number(self) -> Str { @number.trim_start_chars("0") }
 
+pub fn Ticket.is_cancelled(self) -> Bool { @mark == :cancel }
+
 pub fn Ticket.unpaid(self) -> Pieces {
   claim result + @paid_before == @pieces
 
