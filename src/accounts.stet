@@ -8,6 +8,11 @@ pub data Debt { operator: Text, owed: Rate }
 // One change to an operator's balance. A charge or a debt is negative.
 pub data Posting { operator: Text, amount: Taka, source: Source }
 
+// Debts come first, and then tickets in the order of their rows.
+pub fn Posting.order(self) -> Int {
+  if @source is :ticket(_, row, _) { row } else { 0 }
+}
+
 pub type Source = debt | ticket(number: Text, row: Int, is_cancelled: Bool)
 
 pub fn debt_postings(debts: [Debt]) -> List<Posting> {

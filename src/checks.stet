@@ -1,6 +1,6 @@
 // Oddities in the files that hold back no pay, but that a clerk should look into.
 import ./bundles { Bundle }
-import ./money
+import ./money { Rate }
 import ./payday { Payday }
 import ./tickets { Ticket, Work }
 
@@ -63,7 +63,7 @@ fn overpayments(payday: Payday) -> List<Text> {
     // A finished bundle may be removed, while its paid tickets stay.
     if not payday.records.bundles.has(work.bundle) { continue }
 
-    paid = pool.outcomes.sum(outcome => outcome.ticket.paid_before)
+    paid = pool.paid_before()
     if paid > pool.limit {
       found.push(
         "{work.describe()}: earlier paydays paid for {paid}, but the records now allow {pool.limit}."
@@ -74,23 +74,14 @@ fn overpayments(payday: Payday) -> List<Text> {
   found
 }
 
-// A correction moves a ticket's paid pieces but not its money, so the clerk settles these by hand.
+// A correction moves a ticket's paid pieces but not its money, so it's listed until it's settled.
 fn corrected_payments(payday: Payday) -> List<Text> {
   var found = List<RowWarning>()
   for line in payday.lines {
+    if line.is_settling() { continue }
     ticket = line.outcome.ticket
-    rate = line.rate else continue
-    if ticket.paid_tk is some(paid) {
-      worth = money.worth(ticket.paid_before, rate)
-      if paid != worth {
-        (was, now) = (money.exact_text(paid), money.exact_text(worth))
-        found.push(about(ticket, "Tk {was} was paid, but its paid pieces are now worth Tk {now}"))
-      }
-    }
-
-    if ticket.paid_to is some(payee) and payee != ticket.operator {
-      found.push(about(ticket, "it was paid to {payee}"))
-    }
+    if line.rate is some(rate) { found.append(differences(ticket, rate)) }
+    if ticket.mark is :yes { found.push(about(ticket, "it can't be settled yet")) }
   }
 
   for repeat in payday.repeats {
@@ -102,6 +93,23 @@ fn corrected_payments(payday: Payday) -> List<Text> {
 
   found.sort_by_int(warning => warning.row)
   found.map(warning => warning.text)
+}
+
+fn differences(ticket: Ticket, rate: Rate) -> List<RowWarning> {
+  var found = List<RowWarning>()
+  if ticket.paid_tk is some(paid) {
+    worth = money.worth(ticket.paid_before, rate)
+    if paid != worth {
+      (was, now) = (money.exact_text(paid), money.exact_text(worth))
+      found.push(about(ticket, "Tk {was} was paid, but its paid pieces are now worth Tk {now}"))
+    }
+  }
+
+  if ticket.paid_to is some(payee) and payee != ticket.operator {
+    found.push(about(ticket, "it was paid to {payee}"))
+  }
+
+  found
 }
 
 data RowWarning { row: Int, text: Text }

@@ -154,16 +154,18 @@ fn model_payments(factory: Factory) -> List<Text> {
       continue
     }
 
-    worth = paper.paid * (entry.rate else continue)
-    if paper.paid_tk is some(paid) and paid != worth {
+    if entry.is_settled { continue }
+    if entry.rate is some(rate) and paper.paid_tk is some(paid) and paid != paper.paid * rate {
       lines.push(
-        "{start} Tk {model.exact(paid)} was paid, but its paid pieces are now worth Tk {model.exact(worth)}."
+        "{start} Tk {model.exact(paid)} was paid, but its paid pieces are now worth Tk {model.exact(paper.paid * rate)}."
       )
     }
 
-    if paper.paid_to is some(name) and name != paper.job.operator {
+    if entry.rate is not none and paper.paid_to is some(name) and name != paper.job.operator {
       lines.push("{start} it was paid to {name}.")
     }
+
+    if paper.settle == "yes" { lines.push("{start} it can't be settled yet.") }
   }
 
   lines

@@ -6,7 +6,16 @@ import ./records { Records }
 import ./tickets { Work }
 
 // A settled ticket and its rate. Work that the records don't allow has no rate, and no pay.
-pub data Line { outcome: Outcome, rate: Rate? }
+pub data Line {
+  outcome: Outcome,
+  rate: Rate?,
+  is_overpaid: Bool,  // Earlier paydays paid more pieces of its step or repair than are allowed.
+}
+
+// Whether this payday settles a correction to the ticket. If not, any `yes` on it waits.
+pub fn Line.is_settling(self) -> Bool {
+  @outcome.ticket.mark == :yes and @rate is not none and not @is_overpaid
+}
 
 // The outcomes that these lines have for one piece of work.
 pub spec fn outcomes_for(work: Work, lines: [Line]) -> [Outcome] {
@@ -36,10 +45,12 @@ pub fn lines_of(records: Records, pools: Map<Work, Pool>) -> List<Line> {
 
     spec before = lines
     rate = records.allowance(work).rate()
+    is_overpaid = pool.paid_before() > pool.limit
     for at, outcome in pool.outcomes {
-      invariant lines == before + pool.outcomes[..at].map(each => Line { outcome: each, rate })
+      invariant lines
+        == before + pool.outcomes[..at].map(each => Line { outcome: each, rate, is_overpaid })
 
-      lines.push(Line { outcome, rate })
+      lines.push(Line { outcome, rate, is_overpaid })
     }
 
     prove every other: Work {

@@ -33,10 +33,16 @@ pub fn carried_debts(payday: Payday) -> Text {
 
 // A ticket as the next payday should find it.
 fn carry(line: Line) -> Ticket {
-  spec before = line.outcome.ticket
+  // A row that's settled is carried as if its last three cells were blank.
+  spec before = if line.is_settling() {
+    Ticket { ..line.outcome.ticket, paid_tk: none, paid_to: none, mark: none }
+  } else {
+    line.outcome.ticket
+  }
+
   spec paid = before.paid_before + line.outcome.payable
 
-  claim if succeeds { result.paid_before == paid }
+  claim if succeeds { result.paid_before == paid and result.mark == before.mark }
   claim if paid == 0 { succeeds and result == before }
 
   // A recorded amount grows by just this payday's money, whatever the other cells now say.
@@ -56,11 +62,15 @@ fn carry(line: Line) -> Ticket {
 
   ticket = line.outcome.ticket
   var carried = Ticket { ..ticket, paid_before: ticket.paid_before + line.outcome.payable }
+  if line.is_settling() {
+    carried = Ticket { ..carried, paid_tk: none, paid_to: none, mark: none }
+  }
+
   if carried.paid_before == 0 { return carried }
 
-  if ticket.paid_to is none { carried.paid_to = ticket.operator }
+  if carried.paid_to is none { carried.paid_to = ticket.operator }
   if line.rate is some(rate) {
-    earlier = ticket.paid_tk else money.worth(ticket.paid_before, rate)
+    earlier = carried.paid_tk else money.worth(ticket.paid_before, rate)
     carried.paid_tk = money.add(earlier, money.worth(line.outcome.payable, rate))
   }
 
@@ -68,7 +78,8 @@ fn carry(line: Line) -> Ticket {
 }
 
 // The tickets file for the next payday to add to. `typed` is the text that this payday was read
-// from. What it shows as paid is brought up to date, its repeats go, and the rest stays as it was.
+// from. What it shows as paid is brought up to date, its repeats and settled marks go, and
+// the rest stays as it was.
 pub fn carried_tickets(payday: Payday, typed: Str) -> Text {
   update_tickets(payday, with_payment_columns(payday, typed)) catch e {
     match e {
@@ -117,12 +128,16 @@ fn update_tickets(payday: Payday, typed: Str) -> Text {
       changes.push(:set(ticket.row, paid, "{next.paid_before}"))
     }
 
-    if next.paid_tk != ticket.paid_tk and next.paid_tk is some(amount) {
-      changes.push(:set(ticket.row, paid_tk, money.exact_cell(amount)))
+    if next.paid_tk != ticket.paid_tk {
+      changes.push(:set(ticket.row, paid_tk, next.paid_tk.map(tk => money.exact_cell(tk)) else ""))
     }
 
-    if next.paid_to != ticket.paid_to and next.paid_to is some(operator) {
-      changes.push(:set(ticket.row, paid_to, operator))
+    if next.paid_to != ticket.paid_to {
+      changes.push(:set(ticket.row, paid_to, next.paid_to else ""))
+    }
+
+    if next.mark != ticket.mark {
+      changes.push(:set(ticket.row, names.find("settle") else panic("a mark has a column"), ""))
     }
   }
 

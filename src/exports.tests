@@ -148,3 +148,22 @@ test "a cancelled row keeps its mark, loses its payment and its repeats, and get
   expect carried_from("{old_header},paid_tk,paid_to,settle\n1,A,900,10,5,,৫,7,b,cancel")
     == "{old_header},paid_tk,paid_to,settle\n1,A,900,10,5,,,,,cancel"
 }
+
+test "a settled row starts afresh, and a waiting one is carried as if unmarked" {
+  typed = """
+    1,a,41,10,5,,5,৫, a,Yes
+    2,A,41,20,5,,2,7,B,yes
+    3,A,55,10,20,,0,20,B,yes
+    4,B,55,10,20,,,,,
+    5,A,55,20,21,,21,7,,Yes
+    6,A,900,10,5,,,,,yes
+    """
+  expect carried_from(samples.marked_header + typed) == samples.marked_header + """
+    1,a,41,10,5,,5,৫, a,
+    2,A,41,20,5,,5,10.00,A,
+    3,A,55,10,20,,0,,,
+    4,B,55,10,20,,,,,
+    5,A,55,20,21,,21,7,A,Yes
+    6,A,900,10,5,,,,,yes
+    """
+}

@@ -99,7 +99,7 @@ pub fn Draw.factory(self) -> Factory {
 // The same rows, with a mark on some of those that may have one.
 pub fn Factory.marked(self, seed: Int) -> Factory {
   var rng = random.new(u64(seed)), next = self
-  marks: List<Text> = ["", "", "", "cancel"]
+  marks: List<Text> = ["", "", "yes", "yes", "cancel"]
   for edit paper in next.papers { paper.settle = pick(edit rng, marks) }
   next.without_bad_marks()
 }

@@ -9,7 +9,7 @@ import ./report
 import ./unclaimed { Evidence }
 
 // A ticket that counts, and what it's paid today.
-pub data Entry { row: Int, paper: Paper, paid_now: Int, held: Int, rate: Int? }
+pub data Entry { row: Int, paper: Paper, paid_now: Int, held: Int, rate: Int?, is_settled: Bool }
 
 pub fn is_same_paper(a: Paper, b: Paper) -> Bool {
   a.number == b.number and a.job == b.job and a.pieces == b.pieces
@@ -77,16 +77,22 @@ pub fn entries(factory: Factory) -> List<Entry> {
 
     paid_now = left.clamp(0, paper.pieces - paper.paid)
     held = paper.pieces - paper.paid - paid_now
-    Entry { row, paper, paid_now, held, rate: allowance.map(each => each.1) }
+    shown = counted.sum(((_, other)) => if competes(other.job, paper.job) { other.paid } else { 0 })
+    is_settled = paper.settle == "yes" and allowance is some((limit, _)) and shown <= limit
+    Entry { row, paper, paid_now, held, rate: allowance.map(each => each.1), is_settled }
   })
 }
 
 // The row that the next payday's file has for this ticket.
 fn Entry.carried(self) -> Paper {
   var next = Paper { ..@paper, paid: @paper.paid + @paid_now }
+  if @is_settled {
+    next = Paper { ..next, paid_tk: none, paid_to: none, settle: "" }
+  }
+
   for piece in 0..next.paid {
     if next.paid_to is none { next.paid_to = @paper.job.operator }
-    is_recorded = piece < @paper.paid and @paper.paid_tk is not none
+    is_recorded = piece < @paper.paid and @paper.paid_tk is not none and not @is_settled
     if not is_recorded and @rate is some(rate) { next.paid_tk = (next.paid_tk else 0) + rate }
   }
 
@@ -106,12 +112,17 @@ pub fn next_papers(factory: Factory) -> List<Paper> {
 pub data Change { row: Int, paper: Paper, amount: Int }
 
 fn changes_for(name: Str, factory: Factory) -> List<Change> {
+  settled = entries(factory).filter(entry => entry.is_settled)
   var changes = List<Change>()
   for (row, paper) in counted_rows(factory) {
-    if paper.settle != "cancel" { continue }
-    var amount = 0
+    rate = settled.first_where(entry => entry.row == row)?.rate
+    if rate is none and paper.settle != "cancel" { continue }
+    is_own = paper.job.operator == name
+    var amount = if is_own { paper.paid * (rate else 0) } else { 0 }
     if (paper.paid_to else paper.job.operator) == name { amount -= paper.paid_tk else 0 }
-    if amount != 0 or paper.job.operator == name { changes.push(Change { row, paper, amount }) }
+    if amount != 0 or (is_own and paper.settle == "cancel") {
+      changes.push(Change { row, paper, amount })
+    }
   }
 
   changes

@@ -4,6 +4,7 @@ part proofs/payday, proofs/payments
 import ./accounts { Debt, Posting }
 import ./earnings { Earnings, Line, outcomes_for }
 import ./input { Files }
+import ./money
 import ./pools { Outcome, Pool, holds_only_contested, payable_to }
 import ./reconcile
 import ./records { Records }
@@ -31,6 +32,14 @@ pub fn Payday.of(files: Files) -> Payday {
 pub fn Payday.postings(self) -> List<Posting> {
   var all = accounts.debt_postings(@debts)
   for ticket in @cancelled { all.append(accounts.ticket_postings(ticket, credit: 0)) }
+  for line in @lines {
+    if line.is_settling() and line.rate is some(rate) {
+      ticket = line.outcome.ticket
+      all.append(accounts.ticket_postings(ticket, credit: money.worth(ticket.paid_before, rate)))
+    }
+  }
+
+  all.sort_by_int(posting => posting.order())
   all
 }
 

@@ -22,6 +22,8 @@ pub fn Pool.claimed(self) -> Int { @outcomes.sum(outcome => outcome.ticket.piece
 
 pub fn Pool.held(self) -> Int { @outcomes.sum(outcome => outcome.held()) }
 
+pub fn Pool.paid_before(self) -> Int { @outcomes.sum(outcome => outcome.ticket.paid_before) }
+
 // The number of pieces by which the tickets exceed the limit.
 pub spec fn excess_of(limit: Int, tickets: [Ticket]) -> Int {
   max(0, tickets.sum(ticket => ticket.pieces) - limit)

@@ -410,3 +410,50 @@ test "a suggestion that would make a repeat of a cancelled ticket says so" {
   expect full(samples.owners_payday(marked_header + rows))
     .contains("on ticket 7 (row 3), bundle 41 would make it a repeat of another row.")
 }
+
+test "a correction waits for a rate and for its step's paid pieces to fit, but not for a dispute" {
+  rows = """
+    1,A,41,20,20,,20,20.00,A,yes
+    2,B,41,20,20,,20,40.00,B,
+    3,C,55,10,12,,10,5.00,C,yes
+    4,D,55,10,10,,8,4.00,D,
+    5,B,900,10,20,,20,20.00,B,yes
+    """
+  expect full(samples.owners_payday(marked_header + rows)) == """
+    EARNINGS
+    Operator  Sewn  Repaired  Pay Tk  Held pieces  Held Tk
+    A            0         0    0.00            0     0.00
+    B            0         0    0.00            0     0.00
+    C            0         0    5.00            2     2.00
+    D            0         0    0.00            2     2.00
+    Total        0         0    5.00            4     4.00
+
+    ACCOUNTS
+    C: earned Tk 0.00, owed Tk 0.00, adjusted by Tk +5.00, still owes Tk 0.00.
+      Ticket 3 (row 4): Tk +5.00
+
+    DISPUTED TICKETS
+    Bundle 55, step 10: 22 pieces claimed, but 20 reached the step.
+      Ticket  Operator  Row  Pieces  Paid before  Paid now  Held
+      3       C           4      12           10         0     2
+      4       D           5      10            8         0     2
+
+    WORK DONE BUT NEVER CLAIMED
+    Bundle  Step  Pieces  Worth Tk  Shown by
+    41      10        20     20.00  the tickets for step 20
+
+    TICKETS ENTERED TWICE, COUNTED ONCE
+    None.
+
+    SHARED BUNDLES AND REPAIRS, PAID IN FULL
+    None.
+
+    RECORDS TO CHECK
+    Bundle 41, step 20: earlier paydays paid for 40, but the records now allow 20.
+    Ticket 1 (A, row 2): Tk 20.00 was paid, but its paid pieces are now worth Tk 40.00.
+    Ticket 1 (A, row 2): it can't be settled yet.
+    Ticket 4 (D, row 5): Tk 4.00 was paid, but its paid pieces are now worth Tk 8.00.
+    Ticket 5 (B, row 6): it can't be settled yet.
+
+    """
+}

@@ -69,8 +69,34 @@ test "an operator who adds up their slip gets the sum under it" (draw: Draw) {
   payday = Payday.of(draw.factory().files())
   for operator in factory.people {
     printed = slip(payday, operator) else continue
-    amounts = printed.lines().map(line => last_amount(line))
+
+    // An account's indented lines only explain its adjustment.
+    amounts =
+      printed.lines().filter(line => not line.starts_with("  ")).map(line => last_amount(line))
     sum = amounts[amounts.size - 1]
     expect -50 < sum - amounts[..amounts.size - 1].sum() <= 50
   }
+}
+
+test "a slip has its account just before the sum" {
+  rows = """
+    1,A,41,10,8,,8,10.00,A,yes
+    2,A,55,10,20,,,,,cancel
+    3,A,68,10,9,,4,4.125,A,yes
+    4,B,900,10,5,,5,1.00,A,cancel
+    5,A,41,20,8,,,,,
+    """
+  expect slip(samples.owners_payday(samples.marked_header + rows), "A") == """
+    PAY SLIP FOR A
+    Ticket  Bundle  Step  Repair  Paid now  Held  Rate Tk  Pay Tk
+    3       68      10                   5     0    1.125   5.625
+    5       41      20                   8     0     2.00   16.00
+    A: earned Tk 21.625, owed Tk 0.00, adjusted by Tk -2.625, still owes Tk 0.00.
+      Ticket 1 (row 2): Tk -2.00
+      Ticket 2 (row 3): Tk +0.00, cancelled
+      Ticket 3 (row 4): Tk +0.375
+      Ticket 4 (row 5): Tk -1.00, cancelled
+    To pay, to the nearest poisha: Tk 19.00
+
+    """
 }
