@@ -162,3 +162,104 @@ test "a mark on a repeat, or on a paid row with no paid_tk, stops the run" with 
       == refusal("piecework: tickets.csv, row 2: settle needs paid_tk, since paid is above 0\n")
   })
 }
+
+// The owner's example of corrections, a cancelled ticket and debts.
+fn with_corrections(scene: fn()) {
+  scenarios.run(main, autostart: false, () => {
+    write_file("day/rates.csv", "style,step,rate\nPOLO,10,1\nPOLO,20,2\nTEE,10,1.125\n")
+    write_file(
+      "day/bundles.csv",
+      "bundle,style,pieces,steps,final\n41,POLO,20,10 20,\n55,POLO,20,10 20,\n68,TEE,1001,10,\n",
+    )
+    write_file("day/rejects.csv", "bundle,after,pieces\n")
+    write_file("day/repairs.csv", "repair,operator,bundle,step,pieces,rate\n")
+    write_file("day/debts.csv", "operator,owed\nE,1200\nA,5\nD,3\nd,২\nF,0\n")
+    write_file(
+      "day/tickets.csv",
+      marked_header + """
+        1,A,41,20,20,,20,20.00,A,yes
+        2,A,41,10,20,,20,20.00,B,YES
+        3,B,55,10,20,,,,,
+        4,C,55,10,20,,20,20.00,C,cancel
+        5,B,55,20,10,,,,,yes
+        6,D,68,10,9,,,,,
+
+        """,
+    )
+    scene()
+  })
+}
+
+test "the report on a payday with corrections" with scenarios {
+  with_corrections(() => {
+    expect run_command("day").stdout == """
+      EARNINGS
+      Operator  Sewn  Repaired  Pay Tk  Held pieces  Held Tk
+      A            0         0   35.00            0     0.00
+      B           30         0   30.00            0     0.00
+      C            0         0    0.00            0     0.00
+      D            9         0    7.60            0     0.00
+      E            0         0    0.00            0     0.00
+      Total       39         0   72.60            0     0.00
+
+      ACCOUNTS
+      A: earned Tk 0.00, owed Tk 5.00, adjusted by Tk +35.00, still owes Tk 0.00.
+        Ticket 1 (row 2): Tk +20.00
+        Ticket 2 (row 3): Tk +20.00
+      B: earned Tk 40.00, owed Tk 0.00, adjusted by Tk -10.00, still owes Tk 10.00.
+        Ticket 2 (row 3): Tk -20.00
+      C: earned Tk 0.00, owed Tk 0.00, adjusted by Tk +0.00, still owes Tk 20.00.
+        Ticket 4 (row 5): Tk -20.00, cancelled
+      D: earned Tk 10.125, owed Tk 5.00, adjusted by Tk -2.53, still owes Tk 2.47.
+      E: earned Tk 0.00, owed Tk 1,200.00, adjusted by Tk +0.00, still owes Tk 1,200.00.
+
+      DISPUTED TICKETS
+      None.
+
+      WORK DONE BUT NEVER CLAIMED
+      None.
+
+      TICKETS ENTERED TWICE, COUNTED ONCE
+      None.
+
+      SHARED BUNDLES AND REPAIRS, PAID IN FULL
+      None.
+
+      RECORDS TO CHECK
+      None.
+
+      """
+  })
+}
+
+test "both files are carried, and the next payday deducts only what's still owed" with scenarios {
+  with_corrections(() => {
+    tickets = run_command("day --csv tickets").stdout
+    expect tickets == marked_header + """
+      1,A,41,20,20,,20,40.00,A,
+      2,A,41,10,20,,20,20.00,A,
+      3,B,55,10,20,,20,20.00,B,
+      4,C,55,10,20,,,,,cancel
+      5,B,55,20,10,,10,20.00,B,
+      6,D,68,10,9,,9,10.125,D,
+
+      """
+    debts = run_command("day --csv debts").stdout
+    expect debts == "operator,owed\nB,10.00\nC,20.00\nD,2.47\nE,1200.00\n"
+
+    write_file(
+      "day/tickets.csv",
+      "{tickets}04,C,55,10,20,,,,,\n7,B,68,10,100,,,,,\n8,C,55,20,10,,,,,\n",
+    )
+    write_file("day/debts.csv", debts)
+    expect run_command("day --csv pay").stdout == """
+      operator,sewn,repaired,pay,held
+      A,0,0,0.00,0
+      B,100,0,102.50,0
+      C,10,0,15.00,0
+      D,0,0,0.00,0
+      E,0,0,0.00,0
+
+      """
+  })
+}
