@@ -109,6 +109,8 @@ pub fn marked(tickets: [Ticket]) -> List<Repeat> {
     if ticket.mark is not none { numbers.add(ticket.bare_number()) }
   }
 
+  if numbers.is_empty() { return [] }
+
   related = tickets.filter(ticket => numbers.has(ticket.bare_number()))
   separate(related).repeats.filter(repeat => repeat.ticket.mark is not none)
 }

@@ -45,6 +45,22 @@ sed 's/,0.5$/,0.6/' month/rates.csv > next/rates.csv
 "$PROGRAM" next > report
 test "$(grep -c 'Tk 10.00 was paid, but its paid pieces are now worth Tk 12.00.$' report)" = 998000
 
+# Marking them all pays the arrears once. Each of operator 1's tickets is cancelled instead.
+mkdir after
+awk -F, '{ print $0 "," (NR == 1 ? "settle" : $2 == 1 ? "cancel" : "yes") }' next/tickets.csv > marked
+mv marked next/tickets.csv
+"$PROGRAM" next > report
+grep -Eq '^Total +0 +0 +1,995,000.00 +40,000 ' report
+test "$(grep -c '^  Ticket .*: Tk +2.00$' report)" = 997500
+test "$(grep -c "it can't be settled yet.$" report)" = 2000
+
+cp next/*.csv after/
+"$PROGRAM" next --csv tickets > after/tickets.csv
+"$PROGRAM" next --csv debts > after/debts.csv
+test "$(tail -n +2 after/debts.csv)" = 1,5000.00
+"$PROGRAM" after > report
+grep -Eq '^Total +0 +0 +0.00 +40,000 ' report
+
 # Every ticket claims the same step.
 awk 'BEGIN {
   print "ticket,operator,bundle,step,pieces,repair,paid"
@@ -52,3 +68,11 @@ awk 'BEGIN {
 }' > next/tickets.csv
 "$PROGRAM" next > report
 grep -Eq '^Total +0 +0 +0.00 +400,000 ' report
+
+# Every ticket was paid for the same step, so every correction waits.
+awk 'BEGIN {
+  print "ticket,operator,bundle,step,pieces,repair,paid,paid_tk,settle"
+  for (ticket = 1; ticket <= 200000; ticket++) print ticket "," ticket ",10000,10,20,,20,12,yes"
+}' > next/tickets.csv
+"$PROGRAM" next > report
+test "$(grep -c "it can't be settled yet.$" report)" = 200000
