@@ -168,16 +168,33 @@ pub fn by_operator(lines: [Line], postings: [Posting]) -> List<(Text, Earnings)>
     }
   }
 
-  var groups = lines.group_by(line => line.outcome.ticket.operator)
-  var posted = postings.group_by(posting => posting.operator)
-  for operator, _ in posted { _ = groups.get_or_insert(operator, []) }
-  for operator, _ in groups { _ = posted.get_or_insert(operator, []) }
+  groups = lines.group_by(line => line.outcome.ticket.operator)
+  posted = postings.group_by(posting => posting.operator)
+  operators = listed(groups, posted)
+  prove every operator: Text {
+    (groups.get(operator) else []) == lines.filter(line => line.outcome.ticket.operator == operator)
+  }
 
-  operators = groups.keys().sorted_by(operator => listing_order(operator))
-  prove is_permutation(operators, groups.keys())
+  prove every operator: Text {
+    (posted.get(operator) else []) == postings.filter(posting => posting.operator == operator)
+  }
+
+  operators.map(operator => {
+    (operator, Earnings.of(groups.get(operator) else [], posted.get(operator) else []))
+  })
+}
+
+// Everyone who has lines or postings, in order.
+fn listed(groups: Map<Text, List<Line>>, posted: Map<Text, List<Posting>>) -> List<Text> {
+  claim every operator, _ in groups { result.count(each => each == operator) == 1 }
+  claim every operator, _ in posted { result.count(each => each == operator) == 1 }
+
+  everyone = groups.keys() + posted.keys().filter(operator => not groups.has(operator))
   prove every operator, _ in groups { groups.keys().count(each => each == operator) == 1 }
-  prove every operator, _ in groups { operators.count(each => each == operator) == 1 }
-  operators.map(operator => (operator, Earnings.of(groups[operator], posted[operator])))
+  prove every operator, _ in posted { posted.keys().count(each => each == operator) == 1 }
+  prove every operator, _ in groups { everyone.count(each => each == operator) == 1 }
+  prove every operator, _ in posted { everyone.count(each => each == operator) == 1 }
+  everyone.sorted_by(operator => listing_order(operator))
 }
 
 // Puts OP9 before OP10, and names in alphabetical order.

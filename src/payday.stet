@@ -47,18 +47,27 @@ pub fn Payday.payroll(self) -> List<(Text, Earnings)> { earnings.by_operator(@li
 
 // These claims join up the stages, from the rows as they were read to the lines that are paid.
 fn Payday.settle(take records: Records, take tickets: List<Ticket>, debts: [Debt]) -> Payday {
-  claim identical(result.records, old records)
+  claim identical(result.records, old records) and result.debts == debts
 
-  // Each paper ticket has just one line, which shows the most that was paid on it.
+  // Each paper ticket is in just one line or cancelled row, which shows the most that was paid on
+  // it.
   claim every ticket in old tickets {
-    result.lines.count(line => is_same_paper(line.outcome.ticket, ticket)) == 1
+    result.lines.count(line => is_same_paper(line.outcome.ticket, ticket))
+        + result.cancelled.count(each => is_same_paper(each, ticket))
+      == 1
   }
 
   claim every line in result.lines { repeats.is_best_row(line.outcome.ticket, old tickets) }
+  claim every ticket in result.cancelled { repeats.is_best_row(ticket, old tickets) }
 
-  // Each row is either a line or a repeat.
+  // Only its mark decides which of the two it is.
+  claim every line in result.lines { line.outcome.ticket.mark != :cancel }
+  claim every ticket in result.cancelled { ticket.mark == :cancel }
+
+  // Each row is a line, a cancelled row or a repeat.
   claim every ticket: Ticket {
     result.lines.count(line => line.outcome.ticket == ticket)
+        + result.cancelled.count(each => each == ticket)
         + result.repeats.count(each => each.ticket == ticket)
       == (old tickets).count(each => each == ticket)
   }
@@ -87,6 +96,7 @@ fn Payday.settle(take records: Records, take tickets: List<Ticket>, debts: [Debt
 
   var entries = repeats.separate(tickets)
   _ = take tickets  // The entries have copies, and a million rows take 200 MB.
+  spec counted = entries.counted
   cancelled = entries.counted.filter(ticket => ticket.is_cancelled())
   entries.counted.retain(ticket => not ticket.is_cancelled())
   pools = reconcile.settle(records, entries.counted)
@@ -102,8 +112,11 @@ fn Payday.settle(take records: Records, take tickets: List<Ticket>, debts: [Debt
   }
 
   prove every ticket in old tickets {
-    lines.count(line => is_same_paper(line.outcome.ticket, ticket)) == 1
+    lines.count(line => is_same_paper(line.outcome.ticket, ticket))
+        + cancelled.count(each => is_same_paper(each, ticket))
+      == 1
   } by {
+    split_count(counted, ticket)
     same_count(records, entries.counted, lines, ticket)
   }
 
@@ -128,6 +141,7 @@ fn Payday.settle(take records: Records, take tickets: List<Ticket>, debts: [Debt
 }
 
 // Whatever paid_tk and paid_to say, each operator has the same pieces paid and held for each work.
+// A marked repeat is refused when the rows are read.
 pub proof fn payments_decide_no_pay(
   records: Records,
   a: List<Ticket>,
@@ -140,7 +154,9 @@ pub proof fn payments_decide_no_pay(
 
   claim if Payday.settle(records, a, debts) returns first
       and Payday.settle(records, b, debts) returns second
-      and records.allowance(work) returns _ {
+      and records.allowance(work) returns _
+      and has_no_marked_repeat(first)
+      and has_no_marked_repeat(second) {
     paid_and_held(operator, outcomes_for(work, first.lines))
       == paid_and_held(operator, outcomes_for(work, second.lines))
   } by {
@@ -153,6 +169,10 @@ pub proof fn payments_decide_no_pay(
       operator,
     )
   }
+}
+
+spec fn has_no_marked_repeat(payday: Payday) -> Bool {
+  every repeat in payday.repeats { repeat.ticket.mark is none }
 }
 
 spec fn without_payment(ticket: Ticket) -> Ticket {

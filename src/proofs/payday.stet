@@ -46,3 +46,9 @@ proof fn is_counted(records: Records, counted: [Ticket], lines: [Line], line: Li
 
   prove outcomes_for(work, lines).map(each => each.ticket).has(line.outcome.ticket)
 }
+
+proof fn split_count(counted: [Ticket], ticket: Ticket) {
+  claim counted.filter(each => not each.is_cancelled()).count(each => is_same_paper(each, ticket))
+      + counted.filter(each => each.is_cancelled()).count(each => is_same_paper(each, ticket))
+    == counted.count(each => is_same_paper(each, ticket))
+}

@@ -10,10 +10,65 @@ spec fn count_for(key: Ticket, lines: [Line]) -> Int {
   lines.count(line => basis(line.outcome.ticket) == key)
 }
 
+spec fn is_cancelled_in(ticket: Ticket, rows: [Ticket]) -> Bool {
+  any row in rows { is_same_paper(row, ticket) and row.mark == :cancel }
+}
+
 spec fn has_best_rows(lines: [Line], rows: [Ticket]) -> Bool {
   (every row in rows {
-    lines.count(line => is_same_paper(line.outcome.ticket, row)) == 1
+    lines.count(line => is_same_paper(line.outcome.ticket, row))
+      == if is_cancelled_in(row, rows) { 0 } else { 1 }
   }) and every line in lines { repeats.is_best_row(line.outcome.ticket, rows) }
+}
+
+// What `Payday.settle` claims of where each row goes.
+spec fn is_sorted_from(payday: Payday, rows: [Ticket]) -> Bool {
+  (every row in rows {
+    payday.lines.count(line => is_same_paper(line.outcome.ticket, row))
+        + payday.cancelled.count(each => is_same_paper(each, row))
+      == 1
+  })
+    and (every line in payday.lines {
+      repeats.is_best_row(line.outcome.ticket, rows) and line.outcome.ticket.mark != :cancel
+    })
+    and (every ticket in payday.cancelled { rows.has(ticket) and ticket.mark == :cancel })
+    and every ticket: Ticket {
+      payday.lines.count(line => line.outcome.ticket == ticket)
+          + payday.cancelled.count(each => each == ticket)
+          + payday.repeats.count(each => each.ticket == ticket)
+        == rows.count(each => each == ticket)
+    }
+}
+
+proof fn lines_are_best_rows(payday: Payday, rows: [Ticket]) {
+  require is_sorted_from(payday, rows), has_no_marked_repeat(payday)
+  claim has_best_rows(payday.lines, rows)
+
+  prove every row in rows {
+    if row.mark == :cancel { payday.cancelled.has(row) }
+  } by {
+    if row.mark == :cancel {
+      prove rows.count(each => each == row) > 0
+      prove payday.lines.count(line => line.outcome.ticket == row) == 0
+      prove payday.repeats.count(each => each.ticket == row) == 0
+      prove payday.cancelled.count(each => each == row) > 0
+    }
+  }
+
+  prove every row in rows {
+    is_cancelled_in(row, rows) == (payday.cancelled.count(each => is_same_paper(each, row)) > 0)
+  }
+}
+
+proof fn cancelled_in_both(a: [Ticket], b: [Ticket], x: Ticket, y: Ticket) {
+  require a.map(ticket => without_payment(ticket)) == b.map(ticket => without_payment(ticket))
+  require without_payment(x) == without_payment(y)
+  claim if is_cancelled_in(y, b) { is_cancelled_in(x, a) }
+
+  if b.find_where(row => is_same_paper(row, y) and row.mark == :cancel) is some(at) {
+    prove without_payment(a[at]) == without_payment(b[at])
+    prove is_same_paper(a[at], x) and a[at].mark == :cancel
+  }
 }
 
 proof fn counted_in_both(a: [Ticket], b: [Ticket], first: [Line], second: [Line], key: Ticket) {
@@ -33,6 +88,8 @@ proof fn counted_in_both(a: [Ticket], b: [Ticket], first: [Line], second: [Line]
     prove 0 <= at < a.size and a[at] == x
     prove without_payment(b[at]) == without_payment(x)
     prove count_for(key, first) <= first.count(line => is_same_paper(line.outcome.ticket, x))
+    prove not is_cancelled_in(x, a)
+    cancelled_in_both(a, b, x, b[at])
     spec j = second.find_where(line => is_same_paper(line.outcome.ticket, b[at])) else 0
     prove 0 <= j < second.size and is_same_paper(second[j].outcome.ticket, b[at])
     spec y = second[j].outcome.ticket
@@ -105,12 +162,15 @@ proof fn same_pay(
 
   require a.map(ticket => without_payment(ticket)) == b.map(ticket => without_payment(ticket))
   require identical(first.records, second.records)
-  require has_best_rows(first.lines, a), has_best_rows(second.lines, b)
+  require is_sorted_from(first, a), is_sorted_from(second, b)
+  require has_no_marked_repeat(first), has_no_marked_repeat(second)
   require holds_only_contested(first.records.allowance(work).pieces(), ours)
   require holds_only_contested(second.records.allowance(work).pieces(), theirs)
 
   claim paid_and_held(operator, ours) == paid_and_held(operator, theirs)
 
+  lines_are_best_rows(first, a)
+  lines_are_best_rows(second, b)
   same_for_work(a, b, first.lines, second.lines, work)
   same_shares(first.records.allowance(work).pieces(), ours, theirs, operator)
 }
