@@ -15,7 +15,23 @@ pub fn Posting.order(self) -> Int {
 
 pub type Source = debt | ticket(number: Text, row: Int, is_cancelled: Bool)
 
+pub spec fn balance_of(operator: Text, postings: [Posting]) -> Int {
+  postings.sum(posting => if posting.operator == operator { posting.amount.units } else { 0 })
+}
+
+pub spec fn debt_of(operator: Text, debts: [Debt]) -> Int {
+  debts.sum(debt => if debt.operator == operator { debt.owed.units } else { 0 })
+}
+
+// What a ticket takes from this person if it's settled or cancelled.
+pub spec fn charge_to(operator: Text, ticket: Ticket) -> Int {
+  is_payee = ticket.paid_to == operator or (ticket.paid_to is none and ticket.operator == operator)
+  if is_payee and ticket.paid_tk is some(paid) { paid.units } else { 0 }
+}
+
 pub fn debt_postings(debts: [Debt]) -> List<Posting> {
+  claim every operator: Text { balance_of(operator, result) == -debt_of(operator, debts) }
+
   debts.filter(debt => debt.owed > 0).map(debt => {
     Posting { operator: debt.operator, amount: -debt.owed, source: :debt }
   })
@@ -24,6 +40,13 @@ pub fn debt_postings(debts: [Debt]) -> List<Posting> {
 // Charges the payee all that a marked ticket was paid, and credits its operator. One person who is
 // both gets one posting, for the difference.
 pub fn ticket_postings(ticket: Ticket, credit: Taka) -> List<Posting> {
+  claim if succeeds {
+    every operator: Text {
+      balance_of(operator, result) + charge_to(operator, ticket)
+        == if operator == ticket.operator { credit.units } else { 0 }
+    }
+  }
+
   source = Source.ticket(ticket.number, ticket.row, ticket.is_cancelled())
   payee = ticket.paid_to else ticket.operator
   charge = ticket.paid_tk else 0
@@ -51,6 +74,28 @@ pub data Account {
 
 // `postings` are all one operator's.
 pub fn Account.of(earned: Taka, postings: [Posting]) -> Account {
+  spec due = postings.sum(posting => posting.amount.units)
+
+  require earned >= 0
+
+  // No money is lost or made up.
+  claim if succeeds {
+    result.earned == earned and result.adjustment.units - result.still_owed.units == due
+  }
+
+  // Arrears are paid in full.
+  claim if succeeds and due >= 0 { result.adjustment.units == due }
+
+  // A deduction never takes more than is owed, or more than a quarter of the earnings.
+  claim if succeeds {
+    result.still_owed >= 0 and -4 * result.adjustment.units <= earned.units
+  }
+
+  // Something is left owing only if the deduction is the most whole poisha within that quarter.
+  claim if succeeds and result.still_owed > 0 {
+    result.adjustment.units % 100 == 0 and 4 * (100 - result.adjustment.units) > earned.units
+  }
+
   var balance: Taka = 0, owed: Taka = 0
   for posting in postings {
     balance = money.add(balance, posting.amount)

@@ -35,6 +35,11 @@ pub fn lines_of(records: Records, pools: Map<Work, Pool>) -> List<Line> {
     line.rate == records.allowance(line.outcome.ticket.work()).rate()
   }
 
+  claim every line in result {
+    pool = pools[line.outcome.ticket.work()]
+    line.is_overpaid == (pool.outcomes.sum(outcome => outcome.ticket.paid_before) > pool.limit)
+  }
+
   var lines = List<Line>()
   for work, pool in pools {
     invariant every line in lines { pools.has(line.outcome.ticket.work()) }
@@ -89,6 +94,19 @@ pub fn Earnings.of(lines: [Line], postings: [Posting]) -> Earnings {
   }
 
   claim if succeeds {
+    is_fair_pay(result, exact_units(lines), postings.sum(each => each.amount.units))
+  }
+
+  // Whoever has postings has an account, which settles them against just these earnings.
+  claim if succeeds {
+    match result.account {
+      none => postings.is_empty()
+      some(account) => account.earned.units == exact_units(lines)
+        and account == Account.of(account.earned, postings)
+    }
+  }
+
+  claim if succeeds {
     -50 < result.held_worth.units * 100 - held_units(lines) <= 50
   }
 
@@ -133,6 +151,14 @@ pub fn Earnings.of(lines: [Line], postings: [Posting]) -> Earnings {
   Earnings { ..earnings, pay: money.to_pay(pay), held_worth: money.to_pay(held_worth) }
 }
 
+// Whether the pay is the earnings and the balance, with what's still owed put off, and then
+// rounded.
+pub spec fn is_fair_pay(row: Earnings, earned: Int, due: Int) -> Bool {
+  still_owed = row.account?.still_owed.units else 0
+  exact = earned + due + still_owed
+  -50 < row.pay.units * 100 - exact <= 50 and still_owed >= 0 and 4 * (earned - exact) <= earned
+}
+
 // What these lines are paid on this payday, before rounding.
 pub spec fn exact_units(lines: [Line]) -> Int {
   lines.sum(line => if line.rate is some(rate) { line.outcome.payable * rate.units } else { 0 })
@@ -168,6 +194,13 @@ pub fn by_operator(lines: [Line], postings: [Posting]) -> List<(Text, Earnings)>
     }
   }
 
+  claim if succeeds {
+    every row in result {
+      own = lines.filter(line => line.outcome.ticket.operator == row.0)
+      is_fair_pay(row.1, exact_units(own), accounts.balance_of(row.0, postings))
+    }
+  }
+
   groups = lines.group_by(line => line.outcome.ticket.operator)
   posted = postings.group_by(posting => posting.operator)
   operators = listed(groups, posted)
@@ -177,6 +210,11 @@ pub fn by_operator(lines: [Line], postings: [Posting]) -> List<(Text, Earnings)>
 
   prove every operator: Text {
     (posted.get(operator) else []) == postings.filter(posting => posting.operator == operator)
+  }
+
+  prove every operator: Text {
+    postings.filter(posting => posting.operator == operator).sum(each => each.amount.units)
+      == accounts.balance_of(operator, postings)
   }
 
   operators.map(operator => {

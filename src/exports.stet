@@ -1,5 +1,6 @@
 // The CSV files that come out of a payday.
 import csv
+import ./accounts
 import ./earnings { Line }
 import ./money
 import ./payday { Payday }
@@ -59,6 +60,14 @@ fn carry(line: Line) -> Ticket {
   }
 
   claim if succeeds and paid > 0 { result.paid_to == (before.paid_to else before.operator) }
+
+  // Nothing is settled twice. If it's marked again, each person's charge is just their credit.
+  claim if succeeds and line.is_settling() and line.rate is some(rate) {
+    result.mark is none and every operator: Text {
+      accounts.charge_to(operator, result)
+        == if operator == result.operator { result.paid_before * rate.units } else { 0 }
+    }
+  }
 
   ticket = line.outcome.ticket
   var carried = Ticket { ..ticket, paid_before: ticket.paid_before + line.outcome.payable }

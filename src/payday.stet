@@ -1,7 +1,7 @@
 // Everything that's worked out from the files, which each kind of output then shows a part of.
 part proofs/payday, proofs/payments
 
-import ./accounts { Debt, Posting }
+import ./accounts { Debt, Posting, balance_of, charge_to, debt_of }
 import ./earnings { Earnings, Line, outcomes_for }
 import ./input { Files }
 import ./money
@@ -28,8 +28,27 @@ pub fn Payday.of(files: Files) -> Payday {
   )
 }
 
+// An operator's credits, less their charges and debts. An unmarked ticket has no part in it.
+spec fn balance(operator: Text, payday: Payday) -> Int {
+  payday.lines.sum(line => correction_for(operator, line))
+    - payday.cancelled.sum(ticket => charge_to(operator, ticket))
+    - debt_of(operator, payday.debts)
+}
+
+spec fn correction_for(operator: Text, line: Line) -> Int {
+  ticket = line.outcome.ticket
+  rate = line.rate else return 0
+  if ticket.mark != :yes or line.is_overpaid { return 0 }
+  credit = if ticket.operator == operator { ticket.paid_before * rate.units } else { 0 }
+  credit - charge_to(operator, ticket)
+}
+
 // All that changes anyone's balance.
 pub fn Payday.postings(self) -> List<Posting> {
+  claim if succeeds {
+    every operator: Text { balance_of(operator, result) == balance(operator, self) }
+  }
+
   var all = accounts.debt_postings(@debts)
   for ticket in @cancelled { all.append(accounts.ticket_postings(ticket, credit: 0)) }
   for line in @lines {
@@ -43,7 +62,24 @@ pub fn Payday.postings(self) -> List<Posting> {
   all
 }
 
-pub fn Payday.payroll(self) -> List<(Text, Earnings)> { earnings.by_operator(@lines, @postings()) }
+pub fn Payday.payroll(self) -> List<(Text, Earnings)> {
+  // Pay less what's still owed is earnings plus balance, and at most a quarter is deducted.
+  claim if succeeds {
+    every row in result {
+      own = @lines.filter(line => line.outcome.ticket.operator == row.0)
+      earnings.is_fair_pay(row.1, earnings.exact_units(own), balance(row.0, self))
+    }
+  }
+
+  // Nobody's debt or arrears are dropped for want of a ticket.
+  claim if succeeds {
+    every operator: Text {
+      balance(operator, self) == 0 or result.count(row => row.0 == operator) == 1
+    }
+  }
+
+  earnings.by_operator(@lines, @postings())
+}
 
 // These claims join up the stages, from the rows as they were read to the lines that are paid.
 fn Payday.settle(take records: Records, take tickets: List<Ticket>, debts: [Debt]) -> Payday {
@@ -78,6 +114,13 @@ fn Payday.settle(take records: Records, take tickets: List<Ticket>, debts: [Debt
   }
 
   claim every line in result.lines { line.outcome.payable == 0 or line.rate is not none }
+
+  // A correction waits if earlier paydays paid more pieces of its work than the records allow.
+  claim every line in result.lines {
+    work = line.outcome.ticket.work()
+    paid = outcomes_for(work, result.lines).sum(outcome => outcome.ticket.paid_before)
+    line.is_overpaid == (paid > result.records.allowance(work).pieces())
+  }
 
   // No work is overpaid, and no operator loses more than their contested pieces.
   claim every work: Work {
@@ -135,6 +178,18 @@ fn Payday.settle(take records: Records, take tickets: List<Ticket>, debts: [Debt
     spec work = line.outcome.ticket.work()
     prove outcomes_for(work, lines).has(line.outcome)
     prove pools[work].outcomes.has(line.outcome)
+  }
+
+  prove every line in lines {
+    work = line.outcome.ticket.work()
+    paid = outcomes_for(work, lines).sum(outcome => outcome.ticket.paid_before)
+    line.is_overpaid == (paid > records.allowance(work).pieces())
+  } by {
+    spec own = line.outcome.ticket.work()
+    prove pools[own].limit == records.allowance(own).pieces()
+    prove is_permutation(outcomes_for(own, lines), pools[own].outcomes)
+    prove outcomes_for(own, lines).sum(outcome => outcome.ticket.paid_before)
+      == pools[own].outcomes.sum(outcome => outcome.ticket.paid_before)
   }
 
   Payday { records, pools, lines, repeats: entries.repeats, cancelled, debts }

@@ -19,6 +19,8 @@ pub fn settle(records: Records, tickets: [Ticket]) -> Map<Work, Pool> {
     )
   }
 
+  claim every work, pool in result { pool.limit == records.allowance(work).pieces() }
+
   // A step is never paid for more pieces than reached it, or a repair for more than was authorized.
   claim every work, pool in result { is_not_overpaid(records, work, pool.outcomes) }
   claim every work, pool in result {
