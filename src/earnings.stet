@@ -230,7 +230,6 @@ fn listed(groups: Map<Text, List<Line>>, posted: Map<Text, List<Posting>>) -> Li
   everyone = groups.keys() + posted.keys().filter(operator => not groups.has(operator))
   prove every operator, _ in groups { groups.keys().count(each => each == operator) == 1 }
   prove every operator, _ in posted { posted.keys().count(each => each == operator) == 1 }
-  prove every operator, _ in groups { everyone.count(each => each == operator) == 1 }
   prove every operator, _ in posted { everyone.count(each => each == operator) == 1 }
   everyone.sorted_by(operator => listing_order(operator))
 }

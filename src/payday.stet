@@ -186,10 +186,7 @@ fn Payday.settle(take records: Records, take tickets: List<Ticket>, debts: [Debt
     line.is_overpaid == (paid > records.allowance(work).pieces())
   } by {
     spec own = line.outcome.ticket.work()
-    prove pools[own].limit == records.allowance(own).pieces()
     prove is_permutation(outcomes_for(own, lines), pools[own].outcomes)
-    prove outcomes_for(own, lines).sum(outcome => outcome.ticket.paid_before)
-      == pools[own].outcomes.sum(outcome => outcome.ticket.paid_before)
   }
 
   Payday { records, pools, lines, repeats: entries.repeats, cancelled, debts }

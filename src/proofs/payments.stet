@@ -48,15 +48,8 @@ proof fn lines_are_best_rows(payday: Payday, rows: [Ticket]) {
     if row.mark == :cancel { payday.cancelled.has(row) }
   } by {
     if row.mark == :cancel {
-      prove rows.count(each => each == row) > 0
       prove payday.lines.count(line => line.outcome.ticket == row) == 0
-      prove payday.repeats.count(each => each.ticket == row) == 0
-      prove payday.cancelled.count(each => each == row) > 0
     }
-  }
-
-  prove every row in rows {
-    is_cancelled_in(row, rows) == (payday.cancelled.count(each => is_same_paper(each, row)) > 0)
   }
 }
 
@@ -64,11 +57,6 @@ proof fn cancelled_in_both(a: [Ticket], b: [Ticket], x: Ticket, y: Ticket) {
   require a.map(ticket => without_payment(ticket)) == b.map(ticket => without_payment(ticket))
   require without_payment(x) == without_payment(y)
   claim if is_cancelled_in(y, b) { is_cancelled_in(x, a) }
-
-  if b.find_where(row => is_same_paper(row, y) and row.mark == :cancel) is some(at) {
-    prove without_payment(a[at]) == without_payment(b[at])
-    prove is_same_paper(a[at], x) and a[at].mark == :cancel
-  }
 }
 
 proof fn counted_in_both(a: [Ticket], b: [Ticket], first: [Line], second: [Line], key: Ticket) {
@@ -169,6 +157,7 @@ proof fn same_pay(
 
   claim paid_and_held(operator, ours) == paid_and_held(operator, theirs)
 
+  // Both paydays have a line for just the paper tickets that aren't cancelled.
   lines_are_best_rows(first, a)
   lines_are_best_rows(second, b)
   same_for_work(a, b, first.lines, second.lines, work)
