@@ -74,8 +74,9 @@ The rest are the program's own choices:
 - On a settled row, a `paid_tk` or `paid_to` whose value doesn't change stays as it was typed. If
   the row has no paid pieces, both are blanked.
 - A debts.csv that's there needs its header, so an empty one stops the run. It's checked last.
-- `paid_to` keeps the first name until the ticket is settled. If a partly paid ticket goes to another
-  operator unmarked, and they're paid the rest, `paid_tk` then adds up what both of them got.
+- `paid_to` keeps the first name until the ticket is settled. If a partly paid ticket goes to
+  another operator unmarked, and they're paid the rest, `paid_tk` then adds up what both of them
+  got.
 - Work was evidently done if the final count, rejects at or after the step, or undisputed tickets
   for sewing a later step show it. A repair is never evidence, and one with no ticket isn't listed.
 - A mistyped number has one character wrong, extra or missing, or two neighbors swapped.

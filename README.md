@@ -20,10 +20,15 @@ stays blank if there's no rate, and this payday's money is added to it unrounded
 
     cp -r example tmp/next
     tmp/piecework example --csv tickets > tmp/next/tickets.csv
+    tmp/piecework example --csv debts > tmp/next/debts.csv
+
+Always carry **both** files, from the folder that was paid. An old debts.csv would be deducted
+again, and so would an old tickets.csv's corrections. Without the new debts.csv, what's still owed
+is forgotten.
 
 The exit code is 0 if the output was printed, even with disputes, 2 for a mistake in the command or
 the files, 3 if the output couldn't be written, and 141 if a pipe's reader stopped early. A million
-tickets take up to about 6 seconds and 1.4 GB.
+tickets take up to about 6 seconds and 1.4 GB, or 2.1 GB if they all change hands at once.
 
 ## Correcting a paid ticket
 
@@ -34,13 +39,41 @@ pieces than were paid, lower `paid` too. RECORDS TO CHECK then ends with lines l
     Ticket 1 (A, row 2): it was paid to B.
     Ticket 7 (A, row 5): this repeat shows a payment, so it may have been paid twice.
 
-The program neither pays a difference nor takes it back. Settle it by hand, and then clear that
-cell, `paid_tk` or `paid_to`. There are limits:
+To settle it through the payroll, mark the row in a column named `settle`, which you add yourself.
+The row's payee is `paid_to`, or its operator if that's blank.
 
-- A deleted row leaves no trace, and nor does one that's corrected while those cells are blank.
+- `yes` charges the payee `paid_tk`, and credits the operator with `paid` times today's rate. The
+  first two lines above then go. In the next file the mark is gone, and `paid_tk` and `paid_to`
+  start afresh, as blank cells would.
+- `yes` waits, as if unmarked, while the ticket has no rate, or its step or repair shows more pieces
+  paid than the records allow. RECORDS TO CHECK says that it can't be settled yet, and the mark
+  stays.
+- `cancel` charges the payee `paid_tk`, and credits nothing. Everything else is worked out without
+  the ticket, but its repeats are still repeats. In the next file it keeps its mark, and `paid`,
+  `paid_tk` and `paid_to` are blank.
+
+Any other mark stops the run. So does a mark on a repeat, or on a row that has `paid` above 0 and a
+blank `paid_tk`. There are limits:
+
+- The payee is charged all of `paid_tk`, so settle a ticket on the payday that it changes hands.
+  After that, `paid_tk` may include what the new operator was paid.
+- A deleted row leaves no trace, so cancel it instead. Nor does a row that's corrected while
+  `paid_tk` and `paid_to` are blank.
 - Changing a rate lists the tickets that were paid at the old one.
 - A ticket with no rate gets neither of the first two lines.
-- A repeat is left out of the next payday's file with its cells, so settle it on this payday.
+- A repeat is left out of the next payday's file with its cells, so enter any money that was paid
+  twice in debts.csv on this payday.
+
+## Accounts
+
+An operator's balance is their credits, less their charges and what debts.csv says that they owe. A
+positive balance is added to their pay in full. A negative one is deducted up to a quarter of what
+they earned on this payday's pieces, rounded down to a poisha, and the rest is still owed. The
+report shows it under ACCOUNTS, and the slip just before the sum:
+
+    B: earned Tk 40.00, owed Tk 0.00, adjusted by Tk -10.00, still owes Tk 14.00.
+      Ticket 2 (row 3): Tk -20.00
+      Ticket 4 (row 5): Tk -4.00, cancelled
 
 ## The files
 
@@ -55,8 +88,11 @@ below, even if it has no rows. Other columns are ignored. Cells in *italics* may
 | repairs.csv | repair, operator, bundle, step, pieces, *rate* | An authorization. A blank rate is the step's own, and 0 is an unpaid repair. |
 | tickets.csv | ticket, operator, bundle, step, pieces, *repair*, *paid* | `repair` is the authorization's number. `paid` is the pieces that earlier paydays paid. |
 
-tickets.csv may also have *paid_tk*, the exact taka that earlier paydays paid on the row, and
-*paid_to*, the operator who was first paid. A missing one counts as blank.
+tickets.csv may also have *paid_tk*, the exact taka that earlier paydays paid on the row,
+*paid_to*, the operator who was first paid, and *settle*. A missing one counts as blank.
+
+The folder may also have debts.csv, with the columns operator and owed, which is in taka with up to
+4 decimal places. An operator's rows add up.
 
 Digits may be Bengali or Western, and case doesn't matter. Nor do the zeros that begin a ticket's
 number, so ticket 007 is ticket 7. In every other name they matter: bundle 007 isn't bundle 7.
@@ -69,18 +105,21 @@ number, so ticket 007 is ticket 7. In every other name they matter: bundle 007 i
   claimed of 20, they get 10 and 8, and the last 2 wait for the clerk.
 - A repair ticket is paid on top of the step, within its authorization.
 - A ticket for a bundle, step or repair that isn't in the records is held whole.
-- An operator's pay is rounded once, to the nearest poisha, with half a poisha going up.
+- An operator's pay is rounded once, after any adjustment, to the nearest poisha, with half a poisha
+  going up.
 
 NOTES.md has the finer rules, and the questions that the spec leaves open.
 
 ## What's proved, and what's only tested
 
-Proved, for any records and ticket rows once they've been read:
+Proved, for any records, ticket rows and debts once they've been read:
 
 - Rows with the same number, operator, bundle, step, pieces and repair are settled as one ticket,
   however many zeros begin the number. It has the most pieces that any of them shows as paid, and
-  the other rows are its repeats. Each of its pieces was paid before, is paid now or is held. A row
-  that differs in one of those is settled as another ticket.
+  the other rows are its repeats. Unless it's cancelled, each of its pieces was paid before, is paid
+  now or is held. A row that differs in one of those is settled as another ticket.
+- A cancelled ticket is paid nothing, and takes no pieces from anyone. The rules below about pieces
+  are for the other tickets.
 - A step is never paid for more ordinary pieces than were cut, less the rejects recorded before it.
   That counts what the `paid` column shows. If that is already too many, nothing more is paid.
 - A reject at a step or after it, the final count, authorizations and tickets that give a repair's
@@ -91,13 +130,22 @@ Proved, for any records and ticket rows once they've been read:
 - A repair is paid only to the operator that it names, for its bundle and step, up to its pieces.
   That doesn't count what earlier paydays paid under its number to others, or for other work.
 - A ticket is paid at the rate that the records give its step or repair, and never without one.
-- Each operator's earnings add up their own tickets and nobody else's, with the money exact to the
-  nearest poisha. Each column of the total is the sum of the operators'.
+- Each operator's earnings add up their own tickets and nobody else's. Each column of the total is
+  the sum of the operators'.
+- An operator's balance is just their credits, less their charges and debts. An unmarked ticket adds
+  nothing to it, and nor does a `yes` that waits, which it does just as described above.
+- Before it's rounded to the nearest poisha, an operator's pay less what they still owe is exactly
+  their earnings plus their balance. Anyone whose balance isn't 0 has a row in the payroll.
+- A positive balance is paid in full. A deduction never takes more than is owed, or more than a
+  quarter of this payday's earnings, and only leaves a debt once it has reached the limit.
 - Whatever `paid_tk` and `paid_to` say, each operator has the same pieces paid and held at each step
-  and repair.
+  and repair. That's as long as no repeat has a mark, and refusing those is only tested.
 - The `paid_tk` that's worked out for a ticket's next payday is the old one plus exactly this
-  payday's money, whatever its other cells say. Once it has paid pieces, a blank one becomes their
-  worth if there's a rate, and a blank `paid_to` becomes its operator. Any other `paid_to` stays.
+  payday's money, unless it's settled or cancelled. Once it has paid pieces, a blank one becomes
+  their worth if there's a rate, and a blank `paid_to` becomes its operator. Any other `paid_to`
+  stays.
+- The row that's worked out for a settled ticket has no mark, and would change nobody's balance if
+  it were marked `yes` again at the same rate.
 - The unclaimed work that's found at a step is just what the final count, the rejects and the pieces
   paid at later steps show, on any payday. No step's is missed.
 
@@ -108,18 +156,21 @@ Only tested:
 
 - Reading the files, which includes looking up each style's rates, placing each reject, and telling
   which spellings are the same name.
-- All the printing: the report, the pay slip, the payroll and the next payday's tickets. So it's
-  only tested that the next `paid`, `paid_tk` and `paid_to` are written in the right cells, and that
-  a slip's rows add up to its sum.
+- All the printing: the report, the pay slip, the payroll and the next payday's two files. So it's
+  only tested that the next `paid`, `paid_tk`, `paid_to` and debts are written in the right cells,
+  and that a slip's rows add up to its sum.
+- That a cancelled row's payment is blanked, so that it isn't charged twice.
+- Which lines an account has, and the debt that it shows as owed.
 - Which suggestions are offered, that they do what they say, and that they leave pay alone.
 - The worth of unclaimed work, which evidence is named for it, and that it's listed just once.
 - Which of an operator's tickets is held first, which row a repeat is said to repeat, and the
   records to check, including the lines about corrected payments.
 
 The tests compare each output with a separate slow model, on generated factories that have several
-styles, repair rates and earlier payments, and over two paydays with corrections between them. The
-lines about final counts and large repairs, and most refusals of bad files, have fixed examples.
-Scripts run the built program on a million tickets, and with its output going to a full disk.
+styles, repair rates, earlier payments, marks and debts, and over two paydays with corrections
+between them. The lines about final counts and large repairs, and most refusals of bad files, have
+fixed examples. Scripts run the built program on a million tickets, and with its output going to a
+full disk.
 
 Checked at run time: an amount that's too large to hold exactly is refused, and the program can only
 read files in the folder that it's given.

@@ -34,7 +34,7 @@ pub fn carried_debts(payday: Payday) -> Text {
 
 // A ticket as the next payday should find it.
 fn carry(line: Line) -> Ticket {
-  // A row that's settled is carried as if its last three cells were blank.
+  // A row that's settled is carried as if paid_tk, paid_to and settle were blank.
   spec before = if line.is_settling() {
     Ticket { ..line.outcome.ticket, paid_tk: none, paid_to: none, mark: none }
   } else {
