@@ -2,9 +2,17 @@
 
 ## Open questions about the spec
 
-- **Should a suggestion take a cancelled ticket into account?** It does in one way. If the corrected
-  ticket would be the cancelled one, the suggestion says that it would be a repeat, and not that it
-  would fill the step, since following it would pay nothing.
+- **What if upheld tickets claim more pieces than their step or repair has left?** Paying them all
+  would break rule 1 or 5, so those rules win. Each operator's upheld tickets are paid what's left
+  after earlier paydays and the other operators' upheld tickets, and the rest is held. A lone upheld
+  ticket for 25 of 20 pieces is paid 20. It's still listed as upheld, and gets no suggestion.
+- **Who is paid when two operators' upheld tickets contradict each other?** With 12 and 10 of 20
+  both upheld, they're paid 10 and 8 until the clerk removes a mark, whichever row comes first. So
+  the second mark takes away what the first one added. That's the one exception to "upholding never
+  lowers anyone's pieces", and no split avoids it: either mark alone pays its ticket in full, and
+  keeping both would pay 22.
+- **Are an upheld ticket's pieces evidence that earlier steps were done?** They are once they're
+  paid, like any paid pieces. So a mark can add to WORK DONE BUT NEVER CLAIMED.
 
 ## Rules that must always hold
 
@@ -17,13 +25,16 @@
    ticket is shown as cancelled.
 7. A suggested correction changes nobody's pay until a clerk makes it.
 8. My ticket is paid once, however many zeros begin its number.
-9. On an unmarked row, `paid_tk` and `paid_to` change nobody's pay, and on any row they change
-   nobody's paid or held pieces.
+9. On an unmarked or upheld row, `paid_tk` and `paid_to` change nobody's pay, and on any row they
+   change nobody's paid or held pieces.
 10. Every taka paid on my ticket is added exactly to its next `paid_tk`, and no correction to its
     other cells changes what's recorded there, until it's settled or cancelled through the payroll.
 11. Before rounding, my pay less what I still owe is exactly my earnings plus my balance, and no
     correction is settled twice.
 12. A deduction never takes more than a quarter of what I earned on this payday.
+13. Upholding a ticket never lowers the number of pieces that I'm paid, unless it contradicts
+    another operator's upheld ticket, as above. Even then I'm paid no fewer than if none were upheld.
+14. Where no ticket is upheld, all my contested pieces are held.
 
 ## Other rules
 
@@ -49,6 +60,12 @@ The owner has settled these:
 - An account has a line for each ticket that changes its balance, and for the operator's own
   cancelled tickets on every payday that they're in the file. Anyone with such a line or a debt
   above 0 has an account, an earnings row, a payroll row and a slip.
+- If a suggested correction would make a ticket the same as a cancelled one, the suggestion says
+  that it would be a repeat, and not that it would fill the step.
+- An upheld ticket's pieces count first toward what its operator would have been paid for that step
+  or repair anyway. Her other tickets there share what's left of that, in the usual order.
+- A dispute suggests no correction to an upheld ticket, and shows the best suggestions among its
+  other tickets.
 
 The rest are the program's own choices:
 
@@ -66,7 +83,8 @@ The rest are the program's own choices:
   `paid_tk` and `paid_to`. `--csv tickets` leaves out the repeats.
 - Each row's number is printed with its own leading zeros. The line about one number with different
   details spells it as the first row that it lists.
-- Where one operator has several tickets in a dispute, the later rows are held first.
+- Where one operator has several tickets in a dispute, the later rows are held first. That goes for
+  her upheld tickets too, if they don't all fit.
 - A repair for more pieces than reached its step is paid as authorized, and listed for checking.
 - Pieces that an earlier payday overpaid are listed, and deducted only once the clerk marks their
   ticket. That includes a step that was taken off its bundle, and a repair that was withdrawn or
@@ -77,8 +95,8 @@ The rest are the program's own choices:
 - `paid_to` keeps the first name until the ticket is settled. If a partly paid ticket goes to
   another operator unmarked, and they're paid the rest, `paid_tk` then adds up what both of them
   got.
-- Work was evidently done if the final count, rejects at or after the step, or undisputed tickets
-  for sewing a later step show it. A repair is never evidence, and one with no ticket isn't listed.
+- Work was evidently done if the final count, rejects at or after the step, or the pieces paid for
+  sewing a later step show it. A repair is never evidence, and one with no ticket isn't listed.
 - A mistyped number has one character wrong, extra or missing, or two neighbors swapped.
 - A ticket in a dispute gets a suggested bundle or step if it would fit an unclaimed step, and cover
   all that was evidently done there or the whole of what's unclaimed. It gets a suggested repair if
