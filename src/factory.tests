@@ -99,7 +99,7 @@ pub fn Draw.factory(self) -> Factory {
 // The same rows, with a mark on some of those that may have one.
 pub fn Factory.marked(self, seed: Int) -> Factory {
   var rng = random.new(u64(seed)), next = self
-  marks: List<Text> = ["", "", "yes", "yes", "cancel"]
+  marks: List<Text> = ["", "", "yes", "yes", "cancel", "uphold", "uphold"]
   for edit paper in next.papers { paper.settle = pick(edit rng, marks) }
   next.without_bad_marks()
 }
@@ -108,7 +108,8 @@ pub fn Factory.marked(self, seed: Int) -> Factory {
 pub fn Factory.without_bad_marks(self) -> Factory {
   var next = self
   for at, paper in @papers {
-    if model.counted_at(self, paper) != at or (paper.paid > 0 and paper.paid_tk is none) {
+    needs_paid_tk = paper.paid > 0 and paper.settle != "uphold"
+    if model.counted_at(self, paper) != at or (needs_paid_tk and paper.paid_tk is none) {
       next.papers[at].settle = ""
     }
   }

@@ -128,7 +128,7 @@ fn read_ticket(row: Row) -> Ticket {
   }
 
   mark = read_mark(row)
-  if mark is not none and paid_before > 0 and row.is_blank("paid_tk") {
+  if mark is some(:yes | :cancel) and paid_before > 0 and row.is_blank("paid_tk") {
     fail BadRow { message: "settle needs paid_tk, since paid is above 0" }
   }
 
@@ -151,7 +151,7 @@ fn read_mark(row: Row) -> Mark? {
   if row.is_blank("settle") { return none }
   text = row.id("settle")
   Mark.from_name(text.lower_ascii())
-    else fail BadRow { message: "settle is \"{text}\", but has to be yes, cancel or blank" }
+    else fail BadRow { message: "settle is \"{text}\", but has to be yes, cancel, uphold or blank" }
 }
 
 fn no_bundle(number: Str) -> BadRow { BadRow { message: "there's no bundle {number}" } }

@@ -196,7 +196,7 @@ test "every bad mark is listed among the other bad rows, in order" {
     """
   expect ticket_mistakes(typed) == [
     "row 2: it repeats row 4, so settle has to be blank",
-    `row 3: settle is "NO", but has to be yes, cancel or blank`,
+    `row 3: settle is "NO", but has to be yes, cancel, uphold or blank`,
     "row 5: settle needs paid_tk, since paid is above 0",
     "row 6: it repeats row 4, so settle has to be blank",
     "row 7: operator is blank",
@@ -208,4 +208,12 @@ test "every bad mark is listed among the other bad rows, in order" {
 test "the row that counts may have a mark, whatever repeats it or shares its number" {
   rows = "7,A,9,10,5,,,,\n07,A,9,10,5,,5,5,cancel\n7,A,9,10,5,,5,5,\n7,B,9,10,5,,,,yes"
   expect ticket_mistakes("{marked_header}\n{rows}").is_empty()
+}
+
+test "uphold needs no paid_tk, but is still refused on a repeat" {
+  expect read_tickets("{marked_header}\n1,A,41,10,12,,10,,Uphold")[0].mark == :uphold
+
+  rows = "1,A,41,10,12,,,,\n2,B,41,10,10,,,,\n01,A,41,10,12,,,,uphold"
+  expect ticket_mistakes("{marked_header}\n{rows}")
+    == ["row 4: it repeats row 2, so settle has to be blank"]
 }

@@ -263,3 +263,58 @@ test "both files are carried, and the next payday deducts only what's still owed
       """
   })
 }
+
+// Fills the folder with the records of the owner's examples of upheld tickets.
+fn with_rulings(bundles: Str, tickets: Str, scene: fn()) {
+  scenarios.run(main, autostart: false, () => {
+    write_file("day/rates.csv", "style,step,rate\nP,10,2\nP,20,1.5\n")
+    write_file("day/bundles.csv", "bundle,style,pieces,steps,final\n{bundles}")
+    write_file("day/rejects.csv", "bundle,after,pieces\n")
+    write_file("day/repairs.csv", "repair,operator,bundle,step,pieces,rate\n")
+    write_file("day/tickets.csv", marked_header + tickets)
+    scene()
+  })
+}
+
+test "an upheld row keeps its mark as typed, and isn't paid again" with scenarios {
+  rival = "2,B,41,10,10,,8,16.00,B,\n"
+  with_rulings("41,P,20,10,", "1,A,41,10,12,,10,,,Uphold\n{rival}", () => {
+    carried = run_command("day --csv tickets").stdout
+    expect carried == "{marked_header}1,A,41,10,12,,12,24.00,A,Uphold\n{rival}"
+
+    write_file("day/tickets.csv", carried)
+    expect run_command("day --csv pay").stdout
+      == "operator,sewn,repaired,pay,held\nA,0,0,0.00,0\nB,0,0,0.00,2\n"
+  })
+}
+
+test "the payroll pays two upheld tickets that fit, less any debt" with scenarios {
+  rows = "1,C,41,20,22,,,,,\n2,A,41,20,8,,,,,uphold\n3,B,41,20,12,,,,,uphold\n4,C,41,10,24,,,,,"
+  with_rulings("41,P,24,10 20,", rows, () => {
+    write_file("day/rejects.csv", "bundle,after,pieces\n41,10,2\n")
+    write_file("day/debts.csv", "operator,owed\nA,50\n")
+    expect run_command("day --csv pay").stdout == """
+      operator,sewn,repaired,pay,held
+      A,8,0,9.00,0
+      B,12,0,18.00,0
+      C,26,0,51.00,20
+
+      """
+  })
+}
+
+test "a slip shows an upheld ticket paid ahead of an earlier row" with scenarios {
+  rows = "1,A,41,10,9,,,,,\n2,B,41,10,6,,,,,\n3,A,41,10,10,,,,,uphold"
+  with_rulings("41,P,20,10,", rows, () => {
+    write_file("day/debts.csv", "operator,owed\nA,50\n")
+    expect run_command("day --operator A").stdout == """
+      PAY SLIP FOR A
+      Ticket  Bundle  Step  Repair  Paid now  Held  Rate Tk  Pay Tk
+      1       41      10                   4     5     2.00    8.00
+      3       41      10                  10     0     2.00   20.00
+      A: earned Tk 28.00, owed Tk 50.00, adjusted by Tk -7.00, still owes Tk 43.00.
+      To pay, to the nearest poisha: Tk 21.00
+
+      """
+  })
+}

@@ -1,10 +1,12 @@
 // A slow model of the rules that shares no code with the program, and tests that compare whole
 // paydays with it, from the files to the pay sheet.
+import random
 import ./corrections { Field }
 import ./exports
 import ./factory { Cut, Draw, Factory, Job, Paper, amount_cell, people, rates }
 import ./input { Files }
 import ./payday { Payday }
+import ./pools { Pool }
 import ./report
 import ./unclaimed { Evidence }
 
@@ -61,21 +63,45 @@ fn counted_rows(factory: Factory) -> List<(Int, Paper)> {
   counted
 }
 
+// The pieces that a ticket would be paid if none were upheld. It's one of its own `rivals`.
+fn usual_pay(row: Int, paper: Paper, rivals: [(Int, Paper)], limit: Int) -> Int {
+  // Other operators take all that they claim, and so do this one's earlier rows. What was paid
+  // before is gone too. This ticket gets what's left.
+  var left = limit
+  for (other_row, other) in rivals {
+    is_first = other.job.operator != paper.job.operator or other_row < row
+    left -= if is_first { other.pieces } else { other.paid }
+  }
+
+  left.clamp(0, paper.pieces - paper.paid)
+}
+
+// An upheld ticket gives way only to what was paid before, and to other upheld tickets.
+fn upheld_pay(row: Int, paper: Paper, rivals: [(Int, Paper)], limit: Int) -> Int {
+  gone = rivals.sum(((_, other)) => if other.settle == "uphold" { 0 } else { other.paid })
+  usual_pay(row, paper, rivals.filter(((_, other)) => other.settle == "uphold"), limit - gone)
+}
+
+fn ruled_pay(row: Int, paper: Paper, rivals: [(Int, Paper)], limit: Int) -> Int {
+  if paper.settle == "uphold" { return upheld_pay(row, paper, rivals, limit) }
+
+  // What she'd have been paid anyway goes to her upheld tickets, and then to her earlier rows.
+  var left = 0
+  for (own_row, own) in rivals {
+    if own.job.operator != paper.job.operator { continue }
+    left += usual_pay(own_row, own, rivals, limit)
+    if own.settle == "uphold" or own_row < row { left -= own.pieces - own.paid }
+  }
+
+  left.clamp(0, paper.pieces - paper.paid)
+}
+
 pub fn entries(factory: Factory) -> List<Entry> {
   counted = counted_rows(factory).filter(((_, paper)) => paper.settle != "cancel")
   counted.map(((row, paper)) => {
     allowance = allowed(factory, paper.job)
-
-    // Other operators take all that they claim, and so do this one's earlier rows. What was paid
-    // before is gone too. This ticket gets what's left.
-    var left = allowance.map(each => each.0) else 0
-    for (other_row, other) in counted {
-      if not competes(other.job, paper.job) { continue }
-      is_first = other.job.operator != paper.job.operator or other_row < row
-      left -= if is_first { other.pieces } else { other.paid }
-    }
-
-    paid_now = left.clamp(0, paper.pieces - paper.paid)
+    rivals = counted.filter(((_, other)) => competes(other.job, paper.job))
+    paid_now = ruled_pay(row, paper, rivals, allowance.map(each => each.0) else 0)
     held = paper.pieces - paper.paid - paid_now
     shown = counted.sum(((_, other)) => if competes(other.job, paper.job) { other.paid } else { 0 })
     is_settled = paper.settle == "yes" and allowance is some((limit, _)) and shown <= limit
@@ -289,6 +315,42 @@ test "the order of the tickets changes nobody's pay" (draw: Draw) {
 }
 
 fn unmarked(papers: [Paper]) -> List<Paper> { papers.map(paper => Paper { ..paper, settle: "" }) }
+
+fn pieces_paid(operator: Str, pool: Pool) -> Int {
+  pool.outcomes.sum(each => if each.ticket.operator == operator { Int(each.payable) } else { 0 })
+}
+
+// Whether two operators have upheld pieces to be paid, and there isn't room for them all.
+fn has_contradiction(pool: Pool) -> Bool {
+  upheld = pool.outcomes
+    .map(each => each.ticket)
+    .filter(ticket => ticket.mark == :uphold and ticket.unpaid() > 0)
+  upheld.any(ticket => ticket.operator != upheld[0].operator)
+    and upheld.sum(ticket => Int(ticket.unpaid())) > pool.limit - pool.paid_before()
+}
+
+test "as tickets are upheld one by one, pay matches the model, and only a contradiction lowers it" {
+  for seed in 0..300 {
+    var factory = Draw { seed: u32(seed), tickets: 5 + seed % 8 }.factory()
+    factory.papers = unmarked(factory.papers)
+    usual = Payday.of(factory.files())
+    var rng = random.new(u64(seed)), before = usual
+    for line in rng.sample(usual.lines, usual.lines.size) {
+      factory.papers[line.outcome.ticket.row - 2].settle = "uphold"
+      after = Payday.of(factory.files())
+      expect after.lines.map(each => Int(each.outcome.payable))
+        == entries(factory).map(entry => entry.paid_now)
+
+      for work, pool in after.pools {
+        least = if has_contradiction(pool) { usual.pools[work] } else { before.pools[work] }
+        expect people.all(name => pieces_paid(name, pool) >= pieces_paid(name, least))
+        expect (pool.held() > 0) == (usual.pools[work].held() > 0)
+      }
+
+      before = after
+    }
+  }
+}
 
 // The clerk adds all of `factory`'s tickets to those that were carried, even the early ones again.
 fn next_files(carried: Str, factory: Factory) -> Files {

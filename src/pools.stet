@@ -37,25 +37,68 @@ pub spec fn payable_to(operator: Text, outcomes: [Outcome]) -> Int {
   outcomes.sum(outcome => if outcome.ticket.operator == operator { outcome.payable } else { 0 })
 }
 
-// Whether each operator loses just the excess, or all their unpaid pieces if that's fewer.
+// The number of upheld pieces that don't fit in what earlier paydays left of the limit.
+pub spec fn upheld_excess_of(limit: Int, tickets: [Ticket]) -> Int {
+  left = limit - tickets.sum(ticket => ticket.paid_before)
+  max(0, tickets.sum(ticket => if ticket.mark == :uphold { ticket.unpaid() } else { 0 }) - left)
+}
+
+pub spec fn upheld_of(operator: Text, tickets: [Ticket]) -> Int {
+  tickets.sum(ticket => {
+    if ticket.operator == operator and ticket.mark == :uphold { ticket.unpaid() } else { 0 }
+  })
+}
+
+// With no ruling, an operator loses just the excess, or all her unpaid pieces if that's fewer.
+pub spec fn usual_share(operator: Text, limit: Int, tickets: [Ticket]) -> Int {
+  max(0, unpaid_of(operator, tickets) - excess_of(limit, tickets))
+}
+
+pub spec fn upheld_share(operator: Text, limit: Int, tickets: [Ticket]) -> Int {
+  max(0, upheld_of(operator, tickets) - upheld_excess_of(limit, tickets))
+}
+
+// Whether each operator is paid her usual share, or her upheld tickets' share if that's more.
 pub spec fn holds_only_contested(limit: Int, outcomes: [Outcome]) -> Bool {
   tickets = outcomes.map(outcome => outcome.ticket)
   every operator: Text {
     payable_to(operator, outcomes)
-      == max(0, unpaid_of(operator, tickets) - excess_of(limit, tickets))
+      == max(usual_share(operator, limit, tickets), upheld_share(operator, limit, tickets))
   }
+}
+
+// An operator's upheld tickets are settled together, and so are her others.
+data Claimant { operator: Text, is_upheld: Bool }
+
+fn Claimant.of(ticket: Ticket) -> Claimant {
+  Claimant { operator: ticket.operator, is_upheld: ticket.is_marked_uphold() }
+}
+
+spec fn claimed_by(claimant: Claimant, tickets: [Ticket]) -> Int {
+  tickets.sum(ticket => if Claimant.of(ticket) == claimant { ticket.unpaid() } else { 0 })
+}
+
+spec fn given_to(claimant: Claimant, outcomes: [Outcome]) -> Int {
+  outcomes.sum(outcome => if Claimant.of(outcome.ticket) == claimant { outcome.payable } else { 0 })
+}
+
+// The pieces that a ruling or an earlier payday has given to this ticket.
+fn decided_pieces(ticket: Ticket) -> Pieces {
+  if ticket.is_marked_uphold() { ticket.pieces } else { ticket.paid_before }
 }
 
 // Pays each operator the pieces that are theirs even if everyone else's tickets are right, so no
 // ruling on a dispute can take back what was paid. An operator's later tickets are held first.
+// Upheld tickets are shared out in the same way, but only other upheld tickets and the pieces that
+// were paid before can contest them. So they're paid in full unless that would exceed the limit.
 pub fn Pool.settle(limit: Pieces, tickets: [Ticket]) -> Pool {
   claim result.limit == limit
   claim result.outcomes.map(outcome => outcome.ticket) == tickets
 
-  // An operator is held back by just the excess, or by all that they claim if that's less.
+  // An operator's upheld pieces count toward her usual share, and take nothing from anyone else's.
   claim every operator: Text {
     payable_to(operator, result.outcomes)
-      == max(0, unpaid_of(operator, tickets) - excess_of(limit, tickets))
+      == max(usual_share(operator, limit, tickets), upheld_share(operator, limit, tickets))
   }
 
   // Sharing a bundle costs nobody anything.
@@ -64,40 +107,38 @@ pub fn Pool.settle(limit: Pieces, tickets: [Ticket]) -> Pool {
   }
 
   excess = max(0, tickets.sum(ticket => ticket.pieces) - limit)
-  var unsettled = Map<Text, Int>()
+  upheld_excess = max(0, tickets.sum(ticket => decided_pieces(ticket)) - limit)
+  var unsettled = Map<Claimant, Int>()
   for at, ticket in tickets {
-    invariant every operator: Text {
-      (unsettled.get(operator) else 0) == unpaid_of(operator, tickets[..at])
+    invariant every claimant: Claimant {
+      (unsettled.get(claimant) else 0) == claimed_by(claimant, tickets[..at])
     }
 
-    unsettled.get_or_insert(ticket.operator, 0) += ticket.unpaid()
+    unsettled.get_or_insert(Claimant.of(ticket), 0) += ticket.unpaid()
   }
 
   var outcomes = List<Outcome>()
   for at, ticket in tickets {
     invariant outcomes.map(outcome => outcome.ticket) == tickets[..at]
-    invariant every operator: Text {
-      (unsettled.get(operator) else 0) == unpaid_of(operator, tickets[at..])
+    invariant every claimant: Claimant {
+      (unsettled.get(claimant) else 0) == claimed_by(claimant, tickets[at..])
     }
 
-    invariant every operator: Text {
-      payable_to(operator, outcomes) + max(0, unpaid_of(operator, tickets[at..]) - excess)
-        == max(0, unpaid_of(operator, tickets) - excess)
+    invariant every claimant: Claimant {
+      contested = if claimant.is_upheld { upheld_excess } else { excess }
+      given_to(claimant, outcomes) + max(0, claimed_by(claimant, tickets[at..]) - contested)
+        == max(0, claimed_by(claimant, tickets) - contested)
     }
 
     invariant if excess == 0 {
       every outcome in outcomes { outcome.held() == 0 }
     }
 
-    invariant outcomes.sum(outcome => outcome.payable) <= min(
-      tickets[..at].sum(each => each.unpaid()),
-      max(0, tickets.sum(each => each.unpaid()) - excess),
-    )
-
-    own = unsettled[ticket.operator]
-    prove own <= tickets[at..].sum(each => each.unpaid())
-    outcomes.push(Outcome { ticket, payable: min(ticket.unpaid(), max(0, own - excess)) })
-    unsettled[ticket.operator] = own - ticket.unpaid()
+    claimant = Claimant.of(ticket)
+    contested = if claimant.is_upheld { upheld_excess } else { excess }
+    own = unsettled[claimant]
+    outcomes.push(Outcome { ticket, payable: min(ticket.unpaid(), max(0, own - contested)) })
+    unsettled[claimant] = own - ticket.unpaid()
   }
 
   Pool { limit, outcomes }

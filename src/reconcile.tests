@@ -58,3 +58,11 @@ test "a repair that doesn't match its authorization is held, and holds up nobody
     repair(ticket(6, "C", "101", "10", 3), "R1"),
   ]) == [20, 0, 0, 0, 0, 3]
 }
+
+test "an upheld repair comes first, but only as far as it's authorized" {
+  first = repair(ticket(1, "C", "101", "10", 3), "R1")
+  upheld = Ticket { ..repair(ticket(2, "C", "101", "10", 2), "R1"), mark: :uphold }
+  expect payable(with_repair(), [first, upheld]) == [1, 2]
+  expect payable(with_repair(), [first, Ticket { ..upheld, pieces: 5 }]) == [0, 3]
+  expect payable(with_repair(), [first, Ticket { ..upheld, operator: "B" }]) == [3, 0]
+}

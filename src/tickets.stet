@@ -5,7 +5,7 @@ import ./money { Taka }
 pub type Pieces = Int where 0 <= it <= 999_999_999
 
 // What the clerk wrote in `settle`.
-pub type Mark = yes | cancel
+pub type Mark = yes | cancel | uphold
 
 pub data Ticket {
   row: Int,  // This is the row that a spreadsheet shows it in.
@@ -17,7 +17,7 @@ pub data Ticket {
   repair: Text? = none,     // This is the authorization's number, if the ticket is for a repair.
   paid_before: Pieces = 0,  // These were paid on an earlier payday.
   // These two record what earlier paydays did, so that a correction shows. They change pay only if
-  // the row is marked.
+  // the row is marked `yes` or `cancel`.
   paid_tk: Taka? = none,
   paid_to: Text? = none,
   mark: Mark? = none,
@@ -27,6 +27,8 @@ pub data Ticket {
 pub fn Ticket.bare_number(self) -> Str { @number.trim_start_chars("0") }
 
 pub fn Ticket.is_cancelled(self) -> Bool { @mark == :cancel }
+
+pub fn Ticket.is_marked_uphold(self) -> Bool { @mark == :uphold }
 
 pub fn Ticket.unpaid(self) -> Pieces {
   claim result + @paid_before == @pieces
