@@ -103,6 +103,7 @@ fn likeliest_moves(payday: Payday, openings: Openings, pool: Pool) -> List<(Tick
   var best = List<(Ticket, Move)>(), best_support = 1
   for outcome in pool.outcomes {
     ticket = outcome.ticket
+    if payday.upholds(ticket) { continue }
 
     // This is a paid ticket of a removed bundle, say. Moving it would free none of the held pieces,
     // and would take the place of whoever sewed the other work.

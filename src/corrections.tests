@@ -1,9 +1,17 @@
 import ./factory { Draw, Factory, Job, Paper }
+import ./input { Files }
 import ./model { Entry, Opening }
-import ./samples { payday_of }
+import ./samples { files_of, marked_header, payday_of }
 
 fn suggested(bundles: Str, tickets: Str, repairs: Str = "") -> List<Text> {
-  payday = payday_of(bundles, tickets, repairs: repairs)
+  suggested_for(payday_of(bundles, tickets, repairs: repairs))
+}
+
+fn suggested_with_marks(bundles: Str, tickets: Str) -> List<Text> {
+  suggested_for(Payday.of(Files { ..files_of(bundles, ""), tickets: marked_header + tickets }))
+}
+
+fn suggested_for(payday: Payday) -> List<Text> {
   found = suggest(payday, unclaimed.gaps(payday.records, payday.pools))
   all = found.for_disputes.values().flat_map(each => each) + found.for_gaps
   all.map(
@@ -96,6 +104,17 @@ test "a ticket is surplus by its step's excess, and not by all that's held" {
     == ["2 bundle 102 waiting_work"]
 }
 
+test "an upheld ticket's better suggestion doesn't hide another ticket's" {
+  bundles = "101,P,20,10,20\n102,P,20,10,20\n103,P,5,10,5"
+  expect suggested_with_marks(bundles, "1,A,101,10,20,,,,,\n2,B,101,10,5,,,,,uphold")
+    == ["1 bundle 102 sewn_work"]
+}
+
+test "uphold doesn't stop a larger count being suggested, since there's no dispute" {
+  expect suggested_with_marks("101,P,20,10,20", "1,A,101,10,2,,,,,uphold")
+    == ["1 pieces 20 sewn_work"]
+}
+
 // The rest is a model of the rules in NOTES.md. It tries every value in every field of each ticket.
 fn without(text: Str, at: Int) -> Text { text[..at] + text[at + 1..] }
 
@@ -160,6 +179,7 @@ fn Modeled.offers(self, entry: Entry) -> List<Offer> {
   pieces = entry.paper.pieces
   if @rivals(job).all(rival => rival.held == 0) { return [] }
   if @limit(job) == 0 and entry.held == 0 { return [] }
+  if entry.paper.settle == "uphold" and entry.rate is not none { return [] }
 
   is_surplus = @claimed(job) - pieces >= @limit(job)
   changes(job)

@@ -318,3 +318,104 @@ test "a slip shows an upheld ticket paid ahead of an earlier row" with scenarios
       """
   })
 }
+
+test "the report pays an upheld ticket, and says so under its dispute" with scenarios {
+  rows = "1,A,41,10,12,,,,,uphold\n2,B,41,10,10,,,,,"
+  with_rulings("41,P,20,10,", rows, () => {
+    expect run_command("day").stdout == """
+      EARNINGS
+      Operator  Sewn  Repaired  Pay Tk  Held pieces  Held Tk
+      A           12         0   24.00            0     0.00
+      B            8         0   16.00            2     4.00
+      Total       20         0   40.00            2     4.00
+
+      DISPUTED TICKETS
+      Bundle 41, step 10: 22 pieces claimed, but 20 reached the step.
+        Ticket  Operator  Row  Pieces  Paid before  Paid now  Held
+        1       A           2      12            0        12     0
+        2       B           3      10            0         8     2
+        Ticket 1 (row 2) is upheld.
+
+      WORK DONE BUT NEVER CLAIMED
+      None.
+
+      TICKETS ENTERED TWICE, COUNTED ONCE
+      None.
+
+      SHARED BUNDLES AND REPAIRS, PAID IN FULL
+      None.
+
+      RECORDS TO CHECK
+      None.
+
+      """
+  })
+}
+
+test "only the ticket that isn't upheld gets a suggestion" with scenarios {
+  rows = "1,A,41,10,20,,,,,\n2,A,41,10,20,,,,,uphold"
+  with_rulings("41,P,20,10,20\n14,P,20,10,20", rows, () => {
+    expect run_command("day").stdout == """
+      EARNINGS
+      Operator  Sewn  Repaired  Pay Tk  Held pieces  Held Tk
+      A           20         0   40.00           20    40.00
+      Total       20         0   40.00           20    40.00
+
+      DISPUTED TICKETS
+      Bundle 41, step 10: 40 pieces claimed, but 20 reached the step.
+        Ticket  Operator  Row  Pieces  Paid before  Paid now  Held
+        1       A           2      20            0         0    20
+        2       A           3      20            0        20     0
+        Ticket 2 (row 3) is upheld.
+        Suggestion: on ticket 1 (row 2), bundle 14 would fill work that was done but never claimed.
+
+      WORK DONE BUT NEVER CLAIMED
+      Bundle  Step  Pieces  Worth Tk  Shown by
+      14      10        20     40.00  the final count
+
+      TICKETS ENTERED TWICE, COUNTED ONCE
+      None.
+
+      SHARED BUNDLES AND REPAIRS, PAID IN FULL
+      None.
+
+      RECORDS TO CHECK
+      None.
+
+      """
+  })
+}
+
+test "uphold does nothing without a rate, or outside a dispute" with scenarios {
+  rows = "1,A,14,10,20,,,,,uphold\n2,B,77,10,20,,20,30,B,uphold"
+  with_rulings("41,P,20,10,20\n77,P,20,10,20", rows, () => {
+    expect run_command("day").stdout == """
+      EARNINGS
+      Operator  Sewn  Repaired  Pay Tk  Held pieces  Held Tk
+      A            0         0    0.00           20    0.00+
+      B            0         0    0.00            0     0.00
+      Total        0         0    0.00           20    0.00+
+      + Some held pieces match no record, so they have no rate yet.
+
+      DISPUTED TICKETS
+      Bundle 14, step 10: there's no such bundle.
+        Ticket  Operator  Row  Pieces  Paid before  Paid now  Held
+        1       A           2      20            0         0    20
+        Suggestion: on ticket 1 (row 2), bundle 41 would fill work that was done but never claimed.
+
+      WORK DONE BUT NEVER CLAIMED
+      Bundle  Step  Pieces  Worth Tk  Shown by
+      41      10        20     40.00  the final count
+
+      TICKETS ENTERED TWICE, COUNTED ONCE
+      None.
+
+      SHARED BUNDLES AND REPAIRS, PAID IN FULL
+      None.
+
+      RECORDS TO CHECK
+      Ticket 2 (B, row 3): Tk 30.00 was paid, but its paid pieces are now worth Tk 40.00.
+
+      """
+  })
+}

@@ -28,7 +28,12 @@ pub fn Payday.of(files: Files) -> Payday {
   )
 }
 
-// An operator's credits, less their charges and debts. An unmarked ticket has no part in it.
+// Whether a ticket in a dispute is upheld. The mark does nothing on one that has no rate.
+pub fn Payday.upholds(self, disputed: Ticket) -> Bool {
+  disputed.is_marked_uphold() and @records.allowance(disputed.work()).rate() is not none
+}
+
+// An operator's credits, less their charges and debts. An unmarked or upheld ticket adds nothing.
 spec fn balance(operator: Text, payday: Payday) -> Int {
   payday.lines.sum(line => correction_for(operator, line))
     - payday.cancelled.sum(ticket => charge_to(operator, ticket))

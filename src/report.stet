@@ -68,7 +68,7 @@ fn disputes(payday: Payday, suggestions: Suggestions) -> List<Text> {
   for work, pool in payday.pools {
     if pool.held() == 0 { continue }
     reason = dispute_reason(work, pool, payday.records.allowance(work))
-    var details = tickets_table(pool)
+    var details = tickets_table(pool) + upheld_lines(payday, pool)
     for at, suggestion in suggestions.for_disputes[work] {
       details.add(suggestion_line(if at == 0 { "Suggestion" } else { "Or" }, suggestion))
     }
@@ -112,6 +112,18 @@ fn tickets_table(pool: Pool) -> Text {
   }
 
   unicode.format_table(rows, [:left, :left, :right, :right, :right, :right, :right])
+}
+
+fn upheld_lines(payday: Payday, pool: Pool) -> Text {
+  var text = ""
+  for outcome in pool.outcomes {
+    ticket = outcome.ticket
+    if payday.upholds(ticket) {
+      text.add("Ticket {ticket.number} (row {ticket.row}) is upheld.\n")
+    }
+  }
+
+  text
 }
 
 fn suggestion_line(lead: Str, suggestion: Suggestion) -> Text {

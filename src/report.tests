@@ -117,6 +117,12 @@ test "every held piece is shown in a dispute, with the tickets that it competes 
       counts = "{paper.pieces} {paper.paid} {entry.paid_now} {entry.held}"
       expected.push("{paper.spelling()} {paper.job.operator} {entry.row} {counts}")
     }
+
+    for entry in group {
+      if entry.paper.settle == "uphold" and entry.rate is not none {
+        expected.push("Ticket {entry.paper.spelling()} (row {entry.row}) is upheld.")
+      }
+    }
   }
 
   expect without_suggestions(printed_under("DISPUTED TICKETS", factory)) == expected
@@ -454,6 +460,20 @@ test "a correction waits for a rate and for its step's paid pieces to fit, but n
     Ticket 1 (A, row 2): it can't be settled yet.
     Ticket 4 (D, row 5): Tk 4.00 was paid, but its paid pieces are now worth Tk 8.00.
     Ticket 5 (B, row 6): it can't be settled yet.
+
+    """
+}
+
+test "every upheld ticket is listed, even if it's already paid or doesn't fit" {
+  rows = "07,A,41,10,12,,,,,uphold\n2,C,41,10,1,,,,,\n3,B,41,10,10,,10,,,uphold"
+  expect disputes_of(samples.owners_payday(marked_header + rows)).join("") == """
+    Bundle 41, step 10: 23 pieces claimed, but 20 reached the step.
+      Ticket  Operator  Row  Pieces  Paid before  Paid now  Held
+      07      A           2      12            0        10     2
+      2       C           3       1            0         0     1
+      3       B           4      10           10         0     0
+      Ticket 07 (row 2) is upheld.
+      Ticket 3 (row 4) is upheld.
 
     """
 }
