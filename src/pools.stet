@@ -1,4 +1,6 @@
 // Shares a limited number of pieces among the tickets that claim them.
+part proofs/pools
+
 import ./tickets { Pieces, Ticket }
 
 // What a ticket is paid on this payday. The rest of its unpaid pieces are held.
@@ -54,16 +56,26 @@ pub spec fn usual_share(operator: Text, limit: Int, tickets: [Ticket]) -> Int {
   max(0, unpaid_of(operator, tickets) - excess_of(limit, tickets))
 }
 
+// Her upheld tickets lose only what doesn't fit.
 pub spec fn upheld_share(operator: Text, limit: Int, tickets: [Ticket]) -> Int {
   max(0, upheld_of(operator, tickets) - upheld_excess_of(limit, tickets))
 }
 
-// Whether each operator is paid her usual share, or her upheld tickets' share if that's more.
+// An operator's upheld pieces count toward her usual share, and take nothing from anyone else's.
+pub spec fn share_of(operator: Text, limit: Int, tickets: [Ticket]) -> Int {
+  // If she has no upheld ticket, she's paid as if nobody had.
+  claim if not tickets.any(ticket => ticket.operator == operator and ticket.mark == :uphold) {
+    result == usual_share(operator, limit, tickets)
+  }
+
+  max(usual_share(operator, limit, tickets), upheld_share(operator, limit, tickets))
+}
+
+// Whether each operator is paid just her share.
 pub spec fn holds_only_contested(limit: Int, outcomes: [Outcome]) -> Bool {
   tickets = outcomes.map(outcome => outcome.ticket)
   every operator: Text {
-    payable_to(operator, outcomes)
-      == max(usual_share(operator, limit, tickets), upheld_share(operator, limit, tickets))
+    payable_to(operator, outcomes) == share_of(operator, limit, tickets)
   }
 }
 
@@ -72,10 +84,6 @@ data Claimant { operator: Text, is_upheld: Bool }
 
 fn Claimant.of(ticket: Ticket) -> Claimant {
   Claimant { operator: ticket.operator, is_upheld: ticket.is_marked_uphold() }
-}
-
-spec fn claimed_by(claimant: Claimant, tickets: [Ticket]) -> Int {
-  tickets.sum(ticket => if Claimant.of(ticket) == claimant { ticket.unpaid() } else { 0 })
 }
 
 spec fn given_to(claimant: Claimant, outcomes: [Outcome]) -> Int {
@@ -95,10 +103,19 @@ pub fn Pool.settle(limit: Pieces, tickets: [Ticket]) -> Pool {
   claim result.limit == limit
   claim result.outcomes.map(outcome => outcome.ticket) == tickets
 
-  // An operator's upheld pieces count toward her usual share, and take nothing from anyone else's.
+  // Each operator is paid her share, and her upheld tickets get theirs out of it.
   claim every operator: Text {
-    payable_to(operator, result.outcomes)
-      == max(usual_share(operator, limit, tickets), upheld_share(operator, limit, tickets))
+    payable_to(operator, result.outcomes) == share_of(operator, limit, tickets)
+  }
+
+  claim every operator: Text {
+    given_to(Claimant { operator, is_upheld: true }, result.outcomes)
+      == upheld_share(operator, limit, tickets)
+  }
+
+  // Upheld tickets that fit are paid in full.
+  claim if upheld_excess_of(limit, tickets) == 0 {
+    every outcome in result.outcomes { outcome.ticket.mark != :uphold or outcome.held() == 0 }
   }
 
   // Sharing a bundle costs nobody anything.
@@ -108,6 +125,8 @@ pub fn Pool.settle(limit: Pieces, tickets: [Ticket]) -> Pool {
 
   excess = max(0, tickets.sum(ticket => ticket.pieces) - limit)
   upheld_excess = max(0, tickets.sum(ticket => decided_pieces(ticket)) - limit)
+  prove upheld_excess == upheld_excess_of(limit, tickets)
+  prove upheld_excess <= excess
   var unsettled = Map<Claimant, Int>()
   for at, ticket in tickets {
     invariant every claimant: Claimant {
@@ -134,12 +153,81 @@ pub fn Pool.settle(limit: Pieces, tickets: [Ticket]) -> Pool {
       every outcome in outcomes { outcome.held() == 0 }
     }
 
+    invariant if upheld_excess == 0 {
+      every outcome in outcomes { outcome.ticket.mark != :uphold or outcome.held() == 0 }
+    }
+
+    invariant total_given(true, outcomes) <= min(
+      total_claimed(true, tickets[..at]),
+      max(0, total_claimed(true, tickets) - upheld_excess),
+    )
+    invariant total_given(false, outcomes)
+      <= min(total_claimed(false, tickets[..at]), max(0, total_claimed(false, tickets) - excess))
+
     claimant = Claimant.of(ticket)
     contested = if claimant.is_upheld { upheld_excess } else { excess }
     own = unsettled[claimant]
+    prove own <= total_claimed(claimant.is_upheld, tickets[at..])
+    prove every is_upheld: Bool {
+      total_claimed(is_upheld, tickets[..at]) + total_claimed(is_upheld, tickets[at..])
+        == total_claimed(is_upheld, tickets)
+    }
+
     outcomes.push(Outcome { ticket, payable: min(ticket.unpaid(), max(0, own - contested)) })
     unsettled[claimant] = own - ticket.unpaid()
   }
 
+  prove every claimant: Claimant {
+    contested = if claimant.is_upheld { upheld_excess } else { excess }
+    given_to(claimant, outcomes) == max(0, claimed_by(claimant, tickets) - contested)
+  }
+
+  proof totals_fit(limit, tickets, outcomes)
+  prove every operator: Text {
+    payable_to(operator, outcomes) == share_of(operator, limit, tickets)
+      and given_to(Claimant { operator, is_upheld: true }, outcomes)
+        == upheld_share(operator, limit, tickets)
+  } by {
+    spec upheld = Claimant { operator, is_upheld: true }
+    spec others = Claimant { operator, is_upheld: false }
+    prove given_to(upheld, outcomes) == max(0, claimed_by(upheld, tickets) - upheld_excess)
+    prove given_to(others, outcomes) == max(0, claimed_by(others, tickets) - excess)
+    parts_make_share(operator, limit, tickets, outcomes)
+  }
+
   Pool { limit, outcomes }
+}
+
+// Whether `after` is `before` with `uphold` on any more of its tickets.
+spec fn upholds_more(before: [Ticket], after: [Ticket]) -> Bool {
+  before.size == after.size and every at, ticket in before {
+    after[at] == ticket or after[at] == Ticket { ..ticket, mark: :uphold }
+  }
+}
+
+spec fn has_upheld_rival(operator: Text, tickets: [Ticket]) -> Bool {
+  tickets.any(each => each.operator != operator and each.mark == :uphold and each.unpaid() > 0)
+}
+
+// Upholding tickets never lowers an operator's pieces, unless she already had upheld ones, and
+// they can't all be paid along with another operator's.
+pub proof fn upholding_lowers_nobody(
+  limit: Pieces,
+  before: List<Ticket>,
+  after: List<Ticket>,
+  operator: Text,
+) {
+  spec is_contradicted = upheld_of(operator, before) > 0
+    and upheld_excess_of(limit, after) > 0
+    and has_upheld_rival(operator, after)
+
+  require upholds_more(before, after)
+
+  claim if Pool.settle(limit, before) returns first and Pool.settle(limit, after) returns second {
+    is_contradicted or payable_to(operator, second.outcomes) >= payable_to(operator, first.outcomes)
+  }
+
+  same_but_for_marks(operator, limit, before, after)
+  upheld_share_is_what_fits(operator, limit, before)
+  upheld_share_is_what_fits(operator, limit, after)
 }

@@ -3,7 +3,7 @@ part of payday
 
 // All of a row that decides its pay.
 spec fn basis(ticket: Ticket) -> Ticket {
-  Ticket { ..repeats.paper(ticket), paid_before: ticket.paid_before }
+  Ticket { ..repeats.paper(ticket), paid_before: ticket.paid_before, mark: ticket.mark }
 }
 
 spec fn count_for(key: Ticket, lines: [Line]) -> Int {
@@ -14,11 +14,21 @@ spec fn is_cancelled_in(ticket: Ticket, rows: [Ticket]) -> Bool {
   any row in rows { is_same_paper(row, ticket) and row.mark == :cancel }
 }
 
+// Whether any mark on a row for this paper ticket is on the row that counts.
+spec fn has_the_mark(counted: Ticket, rows: [Ticket]) -> Bool {
+  every row in rows {
+    if is_same_paper(counted, row) and row.mark is not none { row.mark == counted.mark }
+  }
+}
+
 spec fn has_best_rows(lines: [Line], rows: [Ticket]) -> Bool {
   (every row in rows {
     lines.count(line => is_same_paper(line.outcome.ticket, row))
       == if is_cancelled_in(row, rows) { 0 } else { 1 }
-  }) and every line in lines { repeats.is_best_row(line.outcome.ticket, rows) }
+  })
+    and every line in lines {
+      repeats.is_best_row(line.outcome.ticket, rows) and has_the_mark(line.outcome.ticket, rows)
+    }
 }
 
 // What `Payday.settle` claims of where each row goes.
@@ -124,15 +134,17 @@ proof fn same_shares(limit: Int, a: [Outcome], b: [Outcome], operator: Text) {
 
 proof fn share_from_bases(limit: Int, outcomes: [Outcome], operator: Text) {
   spec unpaid = pools.unpaid_of(operator, bases(outcomes))
-  spec held = min(unpaid, pools.excess_of(limit, bases(outcomes)))
+  spec paid = pools.share_of(operator, limit, bases(outcomes))
 
   require holds_only_contested(limit, outcomes)
 
-  claim paid_and_held(operator, outcomes) == (unpaid - held, held)
+  claim paid_and_held(operator, outcomes) == (paid, unpaid - paid)
 
   spec tickets = outcomes.map(outcome => outcome.ticket)
   prove unpaid == pools.unpaid_of(operator, tickets)
   prove pools.excess_of(limit, bases(outcomes)) == pools.excess_of(limit, tickets)
+  prove pools.upheld_of(operator, bases(outcomes)) == pools.upheld_of(operator, tickets)
+  prove pools.upheld_excess_of(limit, bases(outcomes)) == pools.upheld_excess_of(limit, tickets)
   prove paid_and_held(operator, outcomes).1 + payable_to(operator, outcomes)
     == pools.unpaid_of(operator, tickets)
 }

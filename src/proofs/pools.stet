@@ -1,0 +1,75 @@
+// Adds up what's paid to a pool's upheld tickets and to its others, which are settled apart.
+part of pools
+
+spec fn claimed_by(claimant: Claimant, tickets: [Ticket]) -> Int {
+  tickets.sum(ticket => if Claimant.of(ticket) == claimant { ticket.unpaid() } else { 0 })
+}
+
+spec fn total_claimed(is_upheld: Bool, tickets: [Ticket]) -> Int {
+  tickets.sum(ticket => if ticket.is_marked_uphold() == is_upheld { ticket.unpaid() } else { 0 })
+}
+
+spec fn total_given(is_upheld: Bool, outcomes: [Outcome]) -> Int {
+  outcomes.sum(each => if each.ticket.is_marked_uphold() == is_upheld { each.payable } else { 0 })
+}
+
+proof fn totals_fit(limit: Int, tickets: [Ticket], outcomes: [Outcome]) {
+  require total_given(true, outcomes)
+    <= max(0, total_claimed(true, tickets) - upheld_excess_of(limit, tickets))
+  require total_given(false, outcomes)
+    <= max(0, total_claimed(false, tickets) - excess_of(limit, tickets))
+
+  claim outcomes.sum(outcome => outcome.payable)
+    <= max(0, limit - tickets.sum(ticket => ticket.paid_before))
+
+  excesses(limit, tickets)
+  prove outcomes.sum(outcome => outcome.payable)
+    == total_given(true, outcomes) + total_given(false, outcomes)
+}
+
+proof fn excesses(limit: Int, tickets: [Ticket]) {
+  spec over = total_claimed(true, tickets) + tickets.sum(ticket => ticket.paid_before) - limit
+
+  claim upheld_excess_of(limit, tickets) == max(0, over)
+  claim excess_of(limit, tickets) == max(0, over + total_claimed(false, tickets))
+}
+
+proof fn parts_make_share(operator: Text, limit: Int, tickets: [Ticket], outcomes: [Outcome]) {
+  spec upheld = Claimant { operator, is_upheld: true }
+  spec others = Claimant { operator, is_upheld: false }
+
+  require given_to(upheld, outcomes)
+    == max(0, claimed_by(upheld, tickets) - upheld_excess_of(limit, tickets))
+  require given_to(others, outcomes)
+    == max(0, claimed_by(others, tickets) - excess_of(limit, tickets))
+
+  claim given_to(upheld, outcomes) == upheld_share(operator, limit, tickets)
+  claim payable_to(operator, outcomes) == share_of(operator, limit, tickets)
+
+  excesses(limit, tickets)
+  prove claimed_by(upheld, tickets) == upheld_of(operator, tickets)
+  prove claimed_by(upheld, tickets) + claimed_by(others, tickets) == unpaid_of(operator, tickets)
+  prove claimed_by(others, tickets) <= total_claimed(false, tickets)
+  prove given_to(upheld, outcomes) + given_to(others, outcomes) == payable_to(operator, outcomes)
+}
+
+proof fn same_but_for_marks(operator: Text, limit: Int, before: [Ticket], after: [Ticket]) {
+  require upholds_more(before, after)
+
+  claim usual_share(operator, limit, after) == usual_share(operator, limit, before)
+  claim upheld_of(operator, after) >= upheld_of(operator, before)
+  claim after.sum(ticket => ticket.paid_before) == before.sum(ticket => ticket.paid_before)
+}
+
+proof fn upheld_share_is_what_fits(operator: Text, limit: Int, tickets: [Ticket]) {
+  spec left = max(0, limit - tickets.sum(ticket => ticket.paid_before))
+  spec fitting = min(upheld_of(operator, tickets), left)
+
+  claim upheld_share(operator, limit, tickets) <= fitting
+  claim has_upheld_rival(operator, tickets) or upheld_share(operator, limit, tickets) == fitting
+
+  excesses(limit, tickets)
+  prove 0 <= upheld_of(operator, tickets) <= total_claimed(true, tickets)
+  prove has_upheld_rival(operator, tickets)
+    or upheld_of(operator, tickets) == total_claimed(true, tickets)
+}
