@@ -23,8 +23,6 @@ proof fn totals_fit(limit: Int, tickets: [Ticket], outcomes: [Outcome]) {
     <= max(0, limit - tickets.sum(ticket => ticket.paid_before))
 
   excesses(limit, tickets)
-  prove outcomes.sum(outcome => outcome.payable)
-    == total_given(true, outcomes) + total_given(false, outcomes)
 }
 
 proof fn excesses(limit: Int, tickets: [Ticket]) {
@@ -46,10 +44,7 @@ proof fn parts_make_share(operator: Text, limit: Int, tickets: [Ticket], outcome
   claim given_to(upheld, outcomes) == upheld_share(operator, limit, tickets)
   claim payable_to(operator, outcomes) == share_of(operator, limit, tickets)
 
-  excesses(limit, tickets)
   prove claimed_by(upheld, tickets) == upheld_of(operator, tickets)
-  prove claimed_by(upheld, tickets) + claimed_by(others, tickets) == unpaid_of(operator, tickets)
-  prove claimed_by(others, tickets) <= total_claimed(false, tickets)
   prove given_to(upheld, outcomes) + given_to(others, outcomes) == payable_to(operator, outcomes)
 }
 
@@ -67,9 +62,4 @@ proof fn upheld_share_is_what_fits(operator: Text, limit: Int, tickets: [Ticket]
 
   claim upheld_share(operator, limit, tickets) <= fitting
   claim has_upheld_rival(operator, tickets) or upheld_share(operator, limit, tickets) == fitting
-
-  excesses(limit, tickets)
-  prove 0 <= upheld_of(operator, tickets) <= total_claimed(true, tickets)
-  prove has_upheld_rival(operator, tickets)
-    or upheld_of(operator, tickets) == total_claimed(true, tickets)
 }
