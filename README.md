@@ -30,6 +30,27 @@ The exit code is 0 if the output was printed, even with disputes, 2 for a mistak
 the files, 3 if the output couldn't be written, and 141 if a pipe's reader stopped early. A million
 tickets take up to about 6 seconds and 1.4 GB, or 2.1 GB if they all change hands at once.
 
+## Upholding a disputed ticket
+
+If the supervisor knows whose ticket is right, write `uphold` on its row in a column named `settle`,
+which you add yourself. It's then paid all its unpaid pieces, and other operators are paid and held
+as before. With 12 and 10 claimed of 20, upholding the first pays 12 and 8. Its operator's other
+tickets there share what's left of what she'd have been paid anyway. The dispute suggests no
+correction to it, and has a line under its table:
+
+    Ticket 1 (row 2) is upheld.
+
+A ruling can't pay more pieces than reached the step or were authorized, counting what earlier
+paydays paid. So check the table's Held column:
+
+- Upheld pieces that don't fit stay held. If the other ticket was already paid for them, correct or
+  cancel it as below.
+- If two operators' upheld tickets don't fit together, each gets what's hers even if the other is
+  right. Upholding both the 12 and the 10 pays 10 and 8 again, until you remove a mark.
+
+The mark does nothing on a ticket that has no rate or isn't in a dispute, and on a repeat it stops
+the run. It charges and credits nobody, needs no `paid_tk`, and stays in the next payday's file.
+
 ## Correcting a paid ticket
 
 Correct its other cells, and leave `paid_tk` and `paid_to` as they are. If a ruling leaves it fewer
@@ -39,8 +60,8 @@ pieces than were paid, lower `paid` too. RECORDS TO CHECK then ends with lines l
     Ticket 1 (A, row 2): it was paid to B.
     Ticket 7 (A, row 5): this repeat shows a payment, so it may have been paid twice.
 
-To settle it through the payroll, mark the row in a column named `settle`, which you add yourself.
-The row's payee is `paid_to`, or its operator if that's blank.
+To settle it through the payroll, mark the row in the `settle` column. The row's payee is `paid_to`,
+or its operator if that's blank.
 
 - `yes` charges the payee `paid_tk`, and credits the operator with `paid` times today's rate. The
   first two lines above then go. In the next file the mark is gone, and `paid_tk` and `paid_to`
@@ -52,8 +73,8 @@ The row's payee is `paid_to`, or its operator if that's blank.
   the ticket, but its repeats are still repeats. In the next file it keeps its mark, and `paid`,
   `paid_tk` and `paid_to` are blank.
 
-Any other mark stops the run. So does a mark on a repeat, or on a row that has `paid` above 0 and a
-blank `paid_tk`. There are limits:
+Any mark but these and `uphold` stops the run. So does a mark on a repeat, or a `yes` or `cancel` on
+a row that has `paid` above 0 and a blank `paid_tk`. There are limits:
 
 - The payee is charged all of `paid_tk`, so settle a ticket on the payday that it changes hands.
   After that, `paid_tk` may include what the new operator was paid.
@@ -124,16 +145,23 @@ Proved, for any records, ticket rows and debts once they've been read:
   That counts what the `paid` column shows. If that is already too many, nothing more is paid.
 - A reject at a step or after it, the final count, authorizations and tickets that give a repair's
   number don't change that step's pay.
-- A dispute holds back from each operator just the number of pieces by which the step is
-  overclaimed, or all their unpaid pieces there if that's fewer. No other step is affected.
+- A dispute holds back from each operator who has no upheld ticket in it just the number of pieces
+  by which the step is overclaimed, or all their unpaid pieces there if that's fewer. No other step
+  is affected.
+- Upheld tickets are paid in full if together they fit what earlier paydays left of their step or
+  repair. If not, each operator's lose just the number that don't fit, or all their unpaid pieces if
+  that's fewer. Her pieces there come to what they're paid, or to her usual number if that's more.
+- Upholding tickets never lowers the pieces that an operator is paid for a step or repair, with one
+  exception: she already had upheld pieces, and they and another operator's don't all fit. Even then
+  she's paid no fewer than if nothing were upheld.
 - Tickets that fit within the pieces that reached their step are paid in full, shared or not.
 - A repair is paid only to the operator that it names, for its bundle and step, up to its pieces.
   That doesn't count what earlier paydays paid under its number to others, or for other work.
 - A ticket is paid at the rate that the records give its step or repair, and never without one.
 - Each operator's earnings add up their own tickets and nobody else's. Each column of the total is
   the sum of the operators'.
-- An operator's balance is just their credits, less their charges and debts. An unmarked ticket adds
-  nothing to it, and nor does a `yes` that waits, which it does just as described above.
+- An operator's balance is just their credits, less their charges and debts. An unmarked or upheld
+  ticket adds nothing to it, and nor does a `yes` that waits, which it does just as described above.
 - Before it's rounded to the nearest poisha, an operator's pay less what they still owe is exactly
   their earnings plus their balance. Anyone whose balance isn't 0 has a row in the payroll.
 - A positive balance is paid in full. A deduction never takes more than is owed, or more than a
@@ -161,6 +189,7 @@ Only tested:
   and that a slip's rows add up to its sum.
 - That a cancelled row's payment is blanked, so that it isn't charged twice.
 - Which lines an account has, and the debt that it shows as owed.
+- Which tickets are listed as upheld.
 - Which suggestions are offered, that they do what they say, and that they leave pay alone.
 - The worth of unclaimed work, which evidence is named for it, and that it's listed just once.
 - Which of an operator's tickets is held first, which row a repeat is said to repeat, and the
