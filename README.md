@@ -133,12 +133,13 @@ NOTES.md has the finer rules, and the questions that the spec leaves open.
 
 ## What's proved, and what's only tested
 
-Proved, for any records, ticket rows and debts once they've been read:
+These rules are proved for any records, ticket rows and debts, once they've been read. They take it
+that no repeat has a mark. Such a file is refused, but that's only tested.
 
-- Rows with the same number, operator, bundle, step, pieces and repair are settled as one ticket,
+- Rows with the same number, operator, bundle, step, pieces and repair count as one ticket,
   however many zeros begin the number. It has the most pieces that any of them shows as paid, and
   the other rows are its repeats. Unless it's cancelled, each of its pieces was paid before, is paid
-  now or is held. A row that differs in one of those is settled as another ticket.
+  now or is held. A row that differs in one of those is another ticket.
 - A cancelled ticket is paid nothing, and takes no pieces from anyone. The rules below about pieces
   are for the other tickets.
 - A step is never paid for more ordinary pieces than were cut, less the rejects recorded before it.
@@ -149,11 +150,12 @@ Proved, for any records, ticket rows and debts once they've been read:
   by which the step is overclaimed, or all their unpaid pieces there if that's fewer. No other step
   is affected.
 - Upheld tickets are paid in full if together they fit what earlier paydays left of their step or
-  repair. If not, each operator's lose just the number that don't fit, or all their unpaid pieces if
-  that's fewer. Her pieces there come to what they're paid, or to her usual number if that's more.
-- Upholding tickets never lowers the pieces that an operator is paid for a step or repair, with one
-  exception: she already had upheld pieces, and they and another operator's don't all fit. Even then
-  she's paid no fewer than if nothing were upheld.
+  repair. If they're 2 pieces too many, say, each operator has 2 of her unpaid upheld pieces held,
+  or all of them if she has fewer.
+- In all, an operator is paid the upheld pieces that aren't held, or what she'd have been paid there
+  with nothing upheld, whichever is more.
+- Upholding a ticket never lowers the pieces that an operator is paid on that payday. The one
+  exception is when she already had upheld pieces, and they and another operator's don't all fit.
 - Tickets that fit within the pieces that reached their step are paid in full, shared or not.
 - A repair is paid only to the operator that it names, for its bundle and step, up to its pieces.
   That doesn't count what earlier paydays paid under its number to others, or for other work.
@@ -161,19 +163,20 @@ Proved, for any records, ticket rows and debts once they've been read:
 - Each operator's earnings add up their own tickets and nobody else's. Each column of the total is
   the sum of the operators'.
 - An operator's balance is just their credits, less their charges and debts. An unmarked or upheld
-  ticket adds nothing to it, and nor does a `yes` that waits, which it does just as described above.
+  ticket adds nothing to it. Nor does a `yes` while its ticket has no rate, or its step or repair
+  shows more pieces paid than the records allow.
 - Before it's rounded to the nearest poisha, an operator's pay less what they still owe is exactly
   their earnings plus their balance. Anyone whose balance isn't 0 has a row in the payroll.
 - A positive balance is paid in full. A deduction never takes more than is owed, or more than a
-  quarter of this payday's earnings, and only leaves a debt once it has reached the limit.
+  quarter of this payday's earnings. A debt is left only if that quarter, rounded down to a poisha,
+  was all taken.
 - Whatever `paid_tk` and `paid_to` say, each operator has the same pieces paid and held at each step
-  and repair. That's as long as no repeat has a mark, and refusing those is only tested.
-- The `paid_tk` that's worked out for a ticket's next payday is the old one plus exactly this
-  payday's money, unless it's settled or cancelled. Once it has paid pieces, a blank one becomes
-  their worth if there's a rate, and a blank `paid_to` becomes its operator. Any other `paid_to`
-  stays.
-- The row that's worked out for a settled ticket has no mark, and would change nobody's balance if
-  it were marked `yes` again at the same rate.
+  and repair.
+- An unmarked or upheld ticket's next `paid_tk` is the old one plus exactly this payday's money, and
+  a name in `paid_to` stays. Once it has paid pieces, a blank `paid_tk` becomes their worth if
+  there's a rate, and a blank `paid_to` becomes its operator.
+- Once a `yes` is settled, the ticket's next row has no mark. Marking it `yes` again at the same
+  rate would change nobody's balance.
 - The unclaimed work that's found at a step is just what the final count, the rejects and the pieces
   paid at later steps show, on any payday. No step's is missed.
 
@@ -188,6 +191,7 @@ Only tested:
   only tested that the next `paid`, `paid_tk`, `paid_to` and debts are written in the right cells,
   and that a slip's rows add up to its sum.
 - That a cancelled row's payment is blanked, so that it isn't charged twice.
+- That a `yes` that waits always keeps its mark, `paid_tk` and `paid_to` for the next payday.
 - Which lines an account has, and the debt that it shows as owed.
 - Which tickets are listed as upheld.
 - Which suggestions are offered, that they do what they say, and that they leave pay alone.
