@@ -58,3 +58,64 @@ Each of these was seen, and breaks no written rule about pay, or follows NOTES.m
 8. **README.md's "up to about 6 seconds" is too low where disputes and unclaimed work meet.** With
    975,000 disputed tickets and each bundle's last step unclaimed, the report took 15 s, or 28 s with
    twice the bundles and longer numbers. With 5% disputed it took 6 s, and an ordinary million 4 s.
+
+## 2027-01-07, at c8c2fca
+
+The code is the same as in the review above, so this one looked elsewhere.
+
+### What was tried
+
+- Suggestions and unclaimed work on 4,000 drawn factories, against a separate model, with bundle
+  and step numbers one slip apart, repairs, repeats, rejects, wrong final counts and earlier
+  payments. All 5,739 suggested values and 19,008 unclaimed steps agreed.
+- The same factories' tickets.csv with shuffled columns, mixed line endings, cells of several lines
+  and no last line ending. Suggestions named the right rows, `--csv tickets` kept or updated each
+  cell as it should, and carrying the file a second time changed nothing.
+- The command line: options in any order, odd folder names and operators, and a closed output.
+- Stray quotes, UTF-16, semicolons, 16,384 columns, lost leading zeros and more invisible characters.
+- A million tickets in Bengali, on routes of 400 steps, all repeats, all with one number, all
+  mistyped repairs, all bad rows, and with two columns swapped. None crashed or took over 18 s.
+
+### Bugs
+
+No new one was found. The one above, with `settle<ZWNJ>`, is still there.
+
+### For the owner to decide
+
+Each of these was seen, and the first matters most. Unless it says otherwise, a bundle has 20 pieces
+and one step, 10, at Tk 1.
+
+1. **Two ditto marks in a notes column lose a ticket with no warning.** Here C is paid nothing and
+   is nowhere in the report, and the exit code is 0:
+
+       ticket,operator,bundle,step,pieces,repair,paid,note
+       1,A,41,10,10,,,night
+       2,B,41,10,10,,,"
+       3,C,42,10,20,,,"
+
+   It's valid CSV, in which C's row is B's note, so it isn't counted as a bug. It takes a text
+   editor, since a spreadsheet's escaped quotes are read rightly. `"urgent` on one row and
+   `waist 32"` on a later one lose every ticket down to that one. In rejects.csv the same slip loses
+   a reject, and a later step is overpaid. Should a note that holds a whole row be listed?
+2. **A misspelled optional name is taken as absent.** Under the heading `setle`, a cancelled ticket
+   is paid. Where file names have case, a `Debts.csv` that says `A,100` deducts nothing, and
+   `--csv debts` drops the debt. Neither gives a warning.
+3. **A cancelled ticket that's entered again with a slip is paid, with nothing to check.** With
+   `1,A,41,10,20` cancelled, `1,A,41,10,19` is paid Tk 19. That suits a deliberate replacement, but
+   between uncancelled rows, one number with different details is listed.
+4. **A count that's too large gets no suggestion, and holds all of a sharer's pieces.** A's 12 is
+   typed as 120, and B claims the other 8. A is paid 12 and B nothing. If B's ticket comes a payday
+   later, A has been paid all 20.
+5. **Two disputes can be sent to the same unclaimed work.** With bundles 41 and 42 each claimed
+   twice, and 43 finished but unclaimed, both disputes suggest 43. Following both makes a new one.
+6. **A reject that's entered twice counts twice.** With steps `10 20` and two rows of `41,10,2`, a
+   right ticket for 18 at step 20 has 2 held. The report doesn't mention the rejects while the
+   bundle has no final count.
+7. **Direction marks stop the run,** though NOTES.md says that invisible characters are dropped.
+   U+200E, U+200F and U+202C, which come with pasted text, give "operator has a control character".
+   A test asks for this, so NOTES.md may just need to say it.
+8. **চাঁদনী is two operators** if its ঁ is typed after the া in one row and before it in another. A
+   debt under one spelling isn't deducted from pay under the other.
+9. **Bengali files go past README.md's 6 seconds and 1.4 GB.** A million ordinary tickets with
+   Bengali digits and full names took 7 to 10 s and up to 1.9 GB, against about 6 s and 1.3 GB with
+   Western digits and card numbers.
