@@ -2,17 +2,7 @@
 
 ## Open questions about the spec
 
-- **What if upheld tickets claim more pieces than their step or repair has left?** Paying them all
-  would break rule 1 or 5, so those rules win. Each operator's upheld tickets are paid what's left
-  after earlier paydays and the other operators' upheld tickets, and the rest is held. A lone upheld
-  ticket for 25 of 20 pieces is paid 20. It's still listed as upheld, and gets no suggestion.
-- **Who is paid when two operators' upheld tickets contradict each other?** With 12 and 10 of 20
-  both upheld, they're paid 10 and 8 until the clerk removes a mark, whichever row comes first. So
-  the second mark takes away what the first one added. That's the one exception to "upholding never
-  lowers anyone's pieces", and no split avoids it: either mark alone pays its ticket in full, and
-  keeping both would pay 22.
-- **Are an upheld ticket's pieces evidence that earlier steps were done?** They are once they're
-  paid, like any paid pieces. So a mark can add to WORK DONE BUT NEVER CLAIMED.
+None.
 
 ## Rules that must always hold
 
@@ -33,7 +23,7 @@
     correction is settled twice.
 12. A deduction never takes more than a quarter of what I earned on this payday.
 13. Upholding a ticket never lowers the number of pieces that I'm paid, unless it contradicts
-    another operator's upheld ticket, as above. Even then I'm paid no fewer than if none were upheld.
+    another operator's upheld ticket, as below. Even then I'm paid no fewer than if none were upheld.
 14. Where no ticket is upheld, all my contested pieces are held.
 
 ## Other rules
@@ -66,6 +56,14 @@ The owner has settled these:
   or repair anyway. Her other tickets there share what's left of that, in the usual order.
 - A dispute suggests no correction to an upheld ticket, and shows the best suggestions among its
   other tickets.
+- If upheld tickets claim more pieces than their step or repair has left, rules 1 and 5 win. Each
+  operator's upheld tickets are paid what's left after earlier paydays and the other operators'
+  upheld tickets, and the rest is held. A lone upheld ticket for 25 of 20 pieces is paid 20. It's
+  still listed as upheld, and gets no suggestion.
+- With 12 and 10 of 20 both upheld, they're paid 10 and 8 until the clerk removes a mark, whichever
+  row comes first. So the second mark takes away what the first one added.
+- An upheld ticket's pieces are evidence that earlier steps were done once they're paid, like any
+  paid pieces. So a mark can add to WORK DONE BUT NEVER CLAIMED.
 
 The rest are the program's own choices:
 
