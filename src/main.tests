@@ -419,3 +419,38 @@ test "uphold does nothing without a rate, or outside a dispute" with scenarios {
       """
   })
 }
+
+// Bundles 41, 42 and 43 have 20 pieces, and step 10 pays Tk 1. `tickets` is all of tickets.csv.
+fn with_tickets(tickets: Str, scene: fn()) {
+  with_rulings("41,P,20,10,\n42,P,20,10,\n43,P,20,10,", "", () => {
+    write_file("day/rates.csv", "style,step,rate\nP,10,1\nP,20,1\n")
+    write_file("day/tickets.csv", tickets)
+    scene()
+  })
+}
+
+// Whichever output is asked for, the run stops with just these messages.
+fn expect_stop(messages: [Text]) {
+  expected = refusal(messages.map(message => "piecework: {message}\n").join(""))
+  for output in ["", " --csv pay", " --csv tickets", " --csv debts", " --operator A"] {
+    expect run_command("day{output}") == expected
+  }
+}
+
+const joined_rows =
+  "a quote may have joined two rows, since a cell has a line break and a row's commas"
+
+test "two ditto marks in a column of notes stop the run" with scenarios {
+  rows = "1,A,41,10,10,,,night\n2,B,41,10,10,,,\"\n3,C,42,10,20,,,\"\n"
+  with_tickets("{ticket_header.trim()},note\n{rows}", () => {
+    expect_stop(["tickets.csv, row 3: {joined_rows}"])
+  })
+}
+
+test "a reject inside another's note stops the run" with scenarios {
+  with_tickets("{ticket_header}1,A,41,20,20,,\n", () => {
+    write_file("day/bundles.csv", "bundle,style,pieces,steps,final\n41,P,20,10 20,\n42,P,20,10 20,")
+    write_file("day/rejects.csv", "bundle,note,after,pieces\n42,\"oil,10,1\n41,waist 32\",10,2\n")
+    expect_stop(["rejects.csv, row 2: {joined_rows}"])
+  })
+}
