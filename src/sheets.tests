@@ -159,3 +159,25 @@ test "each row is read, skipped or listed, whatever the other rows and columns a
 
   expect read_rows == good_rows and listed == bad_rows
 }
+
+test "wherever two stray quotes are, the file is refused or each of its lines is a row" {
+  sheet = each(Sheet.all)
+  ending = each("\n", "\r\n")
+  header: List<Text> = "note {sheet.columns} remark".words().map(name => Text(name))
+  cells = header + List<Text>.filled(3 * header.size, "1")
+  for close in 0..cells.size {
+    for open in 0..=close {
+      // If the header takes in every row and gains columns, no row is left to show it. NOTES.md
+      // asks about that.
+      is_wider_header = open < header.size and close % header.size < open
+      if is_wider_header and close >= cells.size - header.size { continue }
+
+      var typed = copy cells, rows = 0
+      typed[open] = "\"{typed[open]}"
+      typed[close].add("\"")
+      text = typed.chunks(header.size).map(row => row.join(",")).join(ending)
+      each_row(sheet, text, _ => { rows += 1 }) catch _ { continue }
+      expect rows == 3
+    }
+  }
+}
