@@ -2,7 +2,10 @@
 
 ## Open questions about the spec
 
-None.
+- **Should a cell with fewer commas stop the run too?** Two stray quotes can still hide a row that
+  was itself typed with too few cells. They can also hide all of a file's rows, if one opens a
+  heading and the other closes in an earlier column of the last row. Each looks just like a note of
+  several lines, so it's accepted, and those are the exceptions to rule 15.
 
 ## Rules that must always hold
 
@@ -25,6 +28,7 @@ None.
 13. Upholding a ticket never lowers the number of pieces that I'm paid, unless it contradicts
     another operator's upheld ticket, as below. Even then I'm paid no fewer than if none were upheld.
 14. Where no ticket is upheld, all my contested pieces are held.
+15. No row is lost inside another row's cell.
 
 ## Other rules
 

@@ -115,6 +115,11 @@ tickets.csv may also have *paid_tk*, the exact taka that earlier paydays paid on
 The folder may also have debts.csv, with the columns operator and owed, which is in taka with up to
 4 decimal places. An operator's rows add up.
 
+Two stray quotes, such as ditto marks, make one cell of the rows between them. So the run stops at
+any cell that has a line break and at least as many commas as separate the header's columns, even a
+heading or an ignored cell. An honest note can be refused for that, so take out its line breaks or
+some commas. Other notes of several lines are accepted.
+
 Digits may be Bengali or Western, and case doesn't matter. Nor do the zeros that begin a ticket's
 number, so ticket 007 is ticket 7. In every other name they matter: bundle 007 isn't bundle 7.
 

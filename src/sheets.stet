@@ -54,11 +54,8 @@ pub fn mistakes_in(sheet: Sheet, text: Str, handle: fn(Row) fails BadRow) -> Lis
     // csv.named_reader would stop at an uneven row, and refuse two other columns of one name.
     var reader = csv.reader(text, ',')
     names = read_header(edit reader)
-    for column in sheet.columns.words().list() + sheet.optional_columns.words().list() {
-      count = names.count(name => name == column)
-      if count == 1 or (count == 0 and sheet.is_optional(column)) { continue }
-      amount = if count == 0 { "no" } else { "more than one" }
-      mistakes.push(Mistake.in_row(reader.row_number, "there's {amount} column named {column}"))
+    for problem in header_problems(sheet, reader.row, names) {
+      mistakes.push(Mistake.in_row(reader.row_number, problem))
     }
 
     has_columns = mistakes.is_empty()
@@ -81,7 +78,31 @@ pub fn read_header(edit reader: csv.Reader) -> List<Text> {
   reader.row.map(name => unicode.trim(name).lower_ascii())
 }
 
+fn header_problems(sheet: Sheet, headings: [Text], names: [Text]) -> List<Text> {
+  if may_hide_row(headings, names.size) { return [joined_rows] }
+
+  var problems = List<Text>()
+  for column in sheet.columns.words().list() + sheet.optional_columns.words().list() {
+    count = names.count(name => name == column)
+    if count == 1 or (count == 0 and sheet.is_optional(column)) { continue }
+    amount = if count == 0 { "no" } else { "more than one" }
+    problems.push("there's {amount} column named {column}")
+  }
+
+  problems
+}
+
+// A quote that opens in one row and closes in the same column of a later one is valid CSV. The cell
+// that it makes has the end of the first row and the start of the last, so it has a row's commas.
+fn may_hide_row(cells: [Text], columns: Int) -> Bool {
+  cells.any(cell => (cell.has('\n') or cell.has('\r')) and cell.count(",") >= columns - 1)
+}
+
+const joined_rows =
+  "a quote may have joined two rows, since a cell has a line break and a row's commas"
+
 fn Row.of(sheet: Sheet, reader: csv.Reader, names: [Text]) -> Row {
+  if may_hide_row(reader.row, names.size) { fail BadRow { message: joined_rows } }
   if reader.row.size != names.size {
     cells = reader.row.size.with_noun("cell", "cells")
     fail BadRow { message: "it has {cells}, but the header has {names.size}" }

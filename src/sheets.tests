@@ -181,3 +181,18 @@ test "wherever two stray quotes are, the file is refused or each of its lines is
     }
   }
 }
+
+test "a note is refused just if it has a line break and as many commas as the header" {
+  line_break = each("", "\n", "\r\n", "\r")
+  commas = each(0..=4)
+  note = "\"torn{",".repeat(commas)}{line_break}wet\""
+  (text, row) =
+    each(("style,step,rate,{note}\nA,10,1,", 1), ("style,step,rate,note\nA,10,1,{note}", 2))
+  is_refused = not line_break.is_empty() and commas >= 3
+  expect rates(text) == [if is_refused { "row {row}: {joined_rows}" } else { "2 A 1.0000" }]
+}
+
+test "joined rows are listed among the other bad rows, whatever else is wrong with them" {
+  expect rates("style,step,rate\n\"A,10,1\nB,10\",1\n,10,1\n\"A,10,1\nB\",10,1")
+    == ["row 2: {joined_rows}", "row 3: style is blank", "row 4: {joined_rows}"]
+}
