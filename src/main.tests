@@ -454,3 +454,32 @@ test "a reject inside another's note stops the run" with scenarios {
     expect_stop(["rejects.csv, row 2: {joined_rows}"])
   })
 }
+
+test "headings with invisible characters are read, and are carried as typed" with scenarios {
+  header =
+    "{ticket_header.trim()}\u{200b},paid\u{200d}_tk,\u{202a}paid_to\u{202c},Settle\u{200c},note\n"
+  typed = """
+    1,A,41,10,12,,,,,uphold,
+    2,B,41,10,10,,,,,,"torn, wet,
+    and glued"
+    3,C,42,10,20,,,,,cancel,
+    4,D,42,10,12,,10,6.00,D,,
+
+    """
+  with_tickets(header + typed, () => {
+    expect run_command("day --csv tickets").stdout == header + """
+      1,A,41,10,12,,12,12.00,A,uphold,
+      2,B,41,10,10,,8,8.00,B,,"torn, wet,
+      and glued"
+      3,C,42,10,20,,,,,cancel,
+      4,D,42,10,12,,12,8.00,D,,
+
+      """
+  })
+}
+
+test "a ticket is cancelled under a settle that ends in an invisible character" with scenarios {
+  with_tickets("{ticket_header.trim()},settle\u{200c}\n3,C,42,10,20,,,cancel\n", () => {
+    expect run_command("day --csv pay").stdout == "operator,sewn,repaired,pay,held\nC,0,0,0.00,0\n"
+  })
+}
