@@ -196,3 +196,21 @@ test "joined rows are listed among the other bad rows, whatever else is wrong wi
   expect rates("style,step,rate\n\"A,10,1\nB,10\",1\n,10,1\n\"A,10,1\nB\",10,1")
     == ["row 2: {joined_rows}", "row 3: style is blank", "row 4: {joined_rows}"]
 }
+
+test "no invisible character hides a column, or lets it be there twice" {
+  sheet = each(Sheet.all)
+  columns = "{sheet.columns} {sheet.optional_columns}".words().map(name => Text(name))
+  for char in chars_where(char => unicode.is_default_ignorable(char)) {
+    headings =
+      columns.map(name => " {name} ".char_list().map(part => "{char}{part}{char}").join(""))
+    header = headings.join(",")
+    var found = List<Text>()
+    each_row(sheet, "{header}\n{columns.join(",")}", row => {
+      found = columns.map(name => row.id(name).lower_ascii())
+    })
+
+    expect found == columns
+    doubled = columns[Int(char) % columns.size]
+    expect each_row(sheet, "{header},{doubled}", _ => {}) fails BadSheet { .. }
+  }
+}
