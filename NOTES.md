@@ -80,6 +80,9 @@ The rest are the program's own choices:
 - A count has at most nine digits. Only `final` and `paid` may be 0.
 - Invisible characters in a cell, such as joiners, are dropped, and a run of spaces is one space.
   The two ways to type আ are one letter, and so are those for ৎ. Names are printed in that spelling.
+- A direction mark in a cell isn't dropped. It makes a bad row, unless its column is ignored.
+- Two headings for one column stop the run, even if they differ in case or invisible characters.
+  `--csv tickets` keeps headings as they were typed.
 - Rows with the same ticket number, operator, bundle, step, pieces and repair are one ticket, with
   the largest `paid` among them. The first row that shows that is counted, and keeps its own
   `paid_tk` and `paid_to`. `--csv tickets` leaves out the repeats.

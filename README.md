@@ -99,7 +99,8 @@ report shows it under ACCOUNTS, and the slip just before the sum:
 ## The files
 
 The folder has five CSV files in UTF-8, as in example/. Each needs its header with all the columns
-below, even if it has no rows. Other columns are ignored. Cells in *italics* may be blank.
+below, even if it has no rows. Other columns are ignored, and so are invisible characters in a
+heading, direction marks included. Cells in *italics* may be blank.
 
 | File | Columns | Meaning |
 |-|-|-|

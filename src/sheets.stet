@@ -72,10 +72,16 @@ pub fn mistakes_in(sheet: Sheet, text: Str, handle: fn(Row) fails BadRow) -> Lis
   mistakes
 }
 
-// Reads the first row, and returns its column names, trimmed and in lower case.
+// Reads the first row, and returns its column names.
 pub fn read_header(edit reader: csv.Reader) -> List<Text> {
   if not reader.next() { return [] }
-  reader.row.map(name => unicode.trim(name).lower_ascii())
+  reader.row.map(heading => column_name(heading))
+}
+
+// Drops all that can't be seen, even the direction marks that `Row.id` refuses in a cell.
+fn column_name(heading: Str) -> Text {
+  visible = unicode.split_where(heading, char => unicode.is_default_ignorable(char)).join("")
+  unicode.trim(visible).lower_ascii()
 }
 
 fn header_problems(sheet: Sheet, headings: [Text], names: [Text]) -> List<Text> {
