@@ -483,3 +483,77 @@ test "a ticket is cancelled under a settle that ends in an invisible character" 
     expect run_command("day --csv pay").stdout == "operator,sewn,repaired,pay,held\nC,0,0,0.00,0\n"
   })
 }
+
+test "a ticket that changed hands isn't paid until it's settled, and then nobody loses"
+    with scenarios {
+  rival = "2,B,41,10,10,,8,8.00,B,\n"
+  with_tickets("{marked_header}1,A,41,10,12,,10,10.00,C,uphold\n{rival}", () => {
+    expect_stop(["tickets.csv, row 2: it was paid to C, so settle has to be yes first"])
+
+    write_file("day/tickets.csv", "{marked_header}1,A,41,10,12,,10,10.00,C,yes\n{rival}")
+    expect run_command("day --csv pay").stdout.contains("\nA,0,0,10.00,2\n")
+    expect run_command("day --csv debts").stdout == "operator,owed\nC,10.00\n"
+
+    carried = run_command("day --csv tickets").stdout
+    write_file("day/tickets.csv", carried.replace("10.00,A,", "10.00,A,uphold"))
+    expect run_command("day --csv pay").stdout.contains("\nA,2,0,2.00,0\n")
+  })
+}
+
+test "every row that has to be settled first is listed, once the files have no other mistake"
+    with scenarios {
+  rows = "1,A,41,10,12,,10,10.00,c,\n2,B,42,10,5,,2,2.00,b,\n3,B,43,10,5,,,,D,uphold\n"
+  with_tickets(marked_header + rows, () => {
+    expect_stop([
+      "tickets.csv, row 2: it was paid to C, so settle has to be yes first",
+      "tickets.csv, row 4: it was paid to D, so settle has to be yes first",
+    ])
+
+    write_file("day/debts.csv", "operator,owed\nA,\n")
+    expect_stop(["debts.csv, row 2: owed is blank"])
+  })
+}
+
+test "a ticket that changed hands is only listed if it's paid no pieces now" with scenarios {
+  rows = """
+    1,A,41,10,12,,10,10.00,C,yes
+    2,B,42,10,12,,10,10.00,D,
+    3,C,42,10,10,,8,8.00,C,
+    4,C,41,10,8,,,,,
+    """
+  with_tickets(marked_header + rows, () => {
+    expect run_command("day").stdout == """
+      EARNINGS
+      Operator  Sewn  Repaired  Pay Tk  Held pieces  Held Tk
+      A            2         0   12.00            0     0.00
+      B            0         0    0.00            2     2.00
+      C            8         0    6.00            2     2.00
+      Total       10         0   18.00            4     4.00
+
+      ACCOUNTS
+      A: earned Tk 2.00, owed Tk 0.00, adjusted by Tk +10.00, still owes Tk 0.00.
+        Ticket 1 (row 2): Tk +10.00
+      C: earned Tk 8.00, owed Tk 0.00, adjusted by Tk -2.00, still owes Tk 8.00.
+        Ticket 1 (row 2): Tk -10.00
+
+      DISPUTED TICKETS
+      Bundle 42, step 10: 22 pieces claimed, but 20 reached the step.
+        Ticket  Operator  Row  Pieces  Paid before  Paid now  Held
+        2       B           3      12           10         0     2
+        3       C           4      10            8         0     2
+
+      WORK DONE BUT NEVER CLAIMED
+      None.
+
+      TICKETS ENTERED TWICE, COUNTED ONCE
+      None.
+
+      SHARED BUNDLES AND REPAIRS, PAID IN FULL
+      Bundle 41, step 10: A 12 + C 8 of 20 pieces
+
+      RECORDS TO CHECK
+      Ticket 2 (B, row 3): it was paid to D.
+
+      """
+  })
+}
