@@ -2,6 +2,7 @@
 import csv
 import ./accounts
 import ./earnings { Line }
+import ./input { Files }
 import ./money
 import ./payday { Payday }
 import ./sheets
@@ -84,6 +85,15 @@ fn carry(line: Line) -> Ticket {
   }
 
   carried
+}
+
+// If a payday pays me on a row, then settling or cancelling that row later charges nobody else.
+pub proof fn nobody_is_charged_my_pay(files: Files, line: Line, other: Text) {
+  require line.outcome.payable > 0 and other != line.outcome.ticket.operator
+
+  claim if Payday.of(files) returns payday and payday.lines.has(line) and carry(line) returns next {
+    accounts.charge_to(other, next) == 0
+  }
 }
 
 // The tickets file for the next payday to add to. `typed` is the text that this payday was read
