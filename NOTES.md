@@ -19,7 +19,7 @@
 7. A suggested correction changes nobody's pay until a clerk makes it.
 8. My ticket is paid once, however many zeros begin its number.
 9. On an unmarked or upheld row, `paid_tk` and `paid_to` change nobody's pay, and on any row they
-   change nobody's paid or held pieces.
+   change nobody's paid or held pieces. `paid_to` can stop the run, though, to keep rule 16.
 10. Every taka paid on my ticket is added exactly to its next `paid_tk`, and no correction to its
     other cells changes what's recorded there, until it's settled or cancelled through the payroll.
 11. Before rounding, my pay less what I still owe is exactly my earnings plus my balance, and no
@@ -29,6 +29,7 @@
     another operator's upheld ticket, as below. Even then I'm paid no fewer than if none were upheld.
 14. Where no ticket is upheld, all my contested pieces are held.
 15. No row is lost inside another row's cell.
+16. A payday never adds my money to a `paid_tk` that someone else would be charged.
 
 ## Other rules
 
@@ -97,9 +98,8 @@ The rest are the program's own choices:
 - On a settled row, a `paid_tk` or `paid_to` whose value doesn't change stays as it was typed. If
   the row has no paid pieces, both are blanked.
 - A debts.csv that's there needs its header, so an empty one stops the run. It's checked last.
-- `paid_to` keeps the first name until the ticket is settled. If a partly paid ticket goes to
-  another operator unmarked, and they're paid the rest, `paid_tk` then adds up what both of them
-  got.
+- `paid_to` keeps the first name until the ticket is settled. Paying pieces to anyone else before
+  then stops the run, even at a rate of 0, or if `paid` or `paid_tk` is blank.
 - Work was evidently done if the final count, rejects at or after the step, or the pieces paid for
   sewing a later step show it. A repair is never evidence, and one with no ticket isn't listed.
 - A mistyped number has one character wrong, extra or missing, or two neighbors swapped.

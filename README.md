@@ -74,10 +74,18 @@ or its operator if that's blank.
   `paid_tk` and `paid_to` are blank.
 
 Any mark but these and `uphold` stops the run. So does a mark on a repeat, or a `yes` or `cancel` on
-a row that has `paid` above 0 and a blank `paid_tk`. There are limits:
+a row that has `paid` above 0 and a blank `paid_tk`.
 
-- The payee is charged all of `paid_tk`, so settle a ticket on the payday that it changes hands.
-  After that, `paid_tk` may include what the new operator was paid.
+A ticket that has changed hands has to be marked `yes` before it's paid any more pieces, and can be
+upheld on a later payday. Until then, a run that would pay pieces on it stops. It lists every such
+row, once the files have no other mistake:
+
+    piecework: tickets.csv, row 2: it was paid to C, so settle has to be yes first
+
+There are limits:
+
+- The payee is charged all of `paid_tk`, even if it already mixes two people's money, as it may in
+  an older file.
 - A deleted row leaves no trace, so cancel it instead. Nor does a row that's corrected while
   `paid_tk` and `paid_to` are blank.
 - Changing a rate lists the tickets that were paid at the old one.
@@ -177,7 +185,10 @@ that no repeat has a mark. Such a file is refused, but that's only tested.
   quarter of this payday's earnings. A debt is left only if that quarter, rounded down to a poisha,
   was all taken.
 - Whatever `paid_tk` and `paid_to` say, each operator has the same pieces paid and held at each step
-  and repair.
+  and repair, unless the run stops.
+- If a payday pays an operator any pieces on a row, its next `paid_tk` would be charged to nobody
+  else. That's checked on every run, and the check stops it just if pieces would be paid on a row
+  that isn't being settled, and whose `paid_to` names someone other than its operator.
 - An unmarked or upheld ticket's next `paid_tk` is the old one plus exactly this payday's money, and
   a name in `paid_to` stays. Once it has paid pieces, a blank `paid_tk` becomes their worth if
   there's a rate, and a blank `paid_to` becomes its operator.
@@ -196,6 +207,7 @@ Only tested:
 - All the printing: the report, the pay slip, the payroll and the next payday's two files. So it's
   only tested that the next `paid`, `paid_tk`, `paid_to` and debts are written in the right cells,
   and that a slip's rows add up to its sum.
+- Which rows are listed as having to be settled first.
 - That a cancelled row's payment is blanked, so that it isn't charged twice.
 - That a `yes` that waits always keeps its mark, `paid_tk` and `paid_to` for the next payday.
 - Which lines an account has, and the debt that it shows as owed.

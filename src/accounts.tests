@@ -27,7 +27,7 @@ fn next_files(files: Files) -> Files {
 }
 
 test "no correction is settled twice, even if the clerk marks it again" (draw: Draw) {
-  files = draw.factory().marked(draw.seed).files()
+  files = draw.factory().marked(draw.seed).runnable().files()
   next = next_files(files)
 
   // `settle` is the last column, and the repeats are gone.

@@ -199,14 +199,21 @@ test "no correction after payday hides or changes what was handed over" (draw: D
   })
 
   // The clerk retypes each row as far as `paid`, and leaves the two cells that the program wrote.
-  second = Factory { ..first, papers }.corrected(draw.seed)
-  rows = carried.lines()
-  var typed = "{rows[0]}\n"
+  var second = Factory { ..first, papers }.corrected(draw.seed)
+  var rows = carried.lines().map(row => Text(row))
   for at, paper in second.papers {
     retyped = paper.typed()
-    typed += "{retyped.split(',').list()[..7].join(",")},{rows[at + 1].split_n(',', 8)[7]}\n"
+    rows[at + 1] = "{retyped.split(',').list()[..7].join(",")},{rows[at + 1].split_n(',', 8)[7]}"
   }
 
+  // If that stops the run, she marks the rows that it lists.
+  model.expect_stops_as_modeled(Files { ..second.files(), tickets: rows.join("\n") }, second)
+  for entry in model.to_settle_first(second) {
+    second.papers[entry.row - 2].settle = "yes"
+    rows[entry.row - 1].add("yes")
+  }
+
+  typed = "{rows.join("\n")}\n"
   payday = Payday.of(Files { ..second.files(), tickets: typed })
   expect_payments_listed(payday, second)
   third = Factory { ..second, papers: model.next_papers(second) }

@@ -100,8 +100,8 @@ test "this payday's money is added to what was paid at another rate" {
 }
 
 test "paid_tk is added after paid_to if only it is missing, and blank rows stay as typed" {
-  expect carried_from("\n{old_header},Paid_To\n,,\n1,A,41,10,2,,,b\n \n2,A,9,10,2,,,\"\"")
-    == "\n{old_header},Paid_To,paid_tk\n,,\n1,A,41,10,2,,2,b,2.00\n \n2,A,9,10,2,,,\"\","
+  expect carried_from("\n{old_header},Paid_To\n,,\n1,A,41,10,2,,,a\n \n2,A,9,10,2,,,\"\"")
+    == "\n{old_header},Paid_To,paid_tk\n,,\n1,A,41,10,2,,2,a,2.00\n \n2,A,9,10,2,,,\"\","
 }
 
 test "a cell whose value doesn't change stays as typed" {

@@ -62,7 +62,10 @@ pub data Factory {
 // A test takes one of these. If it fails, the number of tickets shrinks.
 pub data Draw { seed: u32, tickets: Int } where 0 <= tickets <= 16
 
-pub fn Draw.factory(self) -> Factory {
+pub fn Draw.factory(self) -> Factory { @unchecked_factory().runnable() }
+
+// This one may have rows that have to be settled before they're paid.
+pub fn Draw.unchecked_factory(self) -> Factory {
   var rng = random.new(u64(@seed) * 17 + u64(@tickets))
   var factory = Factory { cuts: [], permits: [], papers: [] }
   for number in bundle_numbers.first_items(rng.between(1, 3)) {
@@ -104,6 +107,13 @@ pub fn Factory.marked(self, seed: Int) -> Factory {
   next.without_bad_marks()
 }
 
+// Clears each mark and each paid_to that would stop the run.
+pub fn Factory.runnable(self) -> Factory {
+  var next = @without_bad_marks()
+  for entry in model.to_settle_first(next) { next.papers[entry.row - 2].paid_to = none }
+  next
+}
+
 // Clears the marks that would stop the run.
 pub fn Factory.without_bad_marks(self) -> Factory {
   var next = self
@@ -121,7 +131,7 @@ pub fn Factory.without_bad_marks(self) -> Factory {
 pub fn with_shared_numbers(seed: Int) -> Factory {
   var factory = Draw { seed: u32(seed), tickets: 5 + seed % 8 }.factory()
   for edit paper in factory.papers { paper.number %= 2 }
-  factory.without_bad_marks()
+  factory.runnable()
 }
 
 fn pick<T: Copy>(edit rng: Rng, choices: [T]) -> T { choices[rng.below(choices.size)] }

@@ -109,6 +109,16 @@ pub fn entries(factory: Factory) -> List<Entry> {
   })
 }
 
+// The rows that stop the run, since they're paid pieces now but were paid to someone else before.
+pub fn to_settle_first(factory: Factory) -> List<Entry> {
+  entries(factory).filter(entry => {
+    paper = entry.paper
+    entry.paid_now > 0
+      and paper.settle != "yes"
+      and (paper.paid_to else paper.job.operator) != paper.job.operator
+  })
+}
+
 // The row that the next payday's file has for this ticket.
 fn Entry.carried(self) -> Paper {
   var next = Paper { ..@paper, paid: @paper.paid + @paid_now }
@@ -304,9 +314,21 @@ test "the pay sheet matches the model" (draw: Draw) {
   expect pay_rows(factory.files()) == model_pay_rows(factory)
 }
 
-fn Factory.reversed(self) -> Factory {
-  Factory { ..self, papers: @papers.reversed() }.without_bad_marks()
+// The run has to stop at just the model's rows, if there are any.
+pub fn expect_stops_as_modeled(files: Files, factory: Factory) {
+  var messages = List<Text>()
+  _ = Payday.of(files) catch e { messages = e.messages }
+  expect messages == to_settle_first(factory).map(entry => {
+    "row {entry.row}: it was paid to {entry.paper.paid_to else ""}, so settle has to be yes first"
+  })
 }
+
+test "a payday stops at just the rows that have to be settled first" (draw: Draw) {
+  factory = draw.unchecked_factory()
+  expect_stops_as_modeled(factory.files(), factory)
+}
+
+fn Factory.reversed(self) -> Factory { Factory { ..self, papers: @papers.reversed() }.runnable() }
 
 test "the order of the tickets changes nobody's pay" (draw: Draw) {
   // This clears the marks that would be on a repeat in either order.
@@ -333,11 +355,11 @@ test "as tickets are upheld one by one, pay matches the model, and only a contra
   for seed in 0..300 {
     var factory = Draw { seed: u32(seed), tickets: 5 + seed % 8 }.factory()
     factory.papers = unmarked(factory.papers)
-    usual = Payday.of(factory.files())
+    usual = Payday.of(factory.runnable().files())
     var rng = random.new(u64(seed)), before = usual
     for line in rng.sample(usual.lines, usual.lines.size) {
       factory.papers[line.outcome.ticket.row - 2].settle = "uphold"
-      after = Payday.of(factory.files())
+      after = Payday.of(factory.runnable().files())
       expect after.lines.map(each => Int(each.outcome.payable))
         == entries(factory).map(entry => entry.paid_now)
 
@@ -353,8 +375,9 @@ test "as tickets are upheld one by one, pay matches the model, and only a contra
 }
 
 // The clerk adds all of `factory`'s tickets to those that were carried, even the early ones again.
-fn next_files(carried: Str, factory: Factory) -> Files {
-  rows = unmarked(factory.papers).map(paper => paper.typed())
+fn next_files(carried: Str, early: Factory, factory: Factory) -> Files {
+  next = Factory { ..factory, papers: next_papers(early) + unmarked(factory.papers) }.runnable()
+  rows = next.papers.last_items(factory.papers.size).map(paper => paper.typed())
   Files { ..factory.files(), tickets: carried + rows.join("\n") }
 }
 
@@ -365,12 +388,13 @@ test "over two paydays, nothing is paid twice" (draw: Draw, split: Split) {
   for edit paper in factory.papers { paper.paid = 0 }
   factory = factory.without_bad_marks()
 
-  early = Factory { ..factory, papers: factory.papers.first_items(split) }.files()
-  first = Payday.of(early)
-  carried = exports.carried_tickets(first, early.tickets)
-  expect Payday.of(Files { ..early, tickets: carried }).lines.all(line => line.outcome.payable == 0)
+  early = Factory { ..factory, papers: factory.papers.first_items(split) }.runnable()
+  files = early.files()
+  first = Payday.of(files)
+  carried = exports.carried_tickets(first, files.tickets)
+  expect Payday.of(Files { ..files, tickets: carried }).lines.all(line => line.outcome.payable == 0)
 
-  second = Payday.of(next_files(carried, factory))
+  second = Payday.of(next_files(carried, early, factory))
   for work, pool in second.pools {
     paid_first = first.pools.get(work)?.outcomes.sum(outcome => Int(outcome.payable)) else 0
     expect paid_first + pool.outcomes.sum(outcome => Int(outcome.payable)) <= pool.limit
@@ -395,14 +419,16 @@ test "a second payday's money matches the model, after late records and tickets"
     cuts: factory.cuts.map(cut => Cut { ..cut, rejects: cut.rejects.first_items(1) }),
     permits: factory.permits.first_items(1),
     papers: factory.papers.first_items(split),
-  }
+  }.runnable()
 
   files = early.files()
   typed = exports.carried_tickets(Payday.of(files), files.tickets)
   papers = next_papers(early)
   expect typed == Factory { ..early, papers }.files().tickets
-  expect pay_rows(next_files(typed, Factory { ..factory, papers: again }))
-    == model_pay_rows(Factory { ..factory, papers: papers + again })
+
+  second = Factory { ..factory, papers: papers + again }
+  expect_stops_as_modeled(second.files(), second)
+  expect pay_rows(second.runnable().files()) == model_pay_rows(second)
 }
 
 fn corrected(paper: Paper, field: Field, value: Str) -> Paper {
@@ -448,7 +474,7 @@ fn expect_sound_advice(factory: Factory) {
         continue
       }
 
-      mended = Factory { ..factory, papers }.without_bad_marks().files()
+      mended = Factory { ..factory, papers }.runnable().files()
       after = Payday.of(mended)
       work = input.read_tickets(mended.tickets)[advice.rows[0] - 2].work()
       expect after.pools[work].held() == 0

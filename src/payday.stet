@@ -9,6 +9,7 @@ import ./pools { Outcome, Pool, holds_only_contested, payable_to }
 import ./reconcile
 import ./records { Records }
 import ./repeats { Repeat, is_same_paper }
+import ./sheets { Mistake }
 import ./tickets { Ticket, Work }
 
 pub data Payday {
@@ -21,11 +22,40 @@ pub data Payday {
 }
 
 pub fn Payday.of(files: Files) -> Payday {
-  Payday.settle(
+  claim if succeeds { not result.lines.any(line => mixes_payments(line)) }
+
+  payday = Payday.settle(
     input.read_records(files),
     input.read_tickets(files.tickets),
     input.read_debts(files.debts),
   )
+  refuse_mixed_payments(payday.lines)
+  payday
+}
+
+// Whether a row's paid_tk would gain money that its payee doesn't get. Settling starts it afresh.
+spec fn mixes_payments(line: Line) -> Bool {
+  ticket = line.outcome.ticket
+  line.outcome.payable > 0
+    and not line.is_settling()
+    and (ticket.paid_to else ticket.operator) != ticket.operator
+}
+
+// A row's payee is charged all of its paid_tk, so nobody else's money may be added to it.
+fn refuse_mixed_payments(lines: [Line]) {
+  claim fails == lines.any(line => mixes_payments(line))
+
+  var mistakes = List<Mistake>()
+  for line in lines {
+    ticket = line.outcome.ticket
+    if line.outcome.payable == 0 or line.is_settling() { continue }
+    if ticket.paid_to is some(payee) and payee != ticket.operator {
+      problem = "it was paid to {payee}, so settle has to be yes first"
+      mistakes.push(Mistake.in_row(ticket.row, problem))
+    }
+  }
+
+  sheets.refuse_any(:tickets, mistakes)
 }
 
 // Whether a ticket in a dispute is upheld. The mark does nothing on one that has no rate.
