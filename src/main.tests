@@ -557,3 +557,18 @@ test "a ticket that changed hands is only listed if it's paid no pieces now" wit
       """
   })
 }
+
+test "a misspelled settle stops the run" with scenarios {
+  with_tickets("{ticket_header.trim()},Setle\n3,C,42,10,20,,,cancel\n", () => {
+    expect_stop([
+      `tickets.csv, row 1: the heading "setle" resembles settle, so correct or rename it`,
+    ])
+  })
+}
+
+test "a Debts.csv stops the run" with scenarios {
+  with_tickets("{ticket_header}1,A,41,10,20,,\n", () => {
+    write_file("day/Debts.csv", "operator,owed\nA,100\n")
+    expect_stop(["Debts.csv isn't read under that name, so rename it debts.csv"])
+  })
+}
