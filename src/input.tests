@@ -1,4 +1,5 @@
 import csv
+import ./samples
 import ./tickets { Work }
 
 fn files(rates: Str = "", bundles: Str = "", rejects: Str = "", repairs: Str = "") -> Files {
@@ -216,4 +217,18 @@ test "uphold needs no paid_tk, but is still refused on a repeat" {
   rows = "1,A,41,10,12,,,,\n2,B,41,10,10,,,,\n01,A,41,10,12,,,,uphold"
   expect ticket_mistakes("{marked_header}\n{rows}")
     == ["row 4: it repeats row 2, so settle has to be blank"]
+}
+
+test "no slip in any heading of tickets.csv changes a ticket without stopping the run" {
+  columns = "{ticket_header},paid_tk,paid_to,settle".split(',').map(name => Text(name))
+  row = "7,A,9,10,5,R1,3,2.50,B,cancel"
+  meant = read_tickets("{columns.join(",")}\n{row}")
+  at = each(0..columns.size)
+  is_plain = each(true, false)
+  for slip in samples.slips_of(columns[at], ["e", "K", "o", "_", " ", "-", "1", "ক"]) {
+    var headings = copy columns
+    headings[at] = if is_plain { slip } else { "\u{200c}{slip.upper_ascii()}\u{200e}" }
+    found = read_tickets("{headings.join(",")}\n{row}") catch _ { continue }
+    expect found == meant
+  }
 }

@@ -572,3 +572,22 @@ test "a Debts.csv stops the run" with scenarios {
     expect_stop(["Debts.csv isn't read under that name, so rename it debts.csv"])
   })
 }
+
+test "a debt is deducted or the run stops, whichever capitals its file's name has" with scenarios {
+  capitals = each(0..256)
+  var name = ""
+  for at, letter in "debtscsv".bytes {
+    if at == 5 { name.push('.') }
+    name.push(if ((capitals >> at) & 1) == 1 { letter.upper_ascii() } else { letter })
+  }
+
+  with_tickets("{ticket_header}1,A,41,10,20,,\n", () => {
+    write_file("day/{name}", "operator,owed\nA,100\n")
+    expect run_command("day --csv debts")
+      == if capitals == 0 {
+        CommandResult { stdout: "operator,owed\nA,95.00\n" }
+      } else {
+        refusal("piecework: {name} isn't read under that name, so rename it debts.csv\n")
+      }
+  })
+}

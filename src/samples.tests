@@ -43,3 +43,23 @@ pub fn owners_payday(typed: Str, repairs: Str = "") -> Payday {
     tickets: typed,
   })
 }
+
+// Makes each slip in turn.
+pub fn slips_of(number: Str, alphabet: [Text]) -> Set<Text> {
+  parts: List<Text> = number.char_list().map(char => "{char}")
+  var slips = Set<Text>()
+  for at in 0..=parts.size {
+    before = parts[..at].join("")
+    for letter in alphabet { slips.add(before + letter + parts[at..].join("")) }
+    if at == parts.size { break }
+
+    after = parts[at + 1..].join("")
+    slips.add(before + after)
+    for letter in alphabet { slips.add(before + letter + after) }
+    if at + 1 < parts.size {
+      slips.add(before + parts[at + 1] + parts[at] + parts[at + 2..].join(""))
+    }
+  }
+
+  slips
+}

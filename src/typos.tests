@@ -1,3 +1,5 @@
+import ./samples { slips_of }
+
 expect is_one_slip("4127", each("4172", "1427", "4128", "427", "412", "41277", "04127", "41Z7"))
 expect not is_one_slip("4127", each("4127", "7124", "4238", "41", "412777", "1472", ""))
 expect is_one_slip("ক12", each("খ12", "12", "1ক2"))
@@ -16,31 +18,11 @@ fn small_numbers() -> List<Text> {
   all
 }
 
-// Makes each slip in turn.
-fn slips_of(number: Str) -> Set<Text> {
-  parts: List<Text> = number.char_list().map(char => "{char}")
-  var slips = Set<Text>()
-  for at in 0..=parts.size {
-    before = parts[..at].join("")
-    for letter in alphabet { slips.add(before + letter + parts[at..].join("")) }
-    if at == parts.size { break }
-
-    after = parts[at + 1..].join("")
-    slips.add(before + after)
-    for letter in alphabet { slips.add(before + letter + after) }
-    if at + 1 < parts.size {
-      slips.add(before + parts[at + 1] + parts[at] + parts[at + 2..].join(""))
-    }
-  }
-
-  slips
-}
-
 test "the index finds just the numbers that a slip can make" {
   known = small_numbers()
   index = Index.of(known)
   for typed in known {
-    slips = slips_of(typed)
+    slips = slips_of(typed, alphabet)
     expect index.near(typed)
       == known.filter(number => number != typed and slips.has(number)).sorted()
   }
@@ -54,7 +36,7 @@ test "a very long number takes room in proportion to its length" {
 test "the index finds every slip in a long number, and no other number" {
   size = each(62..=67)
   number = small_numbers()[1..].join("").char_list()[..size].map(char => "{char}").join("")
-  slips = slips_of(number).keys().filter(slip => slip != number)
+  slips = slips_of(number, alphabet).keys().filter(slip => slip != number)
   index = Index.of([number])
   for slip in slips { expect index.near(slip) == [number] }
   expect Index.of(slips + ["12{number}"]).near(number) == slips.sorted()
