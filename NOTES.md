@@ -98,6 +98,8 @@ The rest are the program's own choices:
 - On a settled row, a `paid_tk` or `paid_to` whose value doesn't change stays as it was typed. If
   the row has no paid pieces, both are blanked.
 - A debts.csv that's there needs its header, so an empty one stops the run. It's checked last.
+- If there's no debts.csv, the folder is searched for that name in other capitals before any row is
+  checked. So a folder that can't be listed then stops the run.
 - `paid_to` keeps the first name until the ticket is settled. Paying pieces to anyone else before
   then stops the run, even at a rate of 0, or if `paid` or `paid_tk` is blank.
 - Work was evidently done if the final count, rejects at or after the step, or the pieces paid for

@@ -124,10 +124,21 @@ tickets.csv may also have *paid_tk*, the exact taka that earlier paydays paid on
 The folder may also have debts.csv, with the columns operator and owed, which is in taka with up to
 4 decimal places. An operator's rows add up.
 
+A slip in one of those names stops the run, so that it isn't taken as absent:
+
+- A heading in tickets.csv that isn't one of its columns, but would be `settle`, `paid_tk` or
+  `paid_to` except for one character that's wrong, extra or missing, or two neighbors swapped. That
+  holds even if the column is there too.
+- A file such as `Debts.csv`, whose name differs only in its capitals, if there's no debts.csv.
+
+Worse misspellings, such as `setel` or `debt.csv`, are still ignored.
+
 Two stray quotes, such as ditto marks, make one cell of the rows between them. So the run stops at
 any cell that has a line break and at least as many commas as separate the header's columns, even a
 heading or an ignored cell. An honest note can be refused for that, so take out its line breaks or
 some commas. Other notes of several lines are accepted.
+
+Every refusal applies to older files too, so one that used to be accepted may need mending.
 
 Digits may be Bengali or Western, and case doesn't matter. Nor do the zeros that begin a ticket's
 number, so ticket 007 is ticket 7. In every other name they matter: bundle 007 isn't bundle 7.

@@ -232,3 +232,17 @@ test "no slip in any heading of tickets.csv changes a ticket without stopping th
     expect found == meant
   }
 }
+
+test "each heading that resembles an optional column is listed, even if that column is there" {
+  expect ticket_mistakes("{marked_header}, Settled,paid_t,paid to,paid_ot") == [
+    `row 1: the heading "settled" resembles settle, so correct or rename it`,
+    `row 1: the heading "paid_t" resembles paid_tk and paid_to, so correct or rename it`,
+    `row 1: the heading "paid to" resembles paid_to, so correct or rename it`,
+    `row 1: the heading "paid_ot" resembles paid_to, so correct or rename it`,
+  ]
+}
+
+test "worse slips, slips from a column that has to be there, and other files' headings are ignored" {
+  expect ticket_mistakes("{ticket_header},setel,paid_by,paid_,steps,tickets,").is_empty()
+  expect read_debts("operator,owed,setle,paid_t").is_empty()
+}

@@ -26,6 +26,7 @@ Options is cli.Cli {
 }
 
 data UnknownOperator { operator: Text }
+data MisnamedFile { name: Text, sheet: Sheet }
 
 const bad_input: u8 = 2
 const output_lost: u8 = 3
@@ -33,7 +34,18 @@ const output_lost: u8 = 3
 fn read_sheet(folder: Path, sheet: Sheet) -> Text { io.read_text("{folder}/{sheet.file_name()}") }
 
 fn read_optional_sheet(folder: Path, sheet: Sheet) -> Text? {
-  read_sheet(folder, sheet) catch io.Error { reason: :missing, .. } { return none }
+  read_sheet(folder, sheet) catch io.Error { reason: :missing, .. } {
+    refuse_other_capitals(folder, sheet)
+    return none
+  }
+}
+
+fn refuse_other_capitals(folder: Path, sheet: Sheet) {
+  expected = sheet.file_name()
+  for entry in io.list(folder) {
+    if entry.name == expected or entry.stat.kind is :folder { continue }
+    if entry.name.lower_ascii() == expected { fail MisnamedFile { name: entry.name, sheet } }
+  }
 }
 
 fn read_files(folder: Path) -> Files {
@@ -73,6 +85,8 @@ fn main() -> u8 {
       sheets.BadSheet(bad) => for message in bad.messages {
         complain("{bad.sheet.file_name()}, {message}")
       }
+      MisnamedFile(file) =>
+        complain("{file.name} isn't read under that name, so rename it {file.sheet.file_name()}")
       UnknownOperator(unknown) => complain("operator {unknown.operator} has no tickets")
       money.TooMuchMoney(_) =>
         complain("an amount is too large to add up, so check the rates and pieces")

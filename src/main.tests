@@ -591,3 +591,16 @@ test "a debt is deducted or the run stops, whichever capitals its file's name ha
       }
   })
 }
+
+test "other names are ignored, and so is a Debts.csv that's a folder or is beside debts.csv"
+    with scenarios {
+  with_tickets("{ticket_header}1,A,41,10,20,,\n", () => {
+    write_file("day/debt.csv", "operator,owed\nA,100\n")
+    write_file("day/DEBTS.csv/old.csv", "operator,owed\nA,100\n")
+    expect run_command("day --csv debts") == CommandResult { stdout: "operator,owed\n" }
+
+    write_file("day/Debts.csv", "operator,owed\nA,100\n")
+    write_file("day/debts.csv", "operator,owed\nA,7\n")
+    expect run_command("day --csv debts") == CommandResult { stdout: "operator,owed\nA,2.00\n" }
+  })
+}

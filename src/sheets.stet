@@ -3,9 +3,11 @@ import csv
 import unicode
 import ./money { Rate, Taka }
 import ./tickets { Pieces }
+import ./typos
 
 // All of `columns` have to be there. If a misspelled `paid` were taken as absent, it would pay
-// twice. An optional column that's missing counts as blank.
+// twice. An optional column that's missing counts as blank, so a heading that's one slip from it
+// is refused.
 pub table Sheet | columns: Str                                     | optional_columns: Str {
   rates         | "style step rate"                                | ""
   bundles       | "bundle style pieces steps final"                | ""
@@ -88,11 +90,19 @@ fn header_problems(sheet: Sheet, headings: [Text], names: [Text]) -> List<Text> 
   if may_hide_row(headings, names.size) { return [joined_rows] }
 
   var problems = List<Text>()
-  for column in sheet.columns.words().list() + sheet.optional_columns.words().list() {
+  columns = sheet.columns.words().list() + sheet.optional_columns.words().list()
+  for column in columns {
     count = names.count(name => name == column)
     if count == 1 or (count == 0 and sheet.is_optional(column)) { continue }
     amount = if count == 0 { "no" } else { "more than one" }
     problems.push("there's {amount} column named {column}")
+  }
+
+  for name in names {
+    if columns.has(name) { continue }
+    meant = sheet.optional_columns.words().filter(column => typos.is_one_slip(name, column))
+    if meant.is_empty() { continue }
+    problems.push("the heading \"{name}\" resembles {meant.join(" and ")}, so correct or rename it")
   }
 
   problems
