@@ -604,3 +604,26 @@ test "other names are ignored, and so is a Debts.csv that's a folder or is besid
     expect run_command("day --csv debts") == CommandResult { stdout: "operator,owed\nA,2.00\n" }
   })
 }
+
+test "an operator is one person, on whichever side of the vowel her chandrabindu is typed"
+    with scenarios {
+  rows = """
+    1,চা\u{981}দনী,41,10,20,,
+    2,চ\u{981}\u{9be}দনী,42,10,20,,
+    3,অ\u{981}\u{9be}খি,43,10,12,,
+    3,আ\u{981}খি,43,10,12,,
+    4,গ\u{9c7}\u{981}\u{9be}সাই,43,10,8,,
+    """
+  with_tickets(ticket_header + rows, () => {
+    write_file("day/debts.csv", "operator,owed\nচা\u{981}দনী,100\nগ\u{9cb}\u{981}সাই,1\n")
+    expect run_command("day --csv pay").stdout == """
+      operator,sewn,repaired,pay,held
+      আ\u{981}খি,12,0,12.00,0
+      গ\u{9cb}\u{981}সাই,8,0,7.00,0
+      চা\u{981}দনী,40,0,30.00,0
+
+      """
+    slip = run_command("day --operator চ\u{981}\u{9be}দনী").stdout
+    expect slip.starts_with("PAY SLIP FOR চা\u{981}দনী\n") and slip.ends_with("Tk 30.00\n")
+  })
+}
