@@ -214,3 +214,26 @@ test "no invisible character hides a column, or lets it be there twice" {
     expect each_row(sheet, "{header},{doubled}", _ => {}) fails BadSheet { .. }
   }
 }
+
+test "a chandrabindu is printed after its vowel, wherever among the vowel's parts it was typed" {
+  signs = "\u{9be}\u{9bf}\u{9c0}\u{9c1}\u{9c2}\u{9c3}\u{9c4}\u{9c7}\u{9c8}\u{9cb}\u{9cc}\u{9d7}\u{9e2}\u{9e3}"
+  var syllables: List<(Text, Text)> = [
+    ("অ\u{9be}", "আ"),
+    ("ক\u{9c7}\u{9be}", "ক\u{9cb}"),
+    ("ক\u{9c7}\u{9d7}", "ক\u{9cc}"),
+  ]
+  for sign in signs.chars { syllables.push(("ক{sign}", "ক{sign}")) }
+
+  (typed, printed) = each(syllables)
+  parts: List<Text> = typed.char_list().map(char => "{char}")
+  at = each(1..=parts.size)
+  mark = each("\u{981}", "\u{200c}\u{981}\u{200d}")
+  syllable = "{parts[..at].join("")}{mark}{parts[at..].join("")}"
+  rest = each("", "দনী", " B", "ই")
+  expect name_in("{syllable}{syllable}{rest}") == "{printed}\u{981}{printed}\u{981}{rest}"
+}
+
+test "a chandrabindu stays on its own syllable" {
+  name = each("ক\u{981}দা", "কদা\u{981}", "ক\u{981}ই", "ক\u{981}ং", "ক\u{981}\u{9cd}রা", "\u{981}")
+  expect name_in(name) == name
+}
