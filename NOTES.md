@@ -81,6 +81,8 @@ The rest are the program's own choices:
 - A count has at most nine digits. Only `final` and `paid` may be 0.
 - Invisible characters in a cell, such as joiners, are dropped, and a run of spaces is one space.
   The two ways to type আ are one letter, and so are those for ৎ. Names are printed in that spelling.
+- A ঁ before a vowel sign, or between the two parts of আ, ো or ৌ, is the same as one after it, and is
+  printed there. `--csv tickets` leaves the cells that it doesn't update as they were typed.
 - A direction mark in a cell isn't dropped. It makes a bad row, unless its column is ignored.
 - Two headings for one column stop the run, even if they differ in case or invisible characters.
   `--csv tickets` keeps headings as they were typed.

@@ -142,6 +142,7 @@ Every refusal applies to older files too, so one that used to be accepted may ne
 
 Digits may be Bengali or Western, and case doesn't matter. Nor do the zeros that begin a ticket's
 number, so ticket 007 is ticket 7. In every other name they matter: bundle 007 isn't bundle 7.
+চাঁদনী is one name, whether its ঁ is typed before the vowel sign or after it.
 
 ## How pay is decided
 
