@@ -28,7 +28,8 @@ is forgotten.
 
 The exit code is 0 if the output was printed, even with disputes, 2 for a mistake in the command or
 the files, 3 if the output couldn't be written, and 141 if a pipe's reader stopped early. A million
-tickets take up to about 6 seconds and 1.4 GB, or 2.1 GB if they all change hands at once.
+tickets usually take up to about 6 seconds and 1.4 GB. They can take 10 seconds and 1.9 GB in
+Bengali, 2.1 GB if they all change hands at once, and half a minute if nearly all are disputed.
 
 ## Upholding a disputed ticket
 
@@ -216,6 +217,7 @@ Only tested:
 
 - Reading the files, which includes looking up each style's rates, placing each reject, and telling
   which spellings are the same name.
+- That a cell which may hold another row, or a near miss for a heading or debts.csv, stops the run.
 - All the printing: the report, the pay slip, the payroll and the next payday's two files. So it's
   only tested that the next `paid`, `paid_tk`, `paid_to` and debts are written in the right cells,
   and that a slip's rows add up to its sum.
