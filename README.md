@@ -139,6 +139,10 @@ any cell that has a line break and at least as many commas as separate the heade
 heading or an ignored cell. An honest note can be refused for that, so take out its line breaks or
 some commas. Other notes of several lines are accepted.
 
+A cell with fewer commas doesn't stop the run. So two stray quotes can still hide a row that was
+itself typed with too few cells. They can also hide all of a file's rows, if one opens a heading and
+the other closes in an earlier column of the last row.
+
 Every refusal applies to older files too, so one that used to be accepted may need mending.
 
 Digits may be Bengali or Western, and case doesn't matter. Nor do the zeros that begin a ticket's
@@ -156,7 +160,7 @@ number, so ticket 007 is ticket 7. In every other name they matter: bundle 007 i
 - An operator's pay is rounded once, after any adjustment, to the nearest poisha, with half a poisha
   going up.
 
-NOTES.md has the finer rules, and the questions that the spec leaves open.
+NOTES.md has the finer rules.
 
 ## What's proved, and what's only tested
 

@@ -167,8 +167,8 @@ test "wherever two stray quotes are, the file is refused or each of its lines is
   cells = header + List<Text>.filled(3 * header.size, "1")
   for close in 0..cells.size {
     for open in 0..=close {
-      // If the header takes in every row and gains columns, no row is left to show it. NOTES.md
-      // asks about that.
+      // If the header takes in every row and gains columns, no row is left to show it. README.md
+      // gives that limit.
       is_wider_header = open < header.size and close % header.size < open
       if is_wider_header and close >= cells.size - header.size { continue }
 
