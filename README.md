@@ -11,7 +11,7 @@ evidently done but never claimed. It only reads files.
     tmp/piecework example --operator Rahima   # one operator's pay slip
     tmp/piecework example --csv pay           # a row for each operator, for the payroll
 
-To settle a dispute, check the paper tickets, edit the files and run it again.
+To resolve a dispute, check the paper tickets, edit the files and run it again.
 
 Once the operators are paid, start the next payday in a **new** folder, and add to its files. The
 `paid` column then stops a piece from being paid twice, and held pieces come up again. The new file

@@ -1,4 +1,4 @@
-// What an operator owes or is owed from earlier paydays, and how much of it this payday settles.
+// What an operator owes or is owed from earlier paydays, and how much is paid or deducted now.
 import ./money { Rate, Taka }
 import ./tickets { Ticket }
 

@@ -1,5 +1,5 @@
 // Suggests the one number to change on a ticket so that it fills unclaimed work. This runs after
-// pay is settled, and nothing here feeds back into it.
+// pay is decided, and nothing here feeds back into it.
 import ./payday { Payday }
 import ./pools { Pool }
 import ./records { Repair }

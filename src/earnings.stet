@@ -1,11 +1,11 @@
-// Turns settled tickets into each operator's pay.
+// Turns the pieces that were shared out into each operator's pay.
 import ./accounts { Account, Posting }
 import ./money { Pay, Rate, Taka }
 import ./pools { Outcome, Pool }
 import ./records { Records }
 import ./tickets { Work }
 
-// A settled ticket and its rate. Work that the records don't allow has no rate, and no pay.
+// A ticket's outcome and its rate. Work that the records don't allow has no rate, and no pay.
 pub data Line {
   outcome: Outcome,
   rate: Rate?,
@@ -44,8 +44,8 @@ pub fn lines_of(records: Records, pools: Map<Work, Pool>) -> List<Line> {
   for work, pool in pools {
     invariant every line in lines { pools.has(line.outcome.ticket.work()) }
 
-    invariant every done, settled in pools {
-      outcomes_for(done, lines) == if _rest.has(done) { [] } else { settled.outcomes }
+    invariant every done, its_pool in pools {
+      outcomes_for(done, lines) == if _rest.has(done) { [] } else { its_pool.outcomes }
     }
 
     spec before = lines
@@ -97,7 +97,7 @@ pub fn Earnings.of(lines: [Line], postings: [Posting]) -> Earnings {
     is_fair_pay(result, exact_units(lines), postings.sum(each => each.amount.units))
   }
 
-  // Whoever has postings has an account, which settles them against just these earnings.
+  // Whoever has postings has an account, which sets them against just these earnings.
   claim if succeeds {
     match result.account {
       none => postings.is_empty()

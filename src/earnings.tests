@@ -4,7 +4,7 @@ import ./tickets { Ticket }
 
 fn earnings_from(tickets: [Ticket]) -> List<(Text, Earnings)> {
   records = records_of([bundle("101", 20), bundle("102", 20)])
-  by_operator(lines_of(records, reconcile.settle(records, tickets)), [])
+  by_operator(lines_of(records, reconcile.share_out(records, tickets)), [])
 }
 
 test "the rest of an operator's pay goes through" {

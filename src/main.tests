@@ -65,7 +65,7 @@ test "a paid_tk that would grow too large is refused, and isn't carried" with sc
   })
 }
 
-test "the next payday pays only what was held and has since been settled" with scenarios {
+test "the next payday pays only what was held and has since been freed" with scenarios {
   with_example(() => {
     expect run_command("day --csv pay").stdout.contains("\nRAHIMA,74,0,62.90,20\n")
 

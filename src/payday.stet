@@ -24,7 +24,7 @@ pub data Payday {
 pub fn Payday.of(files: Files) -> Payday {
   claim if succeeds { not result.lines.any(line => mixes_payments(line)) }
 
-  payday = Payday.settle(
+  payday = Payday.share_out(
     input.read_records(files),
     input.read_tickets(files.tickets),
     input.read_debts(files.debts),
@@ -117,7 +117,7 @@ pub fn Payday.payroll(self) -> List<(Text, Earnings)> {
 }
 
 // These claims join up the stages, from the rows as they were read to the lines that are paid.
-fn Payday.settle(take records: Records, take tickets: List<Ticket>, debts: [Debt]) -> Payday {
+fn Payday.share_out(take records: Records, take tickets: List<Ticket>, debts: [Debt]) -> Payday {
   claim identical(result.records, old records) and result.debts == debts
 
   // Each paper ticket is in just one line or cancelled row, which shows the most that was paid on
@@ -177,13 +177,19 @@ fn Payday.settle(take records: Records, take tickets: List<Ticket>, debts: [Debt
   spec counted = entries.counted
   cancelled = entries.counted.filter(ticket => ticket.is_cancelled())
   entries.counted.retain(ticket => not ticket.is_cancelled())
-  pools = reconcile.settle(records, entries.counted)
+  pools = reconcile.share_out(records, entries.counted)
   lines = earnings.lines_of(records, pools)
   prove every work: Work {
-    is_settled(records, entries.counted, work, outcomes_for(work, lines))
+    is_shared_out(records, entries.counted, work, outcomes_for(work, lines))
   } by {
     if pools.get(work) is some(pool) {
-      settled_in_any_order(records, entries.counted, work, outcomes_for(work, lines), pool.outcomes)
+      shared_out_in_any_order(
+        records,
+        entries.counted,
+        work,
+        outcomes_for(work, lines),
+        pool.outcomes,
+      )
     } else {
       prove outcomes_for(work, lines).size == 0
     }
@@ -239,8 +245,8 @@ pub proof fn payments_decide_no_pay(
 ) {
   require a.map(ticket => without_payment(ticket)) == b.map(ticket => without_payment(ticket))
 
-  claim if Payday.settle(records, a, debts) returns first
-      and Payday.settle(records, b, debts) returns second
+  claim if Payday.share_out(records, a, debts) returns first
+      and Payday.share_out(records, b, debts) returns second
       and records.allowance(work) returns _
       and has_no_marked_repeat(first)
       and has_no_marked_repeat(second) {
@@ -250,8 +256,8 @@ pub proof fn payments_decide_no_pay(
     same_pay(
       a,
       b,
-      Payday.settle(records, a, debts),
-      Payday.settle(records, b, debts),
+      Payday.share_out(records, a, debts),
+      Payday.share_out(records, b, debts),
       work,
       operator,
     )

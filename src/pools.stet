@@ -79,7 +79,7 @@ pub spec fn holds_only_contested(limit: Int, outcomes: [Outcome]) -> Bool {
   }
 }
 
-// An operator's upheld tickets are settled together, and so are her others.
+// An operator's upheld tickets get one share between them, and so do her others.
 data Claimant { operator: Text, is_upheld: Bool }
 
 fn Claimant.of(ticket: Ticket) -> Claimant {
@@ -99,7 +99,7 @@ fn decided_pieces(ticket: Ticket) -> Pieces {
 // ruling on a dispute can take back what was paid. An operator's later tickets are held first.
 // Upheld tickets are shared out in the same way, but only other upheld tickets and the pieces that
 // were paid before can contest them. So they're paid in full unless that would exceed the limit.
-pub fn Pool.settle(limit: Pieces, tickets: [Ticket]) -> Pool {
+pub fn Pool.share_out(limit: Pieces, tickets: [Ticket]) -> Pool {
   claim result.limit == limit
   claim result.outcomes.map(outcome => outcome.ticket) == tickets
 
@@ -127,20 +127,20 @@ pub fn Pool.settle(limit: Pieces, tickets: [Ticket]) -> Pool {
   upheld_excess = max(0, tickets.sum(ticket => decided_pieces(ticket)) - limit)
   prove upheld_excess == upheld_excess_of(limit, tickets)
   prove upheld_excess <= excess
-  var unsettled = Map<Claimant, Int>()
+  var remaining = Map<Claimant, Int>()
   for at, ticket in tickets {
     invariant every claimant: Claimant {
-      (unsettled.get(claimant) else 0) == claimed_by(claimant, tickets[..at])
+      (remaining.get(claimant) else 0) == claimed_by(claimant, tickets[..at])
     }
 
-    unsettled.get_or_insert(Claimant.of(ticket), 0) += ticket.unpaid()
+    remaining.get_or_insert(Claimant.of(ticket), 0) += ticket.unpaid()
   }
 
   var outcomes = List<Outcome>()
   for at, ticket in tickets {
     invariant outcomes.map(outcome => outcome.ticket) == tickets[..at]
     invariant every claimant: Claimant {
-      (unsettled.get(claimant) else 0) == claimed_by(claimant, tickets[at..])
+      (remaining.get(claimant) else 0) == claimed_by(claimant, tickets[at..])
     }
 
     invariant every claimant: Claimant {
@@ -166,7 +166,7 @@ pub fn Pool.settle(limit: Pieces, tickets: [Ticket]) -> Pool {
 
     claimant = Claimant.of(ticket)
     contested = if claimant.is_upheld { upheld_excess } else { excess }
-    own = unsettled[claimant]
+    own = remaining[claimant]
     prove own <= total_claimed(claimant.is_upheld, tickets[at..])
     prove every is_upheld: Bool {
       total_claimed(is_upheld, tickets[..at]) + total_claimed(is_upheld, tickets[at..])
@@ -174,7 +174,7 @@ pub fn Pool.settle(limit: Pieces, tickets: [Ticket]) -> Pool {
     }
 
     outcomes.push(Outcome { ticket, payable: min(ticket.unpaid(), max(0, own - contested)) })
-    unsettled[claimant] = own - ticket.unpaid()
+    remaining[claimant] = own - ticket.unpaid()
   }
 
   prove every claimant: Claimant {
@@ -223,7 +223,8 @@ pub proof fn upholding_lowers_nobody(
 
   require upholds_more(before, after)
 
-  claim if Pool.settle(limit, before) returns first and Pool.settle(limit, after) returns second {
+  claim if Pool.share_out(limit, before) returns first
+      and Pool.share_out(limit, after) returns second {
     is_contradicted or payable_to(operator, second.outcomes) >= payable_to(operator, first.outcomes)
   }
 

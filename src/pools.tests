@@ -5,7 +5,7 @@ fn ticket(operator: Str, pieces: Pieces, paid_before: Pieces = 0) -> Ticket {
 }
 
 fn payable(limit: Pieces, tickets: [Ticket]) -> List<Int> {
-  Pool.settle(limit, tickets).outcomes.map(outcome => Int(outcome.payable))
+  Pool.share_out(limit, tickets).outcomes.map(outcome => Int(outcome.payable))
 }
 
 test "a shared bundle is paid in full" {

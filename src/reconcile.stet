@@ -1,10 +1,10 @@
-// Settles every ticket against the records.
+// Shares out the pieces that the records allow among all the tickets.
 import ./pools { Outcome, Pool, holds_only_contested }
 import ./records { Records }
 import ./tickets { Ticket, Work }
 
 // There's a pool for each piece of work that has a ticket, in the order of their first tickets.
-pub fn settle(records: Records, tickets: [Ticket]) -> Map<Work, Pool> {
+pub fn share_out(records: Records, tickets: [Ticket]) -> Map<Work, Pool> {
   // Every ticket is in the pool for its work, once, and in no other.
   claim every ticket in tickets { result.has(ticket.work()) }
   claim every work, pool in result {
@@ -13,7 +13,7 @@ pub fn settle(records: Records, tickets: [Ticket]) -> Map<Work, Pool> {
 
   // A pool's pay depends only on its own tickets, and on what the records allow for it.
   claim every work, pool in result {
-    pool == Pool.settle(
+    pool == Pool.share_out(
       records.allowance(work).pieces(),
       tickets.filter(ticket => ticket.work() == work),
     )
@@ -36,7 +36,7 @@ pub fn settle(records: Records, tickets: [Ticket]) -> Map<Work, Pool> {
 
   var pools = Map<Work, Pool>()
   for work, group in tickets.group_by(ticket => ticket.work()) {
-    pools[work] = Pool.settle(records.allowance(work).pieces(), group)
+    pools[work] = Pool.share_out(records.allowance(work).pieces(), group)
   }
 
   pools

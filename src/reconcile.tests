@@ -3,7 +3,7 @@ import ./samples { bundle, records_of, ticket }
 
 // The pieces that are paid for each ticket, in the order of the tickets' rows.
 fn payable(records: Records, tickets: [Ticket]) -> List<Int> {
-  outcomes = settle(records, tickets).values().flat_map(pool => pool.outcomes)
+  outcomes = share_out(records, tickets).values().flat_map(pool => pool.outcomes)
   outcomes.sorted_by(outcome => outcome.ticket.row).map(outcome => Int(outcome.payable))
 }
 

@@ -26,7 +26,7 @@ test "each kind of dispute says why" {
   expect full(payday).contains("6.00+\n+ Some held pieces match no record")
 }
 
-test "work that an earlier payday settled isn't listed again" {
+test "work that an earlier payday paid in full isn't listed again" {
   payday = payday_of("101,P,20,10 20,", "1,A,101,10,12,,12\n2,B,101,10,8,,8\n3,A,999,10,5,,5")
   expect disputes_of(payday).is_empty() and shared_and_repaired(payday).is_empty()
 }

@@ -1,25 +1,30 @@
 // Carries what's proved of each pool over to the payday's lines, which are in another order.
 part of payday
 
-spec fn is_settled(records: Records, counted: [Ticket], work: Work, outcomes: [Outcome]) -> Bool {
+spec fn is_shared_out(
+  records: Records,
+  counted: [Ticket],
+  work: Work,
+  outcomes: [Outcome],
+) -> Bool {
   is_permutation(outcomes.map(each => each.ticket), counted.filter(ticket => ticket.work() == work))
     and reconcile.is_not_overpaid(records, work, outcomes)
     and holds_only_contested(records.allowance(work).pieces(), outcomes)
 }
 
-proof fn settled_in_any_order(
+proof fn shared_out_in_any_order(
   records: Records,
   counted: [Ticket],
   work: Work,
   a: [Outcome],
   b: [Outcome],
 ) {
-  require is_permutation(a, b), is_settled(records, counted, work, b)
-  claim is_settled(records, counted, work, a)
+  require is_permutation(a, b), is_shared_out(records, counted, work, b)
+  claim is_shared_out(records, counted, work, a)
 }
 
 proof fn same_count(records: Records, counted: [Ticket], lines: [Line], ticket: Ticket) {
-  require is_settled(records, counted, ticket.work(), outcomes_for(ticket.work(), lines))
+  require is_shared_out(records, counted, ticket.work(), outcomes_for(ticket.work(), lines))
   claim lines.count(line => is_same_paper(line.outcome.ticket, ticket))
     == counted.count(each => is_same_paper(each, ticket))
 
@@ -30,7 +35,7 @@ proof fn same_count(records: Records, counted: [Ticket], lines: [Line], ticket: 
 }
 
 proof fn same_rows(records: Records, counted: [Ticket], lines: [Line], ticket: Ticket) {
-  require is_settled(records, counted, ticket.work(), outcomes_for(ticket.work(), lines))
+  require is_shared_out(records, counted, ticket.work(), outcomes_for(ticket.work(), lines))
   claim lines.count(line => line.outcome.ticket == ticket) == counted.count(each => each == ticket)
 
   prove lines.count(line => line.outcome.ticket == ticket)
@@ -40,7 +45,7 @@ proof fn same_rows(records: Records, counted: [Ticket], lines: [Line], ticket: T
 proof fn is_counted(records: Records, counted: [Ticket], lines: [Line], line: Line) {
   spec work = line.outcome.ticket.work()
 
-  require lines.has(line), is_settled(records, counted, work, outcomes_for(work, lines))
+  require lines.has(line), is_shared_out(records, counted, work, outcomes_for(work, lines))
 
   claim counted.has(line.outcome.ticket)
 

@@ -1,4 +1,4 @@
-// Shows that two paydays whose rows differ only in paid_tk and paid_to settle the same tickets.
+// Shows that two paydays whose rows differ only in paid_tk and paid_to pay the same pieces.
 part of payday
 
 // All of a row that decides its pay.
@@ -31,7 +31,7 @@ spec fn has_best_rows(lines: [Line], rows: [Ticket]) -> Bool {
     }
 }
 
-// What `Payday.settle` claims of where each row goes.
+// What `Payday.share_out` claims of where each row goes.
 spec fn is_sorted_from(payday: Payday, rows: [Ticket]) -> Bool {
   (every row in rows {
     payday.lines.count(line => is_same_paper(line.outcome.ticket, row))

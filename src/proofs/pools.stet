@@ -1,4 +1,4 @@
-// Adds up what's paid to a pool's upheld tickets and to its others, which are settled apart.
+// Adds up what's paid to a pool's upheld tickets and to its others, which are shared out apart.
 part of pools
 
 spec fn claimed_by(claimant: Claimant, tickets: [Ticket]) -> Int {
