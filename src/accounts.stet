@@ -1,9 +1,9 @@
 // What an operator owes or is owed from earlier paydays, and how much is paid or deducted now.
-import ./money { Rate, Taka }
+import ./money { NonNegativeTaka, Taka }
 import ./tickets { Ticket }
 
 // A row of debts.csv.
-pub data Debt { operator: Text, owed: Rate }
+pub data Debt { operator: Text, owed: NonNegativeTaka }
 
 // One change to an operator's balance. A charge or a debt is negative.
 pub data Posting { operator: Text, amount: Taka, source: Source }

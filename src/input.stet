@@ -48,7 +48,7 @@ pub fn read_debts(file: Text?) -> List<Debt> {
   text = file else return []
   var debts = List<Debt>()
   each_row(:debts, text, row => {
-    debts.push(Debt { operator: row.id("operator"), owed: row.rate("owed") })
+    debts.push(Debt { operator: row.id("operator"), owed: row.taka("owed") })
   })
 
   debts
@@ -61,7 +61,7 @@ fn add_rate(edit rates: Rates, row: Row) {
     fail BadRow { message: "style {style} already has a rate for step {step}" }
   }
 
-  rates[(style, step)] = row.rate("rate")
+  rates[(style, step)] = row.taka("rate")
 }
 
 fn add_bundle(edit records: Records, rates: Rates, row: Row) {
@@ -116,7 +116,7 @@ fn add_repair(edit records: Records, row: Row) {
     bundle: bundle_number,
     step,
     pieces: row.pieces("pieces"),
-    rate: if row.is_blank("rate") { bundle.steps[position].rate } else { row.rate("rate") },
+    rate: if row.is_blank("rate") { bundle.steps[position].rate } else { row.taka("rate") },
   }
 }
 
@@ -141,7 +141,7 @@ fn read_ticket(row: Row) -> Ticket {
     pieces,
     repair: if row.is_blank("repair") { none } else { row.id("repair") },
     paid_before,
-    paid_tk: if row.is_blank("paid_tk") { none } else { row.rate("paid_tk") },
+    paid_tk: if row.is_blank("paid_tk") { none } else { row.taka("paid_tk") },
     paid_to: if row.is_blank("paid_to") { none } else { row.id("paid_to") },
     mark,
   }

@@ -2,7 +2,10 @@
 
 // Piece rates are often a fraction of a poisha, so amounts stay exact until an operator is paid.
 pub type Taka = Decimal(4)
-pub type Rate = Taka where it >= 0
+pub type NonNegativeTaka = Taka where it >= 0
+
+// The taka for one piece.
+pub type Rate = NonNegativeTaka
 
 // An amount in whole poisha, which can be handed over.
 pub type Pay = Decimal(2)

@@ -1,7 +1,7 @@
 // Reads the rows and cells of the CSV files that clerks type.
 import csv
 import unicode
-import ./money { Rate, Taka }
+import ./money { NonNegativeTaka, Taka }
 import ./tickets { Pieces }
 import ./typos
 
@@ -221,9 +221,9 @@ pub fn Row.pieces(self, column: Str, at_least: Pieces = 1) -> Pieces {
   }
 }
 
-pub fn Row.rate(self, column: Str) -> Rate {
+pub fn Row.taka(self, column: Str) -> NonNegativeTaka {
   text = @id(column)
-  if Taka.read(text) is some(taka) and Rate.of(taka) is some(rate) { return rate }
+  if Taka.read(text) is some(taka) and NonNegativeTaka.of(taka) is some(amount) { return amount }
 
   fail BadRow {
     message: "{column} is \"{text}\", but has to be 0 or more taka, with up to 4 decimal places",

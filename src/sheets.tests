@@ -3,7 +3,7 @@ fn rates(text: Str) -> List<Text> {
   each_row(
     :rates,
     text,
-    row => rows.push("{row.number()} {row.id("style")} {row.rate("rate")}"),
+    row => rows.push("{row.number()} {row.id("style")} {row.taka("rate")}"),
   ) catch e {
     return e.messages
   }
@@ -152,7 +152,7 @@ test "each row is read, skipped or listed, whatever the other rows and columns a
 
   var read_rows = List<Int>(), listed = List<Text>()
   each_row(:rates, text, row => {
-    if row.id("style") == "A" and row.rate("rate") == 1 { read_rows.push(row.number()) }
+    if row.id("style") == "A" and row.taka("rate") == 1 { read_rows.push(row.number()) }
   }) catch e {
     listed = e.messages.map(message => Text(message.cut(':').0))
   }
