@@ -2,7 +2,7 @@ import ./exports
 import ./factory { Draw, Factory, Paper }
 import ./input { Files }
 import ./model
-import ./samples { payday_of }
+import ./samples { payday_of, short_header }
 
 test "a final count has to agree with the rejects" {
   bundles = "101,P,20,10,18\n102,P,20,10,17\n103,P,20,10,21\n104,P,20,10,"
@@ -133,7 +133,7 @@ test "a paid row that's corrected into a repeat" {
 
 test "a difference is listed on each payday until the clerk clears its cell" {
   (cells, listed) = each(("20,B", 2), (",B", 1), ("20,", 1), (",", 0))
-  typed = "ticket,operator,bundle,step,pieces,repair,paid,paid_tk,paid_to\n1,A,41,20,20,,20,{cells}"
+  typed = "{short_header},paid_tk,paid_to\n1,A,41,20,20,,20,{cells}"
   payday = samples.owners_payday(typed)
   expect warnings(payday).size == listed
   expect warnings(samples.owners_payday(exports.carried_tickets(payday, typed))) == warnings(payday)

@@ -1,14 +1,14 @@
 import ./factory { Draw, Factory, Job, Paper }
 import ./input { Files }
 import ./model { Entry, Opening }
-import ./samples { files_of, marked_header, payday_of }
+import ./samples { files_of, full_sheet, payday_of }
 
 fn suggested(bundles: Str, tickets: Str, repairs: Str = "") -> List<Text> {
   suggested_for(payday_of(bundles, tickets, repairs: repairs))
 }
 
 fn suggested_with_marks(bundles: Str, tickets: Str) -> List<Text> {
-  suggested_for(Payday.of(Files { ..files_of(bundles, ""), tickets: marked_header + tickets }))
+  suggested_for(Payday.of(Files { ..files_of(bundles, ""), tickets: full_sheet(tickets) }))
 }
 
 fn suggested_for(payday: Payday) -> List<Text> {

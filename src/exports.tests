@@ -2,7 +2,7 @@ import random
 import ./factory { Draw, Paper, amount_cell }
 import ./input { Files }
 import ./model
-import ./samples { payday_of }
+import ./samples { full_header, full_sheet, payday_of, short_header }
 
 test "the pay sheet can't run a name as a formula" {
   expect pay_sheet(payday_of("101,P,2000,10,", "1,=A1,101,10,1500,,\n2,B,101,10,501,,")).lines()
@@ -52,15 +52,13 @@ test "each carried ticket shows all that it was paid, however the file is laid o
     })
 }
 
-const old_header = "ticket,operator,bundle,step,pieces,repair,paid"
-
 fn carried_from(typed: Str, repairs: Str = "") -> Text {
   carried_tickets(samples.owners_payday(typed, repairs), typed)
 }
 
 test "a file from before paid_tk and paid_to gets both" {
   typed = """
-    {old_header},note
+    {short_header},note
     1,Rahima,41,10,12,,,torn
     2,Jamal,41,10,10,,,
     003,Rahima,68,10,1001,,,
@@ -70,7 +68,7 @@ test "a file from before paid_tk and paid_to gets both" {
     7,Shirin,55,10,3,R1,,
     """
   expect carried_from(typed, repairs: "R1,Shirin,55,10,3,0") == """
-    {old_header},note,paid_tk,paid_to
+    {short_header},note,paid_tk,paid_to
     1,Rahima,41,10,12,,10,torn,10.00,RAHIMA
     2,Jamal,41,10,10,,8,,8.00,JAMAL
     003,Rahima,68,10,1001,,1001,,1126.125,RAHIMA
@@ -100,12 +98,12 @@ test "this payday's money is added to what was paid at another rate" {
 }
 
 test "paid_tk is added after paid_to if only it is missing, and blank rows stay as typed" {
-  expect carried_from("\n{old_header},Paid_To\n,,\n1,A,41,10,2,,,a\n \n2,A,9,10,2,,,\"\"")
-    == "\n{old_header},Paid_To,paid_tk\n,,\n1,A,41,10,2,,2,a,2.00\n \n2,A,9,10,2,,,\"\","
+  expect carried_from("\n{short_header},Paid_To\n,,\n1,A,41,10,2,,,a\n \n2,A,9,10,2,,,\"\"")
+    == "\n{short_header},Paid_To,paid_tk\n,,\n1,A,41,10,2,,2,a,2.00\n \n2,A,9,10,2,,,\"\","
 }
 
 test "a cell whose value doesn't change stays as typed" {
-  header = "{old_header},paid_tk,paid_to\n"
+  header = "{short_header},paid_tk,paid_to\n"
   kept = "1,A,41,10,5,,৫,৫, a\n2,A,9,10,5,,5, ,b\n3,A,9,10,5,,5,7,b\n4,A,9,10,5,,0,7, \n"
   expect carried_from("{header}{kept}5,A,41,10,3,R1,1,২,a", repairs: "R1,A,41,10,3,0")
     == "{header}{kept}5,A,41,10,3,R1,3,২,a"
@@ -113,7 +111,7 @@ test "a cell whose value doesn't change stays as typed" {
 
 // Otherwise a ticket that nobody touched would seem to have been paid to someone else.
 test "paid_to reads back as the operator, whatever the name" (name: Text) {
-  typed = "{old_header}\n1,\"{name.replace("\"", "\"\"")}\",41,10,5,,"
+  typed = "{short_header}\n1,\"{name.replace("\"", "\"\"")}\",41,10,5,,"
   given = input.read_tickets(typed) catch _ { return }
   expect input.read_tickets(carried_from(typed))[0].paid_to == given[0].operator
 }
@@ -143,10 +141,10 @@ test "a debtor's name reads back, whatever it is" (name: Text) {
 }
 
 test "a cancelled row keeps its mark, loses its payment and its repeats, and gets any new columns" {
-  expect carried_from("{old_header},settle\n1,A,41,10,5,,0,Cancel\n01,A,41,10,5,,,")
-    == "{old_header},settle,paid_tk,paid_to\n1,A,41,10,5,,,Cancel,,"
-  expect carried_from("{old_header},paid_tk,paid_to,settle\n1,A,900,10,5,,৫,7,b,cancel")
-    == "{old_header},paid_tk,paid_to,settle\n1,A,900,10,5,,,,,cancel"
+  expect carried_from("{short_header},settle\n1,A,41,10,5,,0,Cancel\n01,A,41,10,5,,,")
+    == "{short_header},settle,paid_tk,paid_to\n1,A,41,10,5,,,Cancel,,"
+  expect carried_from("{full_header}\n1,A,900,10,5,,৫,7,b,cancel")
+    == "{full_header}\n1,A,900,10,5,,,,,cancel"
 }
 
 test "a settled row starts afresh, and a waiting one is carried as if unmarked" {
@@ -158,12 +156,12 @@ test "a settled row starts afresh, and a waiting one is carried as if unmarked" 
     5,A,55,20,21,,21,7,,Yes
     6,A,900,10,5,,,,,yes
     """
-  expect carried_from(samples.marked_header + typed) == samples.marked_header + """
+  expect carried_from(full_sheet(typed)) == full_sheet("""
     1,a,41,10,5,,5,৫, a,
     2,A,41,20,5,,5,10.00,A,
     3,A,55,10,20,,0,,,
     4,B,55,10,20,,,,,
     5,A,55,20,21,,21,7,A,Yes
     6,A,900,10,5,,,,,yes
-    """
+    """)
 }

@@ -3,6 +3,7 @@
 import random { Rng }
 import ./input { Files }
 import ./model
+import ./samples { full_header }
 
 // Money is in ten-thousandths of a taka.
 pub const rates: Map<(Text, Text), Int> = Map.of_pairs([
@@ -261,10 +262,7 @@ pub fn Factory.files(self) -> Files {
     bundles: sheet("bundle,style,pieces,steps,final", bundles),
     rejects: sheet("bundle,after,pieces", rejects),
     repairs: sheet("repair,operator,bundle,step,pieces,rate", repairs),
-    tickets: sheet(
-      "ticket,operator,bundle,step,pieces,repair,paid,paid_tk,paid_to,settle",
-      @papers.map(each => each.typed()),
-    ),
+    tickets: sheet(full_header, @papers.map(each => each.typed())),
     debts: sheet("operator,owed", @debts.map(((name, owed)) => "{name},{amount_cell(owed)}")),
   }
 }

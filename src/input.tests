@@ -1,5 +1,5 @@
 import csv
-import ./samples
+import ./samples { full_header, short_header }
 import ./tickets { Work }
 
 fn files(rates: Str = "", bundles: Str = "", rejects: Str = "", repairs: Str = "") -> Files {
@@ -55,7 +55,7 @@ test "records that contradict each other are refused" {
 }
 
 test "tickets are read with their rows" {
-  header = "{ticket_header}\n"
+  header = "{short_header}\n"
   plain = Ticket { row: 2, number: "7", operator: "A", bundle: "9", step: "10", pieces: 5 }
   expect read_tickets("{header}7,a,9,10,5,,\n\n7,a,9,10,5,r1,4")
     == [plain, Ticket { ..plain, row: 4, repair: "R1", paid_before: 4 }]
@@ -65,32 +65,30 @@ test "tickets are read with their rows" {
   }
 }
 
-const ticket_header = "ticket,operator,bundle,step,pieces,repair,paid"
-
 test "only final and paid may be 0" {
   message = `pieces is "0", but has to be a whole number from 1 to 999999999`
   expect mistakes(files(bundles: "103,Tee,0,10,")) == ["row 4: {message}"]
   expect mistakes(files(rejects: "101,10,0")) == ["row 2: {message}"]
   expect mistakes(files(repairs: "R1,A,101,10,0,")) == ["row 2: {message}"]
-  expect read_tickets("{ticket_header}\n7,A,9,10,0,,") fails sheets.BadSheet { .. }
-  expect read_tickets("{ticket_header}\n7,A,9,10,5,,0")[0].paid_before == 0
+  expect read_tickets("{short_header}\n7,A,9,10,0,,") fails sheets.BadSheet { .. }
+  expect read_tickets("{short_header}\n7,A,9,10,5,,0")[0].paid_before == 0
 }
 
 test "leading zeros make a different number" {
   records = read_records(files(bundles: "0101,Tee,5,10,\n00101,Tee,7,10,"))
   expect records.bundles.keys() == ["101", "102", "0101", "00101"]
-  expect read_tickets("{ticket_header}\n7,A,007,10,5,,")[0].bundle == "007"
+  expect read_tickets("{short_header}\n7,A,007,10,5,,")[0].bundle == "007"
 }
 
 // If `paid` were taken as blank, or read from one column and carried in another, it would pay
 // twice.
 test "a paid column that's misspelled or doubled stops the run" {
-  header = each(ticket_header.replace("paid", "payed"), "{ticket_header},Paid")
+  header = each(short_header.replace("paid", "payed"), "{short_header},Paid")
   expect read_tickets(header) fails sheets.BadSheet { .. }
 }
 
 test "every file needs each of its columns, even with no rows" {
-  given = Files { ..files(), tickets: ticket_header }
+  given = Files { ..files(), tickets: short_header }
   headers = [given.rates, given.bundles, given.rejects, given.repairs, given.tickets].map(
     text => Text(text.lines()[0])
   )
@@ -144,7 +142,7 @@ test "a reject is taken just if it has one meaning, and then comes off just the 
 }
 
 fn payments(columns: Str, cells: Str) -> List<(money.Taka?, Text?)> {
-  read_tickets("{ticket_header}{columns}\n7,A,9,10,5,,5{cells}")
+  read_tickets("{short_header}{columns}\n7,A,9,10,5,,5{cells}")
     .map(each => (each.paid_tk, each.paid_to))
 }
 
@@ -162,30 +160,30 @@ fn ticket_mistakes(text: Str) -> List<Text> {
 
 test "a doubled paid_tk, paid_to or settle stops the run" {
   column = each("paid_tk", "paid_to", "settle")
-  expect ticket_mistakes("{column},{ticket_header},{column.upper_ascii()}")
+  expect ticket_mistakes("{column},{short_header},{column.upper_ascii()}")
     == ["row 1: there's more than one column named {column}"]
 }
 
 test "a bad paid_tk or paid_to makes a bad row" {
   amount = each("-20", "0.12345", "1,001.00", "TK 5", "9999999999999999")
   rows = "7,A,9,10,5,,,\"{amount}\",A\n8,A,9,10,5,,,1,A\u{1b}B"
-  expect ticket_mistakes("{ticket_header},paid_tk,paid_to\n{rows}") == [
+  expect ticket_mistakes("{short_header},paid_tk,paid_to\n{rows}") == [
     "row 2: paid_tk is \"{amount}\", but has to be 0 or more taka, with up to 4 decimal places",
     "row 3: paid_to has a control character",
   ]
 }
 
-const marked_header = "{ticket_header},paid_tk,settle"
+const header_without_paid_to = "{short_header},paid_tk,settle"
 
 test "a mark is read in any case, and needs no paid_tk if nothing was paid" {
   rows = "1,A,9,10,5,,5,0, Yes\n2,A,9,10,5,,0,,CANCEL\n3,A,9,10,5,,,,yes\n4,A,9,10,5,,5,, "
-  expect read_tickets("{marked_header}\n{rows}").map(each => each.mark)
+  expect read_tickets("{header_without_paid_to}\n{rows}").map(each => each.mark)
     == [:yes, :cancel, :yes, none]
 }
 
 test "every bad mark is listed among the other bad rows, in order" {
   typed = """
-    {marked_header}
+    {header_without_paid_to}
     7,A,9,10,5,,,,yes
     1,A,9,10,5,,,,no
     007,A,9,10,5,,5,5,
@@ -208,19 +206,19 @@ test "every bad mark is listed among the other bad rows, in order" {
 
 test "the row that counts may have a mark, whatever repeats it or shares its number" {
   rows = "7,A,9,10,5,,,,\n07,A,9,10,5,,5,5,cancel\n7,A,9,10,5,,5,5,\n7,B,9,10,5,,,,yes"
-  expect ticket_mistakes("{marked_header}\n{rows}").is_empty()
+  expect ticket_mistakes("{header_without_paid_to}\n{rows}").is_empty()
 }
 
 test "uphold needs no paid_tk, but is still refused on a repeat" {
-  expect read_tickets("{marked_header}\n1,A,41,10,12,,10,,Uphold")[0].mark == :uphold
+  expect read_tickets("{header_without_paid_to}\n1,A,41,10,12,,10,,Uphold")[0].mark == :uphold
 
   rows = "1,A,41,10,12,,,,\n2,B,41,10,10,,,,\n01,A,41,10,12,,,,uphold"
-  expect ticket_mistakes("{marked_header}\n{rows}")
+  expect ticket_mistakes("{header_without_paid_to}\n{rows}")
     == ["row 4: it repeats row 2, so settle has to be blank"]
 }
 
 test "no slip in any heading of tickets.csv changes a ticket without stopping the run" {
-  columns = "{ticket_header},paid_tk,paid_to,settle".split(',').map(name => Text(name))
+  columns = full_header.split(',').map(name => Text(name))
   row = "7,A,9,10,5,R1,3,2.50,B,cancel"
   meant = read_tickets("{columns.join(",")}\n{row}")
   at = each(0..columns.size)
@@ -234,7 +232,7 @@ test "no slip in any heading of tickets.csv changes a ticket without stopping th
 }
 
 test "each heading that resembles an optional column is listed, even if that column is there" {
-  expect ticket_mistakes("{marked_header}, Settled,paid_t,paid to,paid_ot") == [
+  expect ticket_mistakes("{header_without_paid_to}, Settled,paid_t,paid to,paid_ot") == [
     `row 1: the heading "settled" resembles settle, so correct or rename it`,
     `row 1: the heading "paid_t" resembles paid_tk and paid_to, so correct or rename it`,
     `row 1: the heading "paid to" resembles paid_to, so correct or rename it`,
@@ -243,6 +241,6 @@ test "each heading that resembles an optional column is listed, even if that col
 }
 
 test "worse slips, slips from a column that has to be there, and other files' headings are ignored" {
-  expect ticket_mistakes("{ticket_header},setel,paid_by,paid_,steps,tickets,").is_empty()
+  expect ticket_mistakes("{short_header},setel,paid_by,paid_,steps,tickets,").is_empty()
   expect read_debts("operator,owed,setle,paid_t").is_empty()
 }

@@ -1,10 +1,9 @@
 // These tests run the real main on a simulated machine, whose folder `day` has the example's files.
 import server/scenarios { CommandResult, run_command, write_file }
-import ./samples { marked_header }
+import ./samples { full_sheet, short_header, short_sheet }
 
 const example = embed "../example/"
 const expected_report: Str = embed "../test/example.out"
-const ticket_header = "ticket,operator,bundle,step,pieces,repair,paid\n"
 
 fn with_example(scene: fn()) {
   scenarios.run(main, autostart: false, () => {
@@ -25,7 +24,7 @@ test "bad input is refused, and nothing is printed" with scenarios {
   with_example(() => {
     expect run_command("night") == refusal("piecework: night/rates.csv: no such file or folder\n")
 
-    write_file("day/tickets.csv", "{ticket_header}1,,4127,10,20,,\n2,A,4127,10,20,,21\n")
+    write_file("day/tickets.csv", short_sheet("1,,4127,10,20,,\n2,A,4127,10,20,,21\n"))
     expect run_command("day") == refusal(
       "piecework: tickets.csv, row 2: operator is blank\n"
         + "piecework: tickets.csv, row 3: paid is more than pieces; lower paid, and leave paid_tk as it is\n"
@@ -36,7 +35,7 @@ test "bad input is refused, and nothing is printed" with scenarios {
 test "a negative paid_tk, and a paid above pieces, stop the run" with scenarios {
   with_example(() => {
     rows = "1,A,41,10,20,,20,-20,A\n1,A,41,10,8,,10,10.00,A\n"
-    write_file("day/tickets.csv", "{ticket_header.trim()},paid_tk,paid_to\n{rows}")
+    write_file("day/tickets.csv", "{short_header},paid_tk,paid_to\n{rows}")
     expect run_command("day") == refusal("""
       piecework: tickets.csv, row 2: paid_tk is "-20", but has to be 0 or more taka, with up to 4 decimal places
       piecework: tickets.csv, row 3: paid is more than pieces; lower paid, and leave paid_tk as it is
@@ -58,7 +57,7 @@ test "an amount that can't be held is refused" with scenarios {
 
 test "a paid_tk that would grow too large is refused, and isn't carried" with scenarios {
   with_example(() => {
-    write_file("day/tickets.csv", "paid_tk,{ticket_header}922337203685477,1,A,4127,10,20,,\n")
+    write_file("day/tickets.csv", "paid_tk,{short_header}\n922337203685477,1,A,4127,10,20,,\n")
     expect run_command("day --csv pay").stdout.ends_with("\nA,20,0,17.00,0\n")
     expect run_command("day --csv tickets")
       == refusal("piecework: an amount is too large to add up, so check the rates and pieces\n")
@@ -92,7 +91,7 @@ test "a pay slip" with scenarios {
 
 test "an operator is found by Bengali digits" with scenarios {
   with_example(() => {
-    write_file("day/tickets.csv", "{ticket_header}1,OP7,4127,10,20,,\n")
+    write_file("day/tickets.csv", short_sheet("1,OP7,4127,10,20,,\n"))
     expect run_command("day --operator op৭").stdout.ends_with("Tk 17.00\n")
   })
 }
@@ -152,12 +151,12 @@ test "a mark on a repeat, or on a paid row with no paid_tk, stops the run" with 
   with_example(() => {
     write_file(
       "day/tickets.csv",
-      "{marked_header}7,A,41,10,10,,10,10.00,A,\n007,A,41,10,10,,,,,cancel\n",
+      full_sheet("7,A,41,10,10,,10,10.00,A,\n007,A,41,10,10,,,,,cancel\n"),
     )
     expect run_command("day")
       == refusal("piecework: tickets.csv, row 3: it repeats row 2, so settle has to be blank\n")
 
-    write_file("day/tickets.csv", "{marked_header}1,A,41,10,20,,20,,,cancel\n")
+    write_file("day/tickets.csv", full_sheet("1,A,41,10,20,,20,,,cancel\n"))
     expect run_command("day --csv pay")
       == refusal("piecework: tickets.csv, row 2: settle needs paid_tk, since paid is above 0\n")
   })
@@ -174,18 +173,15 @@ fn with_corrections(scene: fn()) {
     write_file("day/rejects.csv", "bundle,after,pieces\n")
     write_file("day/repairs.csv", "repair,operator,bundle,step,pieces,rate\n")
     write_file("day/debts.csv", "operator,owed\nE,1200\nA,5\nD,3\nd,২\nF,0\n")
-    write_file(
-      "day/tickets.csv",
-      marked_header + """
-        1,A,41,20,20,,20,20.00,A,yes
-        2,A,41,10,20,,20,20.00,B,YES
-        3,B,55,10,20,,,,,
-        4,C,55,10,20,,20,20.00,C,cancel
-        5,B,55,20,10,,,,,yes
-        6,D,68,10,9,,,,,
+    write_file("day/tickets.csv", full_sheet("""
+      1,A,41,20,20,,20,20.00,A,yes
+      2,A,41,10,20,,20,20.00,B,YES
+      3,B,55,10,20,,,,,
+      4,C,55,10,20,,20,20.00,C,cancel
+      5,B,55,20,10,,,,,yes
+      6,D,68,10,9,,,,,
 
-        """,
-    )
+      """))
     scene()
   })
 }
@@ -235,7 +231,7 @@ test "the report on a payday with corrections" with scenarios {
 test "both files are carried, and the next payday deducts only what's still owed" with scenarios {
   with_corrections(() => {
     tickets = run_command("day --csv tickets").stdout
-    expect tickets == marked_header + """
+    expect tickets == full_sheet("""
       1,A,41,20,20,,20,40.00,A,
       2,A,41,10,20,,20,20.00,A,
       3,B,55,10,20,,20,20.00,B,
@@ -243,7 +239,7 @@ test "both files are carried, and the next payday deducts only what's still owed
       5,B,55,20,10,,10,20.00,B,
       6,D,68,10,9,,9,10.125,D,
 
-      """
+      """)
     debts = run_command("day --csv debts").stdout
     expect debts == "operator,owed\nB,10.00\nC,20.00\nD,2.47\nE,1200.00\n"
 
@@ -271,7 +267,7 @@ fn with_rulings(bundles: Str, tickets: Str, scene: fn()) {
     write_file("day/bundles.csv", "bundle,style,pieces,steps,final\n{bundles}")
     write_file("day/rejects.csv", "bundle,after,pieces\n")
     write_file("day/repairs.csv", "repair,operator,bundle,step,pieces,rate\n")
-    write_file("day/tickets.csv", marked_header + tickets)
+    write_file("day/tickets.csv", full_sheet(tickets))
     scene()
   })
 }
@@ -280,7 +276,7 @@ test "an upheld row keeps its mark as typed, and isn't paid again" with scenario
   rival = "2,B,41,10,10,,8,16.00,B,\n"
   with_rulings("41,P,20,10,", "1,A,41,10,12,,10,,,Uphold\n{rival}", () => {
     carried = run_command("day --csv tickets").stdout
-    expect carried == "{marked_header}1,A,41,10,12,,12,24.00,A,Uphold\n{rival}"
+    expect carried == full_sheet("1,A,41,10,12,,12,24.00,A,Uphold\n{rival}")
 
     write_file("day/tickets.csv", carried)
     expect run_command("day --csv pay").stdout
@@ -442,13 +438,13 @@ const joined_rows =
 
 test "two ditto marks in a column of notes stop the run" with scenarios {
   rows = "1,A,41,10,10,,,night\n2,B,41,10,10,,,\"\n3,C,42,10,20,,,\"\n"
-  with_tickets("{ticket_header.trim()},note\n{rows}", () => {
+  with_tickets("{short_header},note\n{rows}", () => {
     expect_stop(["tickets.csv, row 3: {joined_rows}"])
   })
 }
 
 test "a reject inside another's note stops the run" with scenarios {
-  with_tickets("{ticket_header}1,A,41,20,20,,\n", () => {
+  with_tickets(short_sheet("1,A,41,20,20,,\n"), () => {
     write_file("day/bundles.csv", "bundle,style,pieces,steps,final\n41,P,20,10 20,\n42,P,20,10 20,")
     write_file("day/rejects.csv", "bundle,note,after,pieces\n42,\"oil,10,1\n41,waist 32\",10,2\n")
     expect_stop(["rejects.csv, row 2: {joined_rows}"])
@@ -456,8 +452,7 @@ test "a reject inside another's note stops the run" with scenarios {
 }
 
 test "headings with invisible characters are read, and are carried as typed" with scenarios {
-  header =
-    "{ticket_header.trim()}\u{200b},paid\u{200d}_tk,\u{202a}paid_to\u{202c},Settle\u{200c},note\n"
+  header = "{short_header}\u{200b},paid\u{200d}_tk,\u{202a}paid_to\u{202c},Settle\u{200c},note\n"
   typed = """
     1,A,41,10,12,,,,,uphold,
     2,B,41,10,10,,,,,,"torn, wet,
@@ -479,7 +474,7 @@ test "headings with invisible characters are read, and are carried as typed" wit
 }
 
 test "a ticket is cancelled under a settle that ends in an invisible character" with scenarios {
-  with_tickets("{ticket_header.trim()},settle\u{200c}\n3,C,42,10,20,,,cancel\n", () => {
+  with_tickets("{short_header},settle\u{200c}\n3,C,42,10,20,,,cancel\n", () => {
     expect run_command("day --csv pay").stdout == "operator,sewn,repaired,pay,held\nC,0,0,0.00,0\n"
   })
 }
@@ -487,10 +482,10 @@ test "a ticket is cancelled under a settle that ends in an invisible character" 
 test "a ticket that changed hands isn't paid until it's settled, and then nobody loses"
     with scenarios {
   rival = "2,B,41,10,10,,8,8.00,B,\n"
-  with_tickets("{marked_header}1,A,41,10,12,,10,10.00,C,uphold\n{rival}", () => {
+  with_tickets(full_sheet("1,A,41,10,12,,10,10.00,C,uphold\n{rival}"), () => {
     expect_stop(["tickets.csv, row 2: it was paid to C, so settle has to be yes first"])
 
-    write_file("day/tickets.csv", "{marked_header}1,A,41,10,12,,10,10.00,C,yes\n{rival}")
+    write_file("day/tickets.csv", full_sheet("1,A,41,10,12,,10,10.00,C,yes\n{rival}"))
     expect run_command("day --csv pay").stdout.contains("\nA,0,0,10.00,2\n")
     expect run_command("day --csv debts").stdout == "operator,owed\nC,10.00\n"
 
@@ -503,7 +498,7 @@ test "a ticket that changed hands isn't paid until it's settled, and then nobody
 test "every row that has to be settled first is listed, once the files have no other mistake"
     with scenarios {
   rows = "1,A,41,10,12,,10,10.00,c,\n2,B,42,10,5,,2,2.00,b,\n3,B,43,10,5,,,,D,uphold\n"
-  with_tickets(marked_header + rows, () => {
+  with_tickets(full_sheet(rows), () => {
     expect_stop([
       "tickets.csv, row 2: it was paid to C, so settle has to be yes first",
       "tickets.csv, row 4: it was paid to D, so settle has to be yes first",
@@ -521,7 +516,7 @@ test "a ticket that changed hands is only listed if it's paid no pieces now" wit
     3,C,42,10,10,,8,8.00,C,
     4,C,41,10,8,,,,,
     """
-  with_tickets(marked_header + rows, () => {
+  with_tickets(full_sheet(rows), () => {
     expect run_command("day").stdout == """
       EARNINGS
       Operator  Sewn  Repaired  Pay Tk  Held pieces  Held Tk
@@ -559,7 +554,7 @@ test "a ticket that changed hands is only listed if it's paid no pieces now" wit
 }
 
 test "a misspelled settle stops the run" with scenarios {
-  with_tickets("{ticket_header.trim()},Setle\n3,C,42,10,20,,,cancel\n", () => {
+  with_tickets("{short_header},Setle\n3,C,42,10,20,,,cancel\n", () => {
     expect_stop([
       `tickets.csv, row 1: the heading "setle" resembles settle, so correct or rename it`,
     ])
@@ -567,7 +562,7 @@ test "a misspelled settle stops the run" with scenarios {
 }
 
 test "a Debts.csv stops the run" with scenarios {
-  with_tickets("{ticket_header}1,A,41,10,20,,\n", () => {
+  with_tickets(short_sheet("1,A,41,10,20,,\n"), () => {
     write_file("day/Debts.csv", "operator,owed\nA,100\n")
     expect_stop(["Debts.csv isn't read under that name, so rename it debts.csv"])
   })
@@ -581,7 +576,7 @@ test "a debt is deducted or the run stops, whichever capitals its file's name ha
     name.push(if ((capitals >> at) & 1) == 1 { letter.upper_ascii() } else { letter })
   }
 
-  with_tickets("{ticket_header}1,A,41,10,20,,\n", () => {
+  with_tickets(short_sheet("1,A,41,10,20,,\n"), () => {
     write_file("day/{name}", "operator,owed\nA,100\n")
     expect run_command("day --csv debts")
       == if capitals == 0 {
@@ -594,7 +589,7 @@ test "a debt is deducted or the run stops, whichever capitals its file's name ha
 
 test "other names are ignored, and so is a Debts.csv that's a folder or is beside debts.csv"
     with scenarios {
-  with_tickets("{ticket_header}1,A,41,10,20,,\n", () => {
+  with_tickets(short_sheet("1,A,41,10,20,,\n"), () => {
     write_file("day/debt.csv", "operator,owed\nA,100\n")
     write_file("day/DEBTS.csv/old.csv", "operator,owed\nA,100\n")
     expect run_command("day --csv debts") == CommandResult { stdout: "operator,owed\n" }
@@ -614,7 +609,7 @@ test "an operator is one person, on whichever side of the vowel her chandrabindu
     3,আ\u{981}খি,43,10,12,,
     4,গ\u{9c7}\u{981}\u{9be}সাই,43,10,8,,
     """
-  with_tickets(ticket_header + rows, () => {
+  with_tickets(short_sheet(rows), () => {
     write_file("day/debts.csv", "operator,owed\nচা\u{981}দনী,100\nগ\u{9cb}\u{981}সাই,1\n")
     expect run_command("day --csv pay").stdout == """
       operator,sewn,repaired,pay,held

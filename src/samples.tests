@@ -18,6 +18,15 @@ pub fn ticket(number: Int, operator: Str, bundle_number: Str, step: Str, pieces:
   Ticket { row: number + 1, number: "{number}", operator, bundle: bundle_number, step, pieces }
 }
 
+// The columns that tickets.csv has to have, and all that it may have.
+pub const short_header = "ticket,operator,bundle,step,pieces,repair,paid"
+pub const full_header = "{short_header},paid_tk,paid_to,settle"
+
+// All of a tickets.csv that has these rows under one of those headers.
+pub fn short_sheet(rows: Str) -> Text { "{short_header}\n{rows}" }
+
+pub fn full_sheet(rows: Str) -> Text { "{full_header}\n{rows}" }
+
 // Files with these rows, and with the rates of `bundle` above under style P.
 pub fn files_of(bundles: Str, tickets: Str, rejects: Str = "", repairs: Str = "") -> Files {
   Files {
@@ -25,15 +34,13 @@ pub fn files_of(bundles: Str, tickets: Str, rejects: Str = "", repairs: Str = ""
     bundles: "bundle,style,pieces,steps,final\n{bundles}",
     rejects: "bundle,after,pieces\n{rejects}",
     repairs: "repair,operator,bundle,step,pieces,rate\n{repairs}",
-    tickets: "ticket,operator,bundle,step,pieces,repair,paid\n{tickets}",
+    tickets: short_sheet(tickets),
   }
 }
 
 pub fn payday_of(bundles: Str, tickets: Str, rejects: Str = "", repairs: Str = "") -> Payday {
   Payday.of(files_of(bundles, tickets, rejects, repairs))
 }
-
-pub const marked_header = "ticket,operator,bundle,step,pieces,repair,paid,paid_tk,paid_to,settle\n"
 
 // A payday with the records of the owner's examples. `typed` is all of tickets.csv.
 pub fn owners_payday(typed: Str, repairs: Str = "") -> Payday {
