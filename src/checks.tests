@@ -134,9 +134,10 @@ test "a paid row that's corrected into a repeat" {
 test "a difference is listed on each payday until the clerk clears its cell" {
   (cells, listed) = each(("20,B", 2), (",B", 1), ("20,", 1), (",", 0))
   typed = "{short_header},paid_tk,paid_to\n1,A,41,20,20,,20,{cells}"
-  payday = samples.owners_payday(typed)
+  payday = samples.two_style_payday(typed)
   expect warnings(payday).size == listed
-  expect warnings(samples.owners_payday(exports.carried_tickets(payday, typed))) == warnings(payday)
+  expect warnings(samples.two_style_payday(exports.carried_tickets(payday, typed)))
+    == warnings(payday)
 }
 
 // The lines that have to be listed, if each row's paid_tk and paid_to are what really happened.

@@ -53,7 +53,7 @@ test "each carried ticket shows all that it was paid, however the file is laid o
 }
 
 fn carried_from(typed: Str, repairs: Str = "") -> Text {
-  carried_tickets(samples.owners_payday(typed, repairs), typed)
+  carried_tickets(samples.two_style_payday(typed, repairs), typed)
 }
 
 test "a file from before paid_tk and paid_to gets both" {

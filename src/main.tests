@@ -1,6 +1,6 @@
-// These tests run the real main on a simulated machine, whose folder `day` has the example's files.
+// These tests run the real main on a simulated machine, with a payday's files in its folder `day`.
 import server/scenarios { CommandResult, run_command, write_file }
-import ./samples { full_sheet, short_header, short_sheet }
+import ./samples { files_of, full_sheet, short_header, short_sheet, two_style_files }
 
 const example = embed "../example/"
 const expected_report: Str = embed "../test/example.out"
@@ -8,6 +8,18 @@ const expected_report: Str = embed "../test/example.out"
 fn with_example(scene: fn()) {
   scenarios.run(main, autostart: false, () => {
     for (name, contents) in example { write_file("day/{name}", contents) }
+    scene()
+  })
+}
+
+fn with_files(files: Files, scene: fn()) {
+  scenarios.run(main, autostart: false, () => {
+    write_file("day/rates.csv", files.rates)
+    write_file("day/bundles.csv", files.bundles)
+    write_file("day/rejects.csv", files.rejects)
+    write_file("day/repairs.csv", files.repairs)
+    write_file("day/tickets.csv", files.tickets)
+    if files.debts is some(debts) { write_file("day/debts.csv", debts) }
     scene()
   })
 }
@@ -162,28 +174,19 @@ test "a mark on a repeat, or on a paid row with no paid_tk, stops the run" with 
   })
 }
 
-// The owner's example of corrections, a cancelled ticket and debts.
+// A payday with corrections, a cancelled ticket and debts.
 fn with_corrections(scene: fn()) {
-  scenarios.run(main, autostart: false, () => {
-    write_file("day/rates.csv", "style,step,rate\nPOLO,10,1\nPOLO,20,2\nTEE,10,1.125\n")
-    write_file(
-      "day/bundles.csv",
-      "bundle,style,pieces,steps,final\n41,POLO,20,10 20,\n55,POLO,20,10 20,\n68,TEE,1001,10,\n",
-    )
-    write_file("day/rejects.csv", "bundle,after,pieces\n")
-    write_file("day/repairs.csv", "repair,operator,bundle,step,pieces,rate\n")
-    write_file("day/debts.csv", "operator,owed\nE,1200\nA,5\nD,3\nd,২\nF,0\n")
-    write_file("day/tickets.csv", full_sheet("""
-      1,A,41,20,20,,20,20.00,A,yes
-      2,A,41,10,20,,20,20.00,B,YES
-      3,B,55,10,20,,,,,
-      4,C,55,10,20,,20,20.00,C,cancel
-      5,B,55,20,10,,,,,yes
-      6,D,68,10,9,,,,,
+  rows = """
+    1,A,41,20,20,,20,20.00,A,yes
+    2,A,41,10,20,,20,20.00,B,YES
+    3,B,55,10,20,,,,,
+    4,C,55,10,20,,20,20.00,C,cancel
+    5,B,55,20,10,,,,,yes
+    6,D,68,10,9,,,,,
 
-      """))
-    scene()
-  })
+    """
+  debts = "operator,owed\nE,1200\nA,5\nD,3\nd,২\nF,0\n"
+  with_files(Files { ..two_style_files(full_sheet(rows)), debts }, scene)
 }
 
 test "the report on a payday with corrections" with scenarios {
@@ -260,16 +263,10 @@ test "both files are carried, and the next payday deducts only what's still owed
   })
 }
 
-// Fills the folder with the records of the owner's examples of upheld tickets.
-fn with_rulings(bundles: Str, tickets: Str, scene: fn()) {
-  scenarios.run(main, autostart: false, () => {
-    write_file("day/rates.csv", "style,step,rate\nP,10,2\nP,20,1.5\n")
-    write_file("day/bundles.csv", "bundle,style,pieces,steps,final\n{bundles}")
-    write_file("day/rejects.csv", "bundle,after,pieces\n")
-    write_file("day/repairs.csv", "repair,operator,bundle,step,pieces,rate\n")
-    write_file("day/tickets.csv", full_sheet(tickets))
-    scene()
-  })
+// Steps 10 and 20 pay Tk 2 and 1.50, and the tickets' rows have a cell for `settle`.
+fn with_rulings(bundles: Str, rows: Str, scene: fn()) {
+  rates = "style,step,rate\nP,10,2\nP,20,1.5\n"
+  with_files(Files { ..files_of(bundles, ""), rates, tickets: full_sheet(rows) }, scene)
 }
 
 test "an upheld row keeps its mark as typed, and isn't paid again" with scenarios {
@@ -418,11 +415,7 @@ test "uphold does nothing without a rate, or outside a dispute" with scenarios {
 
 // Bundles 41, 42 and 43 have 20 pieces, and step 10 pays Tk 1. `tickets` is all of tickets.csv.
 fn with_tickets(tickets: Str, scene: fn()) {
-  with_rulings("41,P,20,10,\n42,P,20,10,\n43,P,20,10,", "", () => {
-    write_file("day/rates.csv", "style,step,rate\nP,10,1\nP,20,1\n")
-    write_file("day/tickets.csv", tickets)
-    scene()
-  })
+  with_files(Files { ..files_of("41,P,20,10,\n42,P,20,10,\n43,P,20,10,", ""), tickets }, scene)
 }
 
 // Whichever output is asked for, the run stops with just these messages.

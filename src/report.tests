@@ -245,7 +245,7 @@ test "a difference in money is listed, and neither paid nor taken back" {
     4,B,55,10,20,,20,,
     5,B,900,10,20,,20,7.00,A
     """
-  expect full(samples.owners_payday(typed)) == """
+  expect full(samples.two_style_payday(typed)) == """
     EARNINGS
     Operator  Sewn  Repaired  Pay Tk  Held pieces  Held Tk
     A            0         0    0.00            0     0.00
@@ -278,7 +278,7 @@ test "a ruling releases the rival's pieces, and the overpayment stays listed" {
     1,A,41,10,8,,8,10.00,A
     2,B,41,10,12,,8,8.00,B
     """
-  expect full(samples.owners_payday(typed)) == """
+  expect full(samples.two_style_payday(typed)) == """
     EARNINGS
     Operator  Sewn  Repaired  Pay Tk  Held pieces  Held Tk
     A            0         0    0.00            0     0.00
@@ -311,7 +311,7 @@ test "a report on numbers that differ only in leading zeros" {
     08,B,41,10,5,,5
     8,B,55,10,6,,
     """
-  expect full(samples.owners_payday(typed)) == """
+  expect full(samples.two_style_payday(typed)) == """
     EARNINGS
     Operator  Sewn  Repaired  Pay Tk  Held pieces  Held Tk
     A            0         0    0.00            0     0.00
@@ -344,7 +344,7 @@ test "paid repeats are listed among the other payments, by row" {
     9,A,55,10,20,,20,20.00,C
     7,A,41,10,10,,0,4.00,A
     """
-  expect full(samples.owners_payday(typed)) == """
+  expect full(samples.two_style_payday(typed)) == """
     EARNINGS
     Operator  Sewn  Repaired  Pay Tk  Held pieces  Held Tk
     A            0         0    0.00            0     0.00
@@ -378,7 +378,7 @@ test "a cancelled ticket makes no dispute, evidence or warning, but its repeat i
     1,C,55,10,20,,,,,
     2,A,55,10,20,,,,,cancel
     """
-  expect full(samples.owners_payday(full_sheet(rows))) == """
+  expect full(samples.two_style_payday(full_sheet(rows))) == """
     EARNINGS
     Operator  Sewn  Repaired  Pay Tk  Held pieces  Held Tk
     A            0         0    0.00            0     0.00
@@ -413,7 +413,7 @@ test "a cancelled ticket makes no dispute, evidence or warning, but its repeat i
 
 test "a suggestion that would make a repeat of a cancelled ticket says so" {
   rows = "7,A,41,10,20,,,,,cancel\n7,A,14,10,20,,,,,"
-  expect full(samples.owners_payday(full_sheet(rows)))
+  expect full(samples.two_style_payday(full_sheet(rows)))
     .contains("on ticket 7 (row 3), bundle 41 would make it a repeat of another row.")
 }
 
@@ -425,7 +425,7 @@ test "a correction waits for a rate and for its step's paid pieces to fit, but n
     4,D,55,10,10,,8,4.00,D,
     5,B,900,10,20,,20,20.00,B,yes
     """
-  expect full(samples.owners_payday(full_sheet(rows))) == """
+  expect full(samples.two_style_payday(full_sheet(rows))) == """
     EARNINGS
     Operator  Sewn  Repaired  Pay Tk  Held pieces  Held Tk
     A            0         0    0.00            0     0.00
@@ -466,7 +466,7 @@ test "a correction waits for a rate and for its step's paid pieces to fit, but n
 
 test "every upheld ticket is listed, even if it's already paid or doesn't fit" {
   rows = "07,A,41,10,12,,,,,uphold\n2,C,41,10,1,,,,,\n3,B,41,10,10,,10,,,uphold"
-  expect disputes_of(samples.owners_payday(full_sheet(rows))).join("") == """
+  expect disputes_of(samples.two_style_payday(full_sheet(rows))).join("") == """
     Bundle 41, step 10: 23 pieces claimed, but 20 reached the step.
       Ticket  Operator  Row  Pieces  Paid before  Paid now  Held
       07      A           2      12            0        10     2

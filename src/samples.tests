@@ -42,13 +42,17 @@ pub fn payday_of(bundles: Str, tickets: Str, rejects: Str = "", repairs: Str = "
   Payday.of(files_of(bundles, tickets, rejects, repairs))
 }
 
-// A payday with the records of the owner's examples. `typed` is all of tickets.csv.
-pub fn owners_payday(typed: Str, repairs: Str = "") -> Payday {
-  Payday.of(Files {
+// Files with two POLO bundles and a large TEE one. `typed` is all of tickets.csv.
+pub fn two_style_files(typed: Str, repairs: Str = "") -> Files {
+  Files {
     ..files_of("41,POLO,20,10 20,\n55,POLO,20,10 20,\n68,TEE,1001,10,", "", repairs: repairs),
     rates: "style,step,rate\nPOLO,10,1\nPOLO,20,2\nTEE,10,1.125",
     tickets: typed,
-  })
+  }
+}
+
+pub fn two_style_payday(typed: Str, repairs: Str = "") -> Payday {
+  Payday.of(two_style_files(typed, repairs))
 }
 
 // Makes each slip in turn.

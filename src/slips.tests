@@ -86,7 +86,7 @@ test "a slip has its account just before the sum" {
     4,B,900,10,5,,5,1.00,A,cancel
     5,A,41,20,8,,,,,
     """
-  expect slip(samples.owners_payday(full_sheet(rows)), "A") == """
+  expect slip(samples.two_style_payday(full_sheet(rows)), "A") == """
     PAY SLIP FOR A
     Ticket  Bundle  Step  Repair  Paid now  Held  Rate Tk  Pay Tk
     3       68      10                   5     0    1.125   5.625
