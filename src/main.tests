@@ -615,3 +615,278 @@ test "an operator is one person, on whichever side of the vowel her chandrabindu
     expect slip.starts_with("PAY SLIP FOR চা\u{981}দনী\n") and slip.ends_with("Tk 30.00\n")
   })
 }
+
+test "rejects limit later steps, and show that earlier ones were done" with scenarios {
+  rows = "1,A,41,10,19,,\n2,B,41,20,19,,\n3,C,41,30,19,,"
+  files = files_of(
+    "41,P,20,10 20 30,15\n77,P,10,10 20 30,",
+    rows,
+    rejects: "41,cutting,1\n41,20,3\n77,20,2",
+  )
+  with_files(files, () => {
+    expect run_command("day") == CommandResult {
+      stdout: """
+        EARNINGS
+        Operator  Sewn  Repaired  Pay Tk  Held pieces  Held Tk
+        A           19         0   19.00            0     0.00
+        B           19         0   38.00            0     0.00
+        C           16         0    6.00            3     1.13
+        Total       54         0   63.00            3     1.13
+
+        DISPUTED TICKETS
+        Bundle 41, step 30: 19 pieces claimed, but 16 reached the step.
+          Ticket  Operator  Row  Pieces  Paid before  Paid now  Held
+          3       C           4      19            0        16     3
+
+        WORK DONE BUT NEVER CLAIMED
+        Bundle  Step  Pieces  Worth Tk  Shown by
+        77      10         2      2.00  the rejects
+        77      20         2      4.00  the rejects
+
+        TICKETS ENTERED TWICE, COUNTED ONCE
+        None.
+
+        SHARED BUNDLES AND REPAIRS, PAID IN FULL
+        None.
+
+        RECORDS TO CHECK
+        Bundle 41: 20 cut and 4 rejected should leave 16, but the final count is 15.
+
+        """,
+    }
+  })
+}
+
+test "repairs are paid or held apart from their step" with scenarios {
+  rows = """
+    1,A,41,10,20,,
+    2,B,41,10,4,R1,
+    3,C,41,10,2,,
+    4,A,41,10,3,R1,
+    5,D,41,10,5,R3,
+    """
+  files = files_of("41,P,20,10,", rows, repairs: "R1,B,41,10,3,2.5\nR2,C,41,10,2,\nR3,D,41,10,21,0")
+  with_files(files, () => {
+    expect run_command("day") == CommandResult {
+      stdout: """
+        EARNINGS
+        Operator  Sewn  Repaired  Pay Tk  Held pieces  Held Tk
+        A           18         0   18.00            5    2.00+
+        B            0         3    7.50            1     2.50
+        C            0         0    0.00            2     2.00
+        D            0         5    0.00            0     0.00
+        Total       18         8   25.50            8    6.50+
+        + Some held pieces match no record, so they have no rate yet.
+
+        DISPUTED TICKETS
+        Bundle 41, step 10: 22 pieces claimed, but 20 reached the step.
+          Ticket  Operator  Row  Pieces  Paid before  Paid now  Held
+          1       A           2      20            0        18     2
+          3       C           4       2            0         0     2
+          Suggestion: on ticket 3 (row 4), repair R2 would fill an authorized repair.
+
+        Bundle 41, step 10, repair R1: 4 pieces claimed, but 3 authorized.
+          Ticket  Operator  Row  Pieces  Paid before  Paid now  Held
+          2       B           3       4            0         3     1
+
+        Bundle 41, step 10, repair R1: this repair is for B, on bundle 41, step 10.
+          Ticket  Operator  Row  Pieces  Paid before  Paid now  Held
+          4       A           5       3            0         0     3
+
+        WORK DONE BUT NEVER CLAIMED
+        None.
+
+        TICKETS ENTERED TWICE, COUNTED ONCE
+        None.
+
+        SHARED BUNDLES AND REPAIRS, PAID IN FULL
+        Bundle 41, step 10, repair R3: D 5 of 21 pieces
+
+        RECORDS TO CHECK
+        Repair R3 authorizes 21, but only 20 reached its step.
+
+        """,
+    }
+  })
+}
+
+test "a mistyped step, bundle and count each get a suggestion" with scenarios {
+  rows = """
+    1,A,41,10,20,,
+    2,B,41,21,20,,
+    2,B,41,21,20,,
+    3,C,77,10,2,,
+    4,D,509,10,5,,
+    """
+  files = files_of("41,P,20,10 20,20\n77,P,20,10,20\n503,P,5,10,\n504,P,5,10,", rows)
+  with_files(files, () => {
+    expect run_command("day") == CommandResult {
+      stdout: """
+        EARNINGS
+        Operator  Sewn  Repaired  Pay Tk  Held pieces  Held Tk
+        A           20         0   20.00            0     0.00
+        B            0         0    0.00           20    0.00+
+        C            2         0    2.00            0     0.00
+        D            0         0    0.00            5    0.00+
+        Total       22         0   22.00           25    0.00+
+        + Some held pieces match no record, so they have no rate yet.
+
+        DISPUTED TICKETS
+        Bundle 41, step 21: the bundle doesn't need this step.
+          Ticket  Operator  Row  Pieces  Paid before  Paid now  Held
+          2       B           3      20            0         0    20
+          Suggestion: on ticket 2 (rows 3, 4), step 20 would fill work that was done but never claimed.
+
+        Bundle 509, step 10: there's no such bundle.
+          Ticket  Operator  Row  Pieces  Paid before  Paid now  Held
+          4       D           6       5            0         0     5
+          Suggestion: on ticket 4 (row 6), bundle 503 or 504 would fill an unclaimed step, though nothing shows that it's done.
+
+        WORK DONE BUT NEVER CLAIMED
+        Bundle  Step  Pieces  Worth Tk  Shown by
+        41      20        20     40.00  the final count
+        77      10        18     18.00  the final count
+        Suggestion: on ticket 3 (row 5), pieces 20 would fill work that was done but never claimed.
+
+        TICKETS ENTERED TWICE, COUNTED ONCE
+        Ticket 2 (B): row 4 repeats row 3.
+
+        SHARED BUNDLES AND REPAIRS, PAID IN FULL
+        None.
+
+        RECORDS TO CHECK
+        None.
+
+        """,
+    }
+  })
+}
+
+test "upheld tickets that don't fit are listed, and still held" with scenarios {
+  rows = "1,A,41,10,12,,,,,uphold\n2,B,41,10,10,,,,,uphold\n3,C,77,10,25,,,,,uphold"
+  files = Files { ..files_of("41,P,20,10,\n77,P,20,10,", ""), tickets: full_sheet(rows) }
+  with_files(files, () => {
+    expect run_command("day") == CommandResult {
+      stdout: """
+        EARNINGS
+        Operator  Sewn  Repaired  Pay Tk  Held pieces  Held Tk
+        A           10         0   10.00            2     2.00
+        B            8         0    8.00            2     2.00
+        C           20         0   20.00            5     5.00
+        Total       38         0   38.00            9     9.00
+
+        DISPUTED TICKETS
+        Bundle 41, step 10: 22 pieces claimed, but 20 reached the step.
+          Ticket  Operator  Row  Pieces  Paid before  Paid now  Held
+          1       A           2      12            0        10     2
+          2       B           3      10            0         8     2
+          Ticket 1 (row 2) is upheld.
+          Ticket 2 (row 3) is upheld.
+
+        Bundle 77, step 10: 25 pieces claimed, but 20 reached the step.
+          Ticket  Operator  Row  Pieces  Paid before  Paid now  Held
+          3       C           4      25            0        20     5
+          Ticket 3 (row 4) is upheld.
+
+        WORK DONE BUT NEVER CLAIMED
+        None.
+
+        TICKETS ENTERED TWICE, COUNTED ONCE
+        None.
+
+        SHARED BUNDLES AND REPAIRS, PAID IN FULL
+        None.
+
+        RECORDS TO CHECK
+        None.
+
+        """,
+    }
+  })
+}
+
+test "the payroll has one row for an operator, however her name is typed" with scenarios {
+  rows = """
+    1,OP10,41,30,1,,
+    2,op১০,77,30,1,,
+    3,op৯,41,30,1,,
+    4,Rahima  Begum,41,30,2,,
+    5,rahima begum,77,30,৩,,
+    """
+  files = files_of("41,P,20,30,\n77,P,20,30,", rows)
+  with_files(files, () => {
+    expect run_command("day --csv pay") == CommandResult {
+      stdout: """
+        operator,sewn,repaired,pay,held
+        OP9,1,0,0.38,0
+        OP10,2,0,0.75,0
+        RAHIMA BEGUM,5,0,1.88,0
+
+        """,
+    }
+  })
+}
+
+test "a spreadsheet's file is carried with a cancelled, a settled and a waiting row"
+    with scenarios {
+  tickets = """
+    \u{feff}Settle,ticket,operator,bundle,step,pieces,repair,paid\r
+    Cancel,1,a,41,10,5,,0\r
+    ,01,A,41,10,5,,\r
+    ,,\r
+    yes,2,b,41,20,১২,,\r
+    yes,3,c,900,10,5,,\r
+
+    """
+  files = Files { ..files_of("41,P,20,10 20,", ""), tickets }
+  with_files(files, () => {
+    expect run_command("day --csv tickets") == CommandResult {
+      stdout: """
+        \u{feff}Settle,ticket,operator,bundle,step,pieces,repair,paid,paid_tk,paid_to\r
+        Cancel,1,a,41,10,5,,,,\r
+        ,,\r
+        ,2,b,41,20,১২,,12,24.00,B\r
+        yes,3,c,900,10,5,,,,\r
+
+        """,
+    }
+  })
+}
+
+test "someone who is only charged has a slip" with scenarios {
+  rows = "1,A,41,10,20,,20,20.00,Sumi,yes\n2,B,41,20,5,,5,10.00,Sumi,cancel"
+  files = Files {
+    ..files_of("41,P,20,10 20,", ""),
+    tickets: full_sheet(rows),
+    debts: "operator,owed\nSumi,1.5\n",
+  }
+
+  with_files(files, () => {
+    expect run_command("day --operator sumi") == CommandResult {
+      stdout: """
+        PAY SLIP FOR SUMI
+        Ticket  Bundle  Step  Repair  Paid now  Held  Rate Tk  Pay Tk
+        SUMI: earned Tk 0.00, owed Tk 1.50, adjusted by Tk +0.00, still owes Tk 31.50.
+          Ticket 1 (row 2): Tk -20.00
+          Ticket 2 (row 3): Tk -10.00, cancelled
+        To pay, to the nearest poisha: Tk 0.00
+
+        """,
+    }
+  })
+}
+
+test "a bad debt is refused before a ticket that changed hands" with scenarios {
+  rows = "1,A,41,10,12,,10,10.00,C,"
+  files = Files {
+    ..files_of("41,P,20,10,", ""),
+    tickets: full_sheet(rows),
+    debts: "operator,owed\nA,-5\n",
+  }
+
+  with_files(files, () => {
+    expect_stop([
+      `debts.csv, row 2: owed is "-5", but has to be 0 or more taka, with up to 4 decimal places`,
+    ])
+  })
+}
