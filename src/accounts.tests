@@ -69,7 +69,7 @@ test "if every correction is marked, each person is paid just what the carried f
   }
 
   // A repeat's payment is for the clerk to enter in debts.csv, so repeats are left out.
-  var kept = second.without_bad_marks()
+  var kept = second.runnable()
   kept.papers.retain(paper => paper.settle != "")
   files = kept.files()
   next = next_files(files)

@@ -1,5 +1,8 @@
 // Draws small factories, and types up their files. They have few names and numbers, so tickets
 // often collide. Some of the numbers are one typing slip apart, and some aren't.
+//
+// A payday can be run on `draw.factory()`. After a test has changed one, by hand or by `marked` or
+// `corrected`, it calls `runnable` unless it wants to see whether the run stops.
 import random { Rng }
 import ./input { Files }
 import ./model
@@ -97,15 +100,15 @@ pub fn Draw.unchecked_factory(self) -> Factory {
     factory.debts.push((pick(edit rng, people), pick(edit rng, amounts)))
   }
 
-  if rng.chance(0.5) { factory } else { factory.marked(rng.below(1_000_000)) }
+  if rng.chance(0.5) { factory } else { factory.marked(rng.below(1_000_000)).without_bad_marks() }
 }
 
-// The same rows, with a mark on some of those that may have one.
+// The same rows, with new marks on some of them.
 pub fn Factory.marked(self, seed: Int) -> Factory {
   var rng = random.new(u64(seed)), next = self
   marks: List<Text> = ["", "", "yes", "yes", "cancel", "uphold", "uphold"]
   for edit paper in next.papers { paper.settle = pick(edit rng, marks) }
-  next.without_bad_marks()
+  next
 }
 
 // Clears each mark and each paid_to that would stop the run.
@@ -115,8 +118,8 @@ pub fn Factory.runnable(self) -> Factory {
   next
 }
 
-// Clears the marks that would stop the run.
-pub fn Factory.without_bad_marks(self) -> Factory {
+// Clears the marks that are refused as the rows are read.
+fn Factory.without_bad_marks(self) -> Factory {
   var next = self
   for at, paper in @papers {
     needs_paid_tk = paper.paid > 0 and paper.settle != "uphold"
@@ -213,7 +216,7 @@ pub fn Factory.corrected(self, seed: u32) -> Factory {
     paper.paid = min(paper.paid, paper.pieces)
   }
 
-  next.without_bad_marks()
+  next
 }
 
 fn draw_paid(edit rng: Rng, pieces: Int) -> Int {

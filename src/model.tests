@@ -386,7 +386,6 @@ type Split = Int where 1 <= it <= 10
 test "over two paydays, nothing is paid twice" (draw: Draw, split: Split) {
   var factory = draw.factory()
   for edit paper in factory.papers { paper.paid = 0 }
-  factory = factory.without_bad_marks()
 
   early = Factory { ..factory, papers: factory.papers.first_items(split) }.runnable()
   files = early.files()
