@@ -48,17 +48,16 @@ pub fn ticket_postings(ticket: Ticket, credit: Taka) -> List<Posting> {
   }
 
   source = Source.ticket(ticket.number, ticket.row, ticket.is_cancelled())
-  payee = ticket.paid_to else ticket.operator
   charge = ticket.paid_tk else 0
-  own = if payee == ticket.operator { money.subtract(credit, charge) } else { credit }
+  own = if ticket.has_changed_hands() { credit } else { money.subtract(credit, charge) }
 
   var postings = List<Posting>()
   if own != 0 or ticket.is_cancelled() {
     postings.push(Posting { operator: ticket.operator, amount: own, source })
   }
 
-  if payee != ticket.operator and charge != 0 {
-    postings.push(Posting { operator: payee, amount: -charge, source })
+  if ticket.has_changed_hands() and charge != 0 {
+    postings.push(Posting { operator: ticket.payee(), amount: -charge, source })
   }
 
   postings

@@ -105,9 +105,7 @@ fn differences(ticket: Ticket, rate: Rate) -> List<RowWarning> {
     }
   }
 
-  if ticket.paid_to is some(payee) and payee != ticket.operator {
-    found.push(about(ticket, "it was paid to {payee}"))
-  }
+  if ticket.has_changed_hands() { found.push(about(ticket, "it was paid to {ticket.payee()}")) }
 
   found
 }

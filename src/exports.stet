@@ -78,7 +78,7 @@ fn carry(line: Line) -> Ticket {
 
   if carried.paid_before == 0 { return carried }
 
-  if carried.paid_to is none { carried.paid_to = ticket.operator }
+  carried.paid_to = carried.payee()
   if line.rate is some(rate) {
     earlier = carried.paid_tk else money.worth(ticket.paid_before, rate)
     carried.paid_tk = money.add(earlier, money.worth(line.outcome.payable, rate))

@@ -49,8 +49,8 @@ fn refuse_mixed_payments(lines: [Line]) {
   for line in lines {
     ticket = line.outcome.ticket
     if line.outcome.payable == 0 or line.is_settling() { continue }
-    if ticket.paid_to is some(payee) and payee != ticket.operator {
-      problem = "it was paid to {payee}, so settle has to be yes first"
+    if ticket.has_changed_hands() {
+      problem = "it was paid to {ticket.payee()}, so settle has to be yes first"
       mistakes.push(Mistake.in_row(ticket.row, problem))
     }
   }

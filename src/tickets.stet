@@ -30,6 +30,14 @@ pub fn Ticket.is_cancelled(self) -> Bool { @mark == :cancel }
 
 pub fn Ticket.is_marked_uphold(self) -> Bool { @mark == :uphold }
 
+// Whoever is taken to have got the row's paid_tk, and is charged it if the row is settled or
+// cancelled.
+pub fn Ticket.payee(self) -> Str {
+  if @paid_to is some(name) { name } else { @operator }
+}
+
+pub fn Ticket.has_changed_hands(self) -> Bool { @payee() != @operator }
+
 pub fn Ticket.unpaid(self) -> Pieces {
   claim result + @paid_before == @pieces
 
