@@ -3,6 +3,7 @@ import ./factory { Draw, Factory, Paper, people }
 import ./input { Files }
 import ./model
 import ./payday { Payday }
+import ./payroll
 import ./repeats
 
 // The adjustment and what's still owed.
@@ -41,7 +42,7 @@ test "no correction is settled twice, even if the clerk marks it again" (draw: D
   }
 
   again = Files { ..next, tickets: each(next.tickets, rows.join("\n") + "\n") }
-  expect Payday.of(again).payroll().all(((_, sums)) => sums.pay == 0)
+  expect payroll.rows(Payday.of(again)).all(((_, sums)) => sums.pay == 0)
   expect next_files(again) == next
 }
 
@@ -73,12 +74,12 @@ test "if every correction is marked, each person is paid just what the carried f
   kept.papers.retain(paper => paper.settle != "")
   files = kept.files()
   next = next_files(files)
-  payroll = Map.of_pairs(Payday.of(files).payroll())
+  paid = Map.of_pairs(payroll.rows(Payday.of(files)))
   for name in people {
     added = recorded(name, input.read_tickets(next.tickets))
       + debt_of(name, next)
       - recorded(name, input.read_tickets(files.tickets))
       - debt_of(name, files)
-    expect (payroll.get(name)?.pay.units else 0) == model.poisha(added)
+    expect (paid.get(name)?.pay.units else 0) == model.poisha(added)
   }
 }

@@ -5,6 +5,7 @@ import ./earnings { Line }
 import ./input { Files }
 import ./money
 import ./payday { Payday }
+import ./payroll
 import ./sheets
 import ./tickets { Ticket }
 
@@ -12,7 +13,7 @@ import ./tickets { Ticket }
 pub fn pay_sheet(payday: Payday) -> Text {
   var out = csv.Writer.for_people(',', line_ending: :lf)
   out.write_row(["operator", "sewn", "repaired", "pay", "held"])
-  for (operator, each) in payday.payroll() {
+  for (operator, each) in payroll.rows(payday) {
     out.write_row([operator, "{each.sewn}", "{each.repaired}", "{each.pay}", "{each.held}"])
   }
 
@@ -24,7 +25,7 @@ pub fn pay_sheet(payday: Payday) -> Text {
 pub fn carried_debts(payday: Payday) -> Text {
   var out = csv.Writer.for_programs(',', line_ending: :lf)
   out.write_row(["operator", "owed"])
-  for (operator, each) in payday.payroll() {
+  for (operator, each) in payroll.rows(payday) {
     if each.account is some(account) and account.still_owed > 0 {
       out.write_row([operator, money.exact_cell(account.still_owed)])
     }

@@ -1,15 +1,14 @@
 // Everything that's worked out from the files, which each kind of output then shows a part of.
 part proofs/payday, proofs/payments
 
-import ./accounts { Debt, Posting, balance_of, charge_to, debt_of }
-import ./earnings { Earnings, Line, outcomes_for }
+import ./accounts { Debt }
+import ./earnings { Line, outcomes_for }
 import ./input { Files }
-import ./money
+import ./mixed_payments { mixes_payments, refuse_mixed_payments }
 import ./pools { Outcome, Pool, holds_only_contested, payable_to }
 import ./reconcile
 import ./records { Records }
 import ./repeats { Repeat, is_same_paper }
-import ./sheets { Mistake }
 import ./tickets { Ticket, Work }
 
 pub data Payday {
@@ -33,87 +32,9 @@ pub fn Payday.of(files: Files) -> Payday {
   payday
 }
 
-// Whether a row's paid_tk would gain money that its payee doesn't get. Settling starts it afresh.
-spec fn mixes_payments(line: Line) -> Bool {
-  ticket = line.outcome.ticket
-  line.outcome.payable > 0
-    and not line.is_settling()
-    and (ticket.paid_to else ticket.operator) != ticket.operator
-}
-
-// A row's payee is charged all of its paid_tk, so nobody else's money may be added to it.
-fn refuse_mixed_payments(lines: [Line]) {
-  claim fails == lines.any(line => mixes_payments(line))
-
-  var mistakes = List<Mistake>()
-  for line in lines {
-    ticket = line.outcome.ticket
-    if line.outcome.payable == 0 or line.is_settling() { continue }
-    if ticket.has_changed_hands() {
-      problem = "it was paid to {ticket.payee()}, so settle has to be yes first"
-      mistakes.push(Mistake.in_row(ticket.row, problem))
-    }
-  }
-
-  sheets.refuse_any(:tickets, mistakes)
-}
-
 // Whether a ticket in a dispute is upheld. The mark does nothing on one that has no rate.
 pub fn Payday.upholds(self, disputed: Ticket) -> Bool {
   disputed.is_marked_uphold() and @records.allowance(disputed.work()).rate() is not none
-}
-
-// An operator's credits, less their charges and debts. An unmarked or upheld ticket adds nothing.
-spec fn balance(operator: Text, payday: Payday) -> Int {
-  payday.lines.sum(line => correction_for(operator, line))
-    - payday.cancelled.sum(ticket => charge_to(operator, ticket))
-    - debt_of(operator, payday.debts)
-}
-
-spec fn correction_for(operator: Text, line: Line) -> Int {
-  ticket = line.outcome.ticket
-  rate = line.rate else return 0
-  if ticket.mark != :yes or line.is_overpaid { return 0 }
-  credit = if ticket.operator == operator { ticket.paid_before * rate.units } else { 0 }
-  credit - charge_to(operator, ticket)
-}
-
-// All that changes anyone's balance.
-pub fn Payday.postings(self) -> List<Posting> {
-  claim if succeeds {
-    every operator: Text { balance_of(operator, result) == balance(operator, self) }
-  }
-
-  var all = accounts.debt_postings(@debts)
-  for ticket in @cancelled { all.append(accounts.ticket_postings(ticket, credit: 0)) }
-  for line in @lines {
-    if line.is_settling() and line.rate is some(rate) {
-      ticket = line.outcome.ticket
-      all.append(accounts.ticket_postings(ticket, credit: money.worth(ticket.paid_before, rate)))
-    }
-  }
-
-  all.sort_by_int(posting => posting.order())
-  all
-}
-
-pub fn Payday.payroll(self) -> List<(Text, Earnings)> {
-  // Pay less what's still owed is earnings plus balance, and at most a quarter is deducted.
-  claim if succeeds {
-    every row in result {
-      own = @lines.filter(line => line.outcome.ticket.operator == row.0)
-      earnings.is_fair_pay(row.1, earnings.exact_units(own), balance(row.0, self))
-    }
-  }
-
-  // Nobody's debt or arrears are dropped for want of a ticket.
-  claim if succeeds {
-    every operator: Text {
-      balance(operator, self) == 0 or result.count(row => row.0 == operator) == 1
-    }
-  }
-
-  earnings.by_operator(@lines, @postings())
 }
 
 // These claims join up the stages, from the rows as they were read to the lines that are paid.
@@ -231,49 +152,4 @@ fn Payday.share_out(take records: Records, take tickets: List<Ticket>, debts: [D
   }
 
   Payday { records, pools, lines, repeats: entries.repeats, cancelled, debts }
-}
-
-// Whatever paid_tk and paid_to say, each operator has the same pieces paid and held for each work.
-// A marked repeat is refused when the rows are read.
-pub proof fn payments_decide_no_pay(
-  records: Records,
-  a: List<Ticket>,
-  b: List<Ticket>,
-  debts: List<Debt>,
-  work: Work,
-  operator: Text,
-) {
-  require a.map(ticket => without_payment(ticket)) == b.map(ticket => without_payment(ticket))
-
-  claim if Payday.share_out(records, a, debts) returns first
-      and Payday.share_out(records, b, debts) returns second
-      and records.allowance(work) returns _
-      and has_no_marked_repeat(first)
-      and has_no_marked_repeat(second) {
-    paid_and_held(operator, outcomes_for(work, first.lines))
-      == paid_and_held(operator, outcomes_for(work, second.lines))
-  } by {
-    same_pay(
-      a,
-      b,
-      Payday.share_out(records, a, debts),
-      Payday.share_out(records, b, debts),
-      work,
-      operator,
-    )
-  }
-}
-
-spec fn has_no_marked_repeat(payday: Payday) -> Bool {
-  every repeat in payday.repeats { repeat.ticket.mark is none }
-}
-
-spec fn without_payment(ticket: Ticket) -> Ticket {
-  Ticket { ..ticket, paid_tk: none, paid_to: none }
-}
-
-spec fn paid_and_held(operator: Text, outcomes: [Outcome]) -> (Int, Int) {
-  held =
-    outcomes.sum(outcome => if outcome.ticket.operator == operator { outcome.held() } else { 0 })
-  (payable_to(operator, outcomes), held)
 }

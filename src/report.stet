@@ -5,6 +5,7 @@ import ./corrections { Suggestion, Suggestions }
 import ./earnings { Earnings }
 import ./money
 import ./payday { Payday }
+import ./payroll
 import ./pools { Pool }
 import ./records { Allowance }
 import ./tickets { Work }
@@ -15,7 +16,7 @@ pub fn full(payday: Payday) -> Text {
   suggestions = corrections.suggest(payday, gaps)
   short_counts = suggestions.for_gaps.map(each => suggestion_line("Suggestion", each)).join("")
   [
-    earnings_and_accounts(payday.payroll()),
+    earnings_and_accounts(payroll.rows(payday)),
     section("DISPUTED TICKETS", disputes(payday, suggestions).join("\n")),
     section("WORK DONE BUT NEVER CLAIMED", unclaimed_table(gaps) + short_counts),
     section("TICKETS ENTERED TWICE, COUNTED ONCE", repeated_tickets(payday)),

@@ -3,11 +3,12 @@ import unicode
 import ./earnings { Earnings, Line }
 import ./money
 import ./payday { Payday }
+import ./payroll
 
 // Returns none if the operator has no tickets and no account.
 pub fn slip(payday: Payday, operator: Str) -> Text? {
   own = payday.lines.filter(line => line.outcome.ticket.operator == operator)
-  postings = payday.postings().filter(posting => posting.operator == operator)
+  postings = payroll.postings(payday).filter(posting => posting.operator == operator)
   if own.is_empty() and postings.is_empty() { return none }
 
   var rows: List<List<Text>> = [

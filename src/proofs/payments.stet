@@ -1,6 +1,51 @@
 // Shows that two paydays whose rows differ only in paid_tk and paid_to pay the same pieces.
 part of payday
 
+// Whatever paid_tk and paid_to say, each operator has the same pieces paid and held for each work.
+// A marked repeat is refused when the rows are read.
+pub proof fn payments_decide_no_pay(
+  records: Records,
+  a: List<Ticket>,
+  b: List<Ticket>,
+  debts: List<Debt>,
+  work: Work,
+  operator: Text,
+) {
+  require a.map(ticket => without_payment(ticket)) == b.map(ticket => without_payment(ticket))
+
+  claim if Payday.share_out(records, a, debts) returns first
+      and Payday.share_out(records, b, debts) returns second
+      and records.allowance(work) returns _
+      and has_no_marked_repeat(first)
+      and has_no_marked_repeat(second) {
+    paid_and_held(operator, outcomes_for(work, first.lines))
+      == paid_and_held(operator, outcomes_for(work, second.lines))
+  } by {
+    same_pay(
+      a,
+      b,
+      Payday.share_out(records, a, debts),
+      Payday.share_out(records, b, debts),
+      work,
+      operator,
+    )
+  }
+}
+
+spec fn has_no_marked_repeat(payday: Payday) -> Bool {
+  every repeat in payday.repeats { repeat.ticket.mark is none }
+}
+
+spec fn without_payment(ticket: Ticket) -> Ticket {
+  Ticket { ..ticket, paid_tk: none, paid_to: none }
+}
+
+spec fn paid_and_held(operator: Text, outcomes: [Outcome]) -> (Int, Int) {
+  held =
+    outcomes.sum(outcome => if outcome.ticket.operator == operator { outcome.held() } else { 0 })
+  (payable_to(operator, outcomes), held)
+}
+
 // All of a row that decides its pay.
 spec fn basis(ticket: Ticket) -> Ticket {
   Ticket { ..repeats.paper(ticket), paid_before: ticket.paid_before, mark: ticket.mark }
