@@ -100,56 +100,7 @@ fn Payday.share_out(take records: Records, take tickets: List<Ticket>, debts: [D
   entries.counted.retain(ticket => not ticket.is_cancelled())
   pools = reconcile.share_out(records, entries.counted)
   lines = earnings.lines_of(records, pools)
-  prove every work: Work {
-    is_shared_out(records, entries.counted, work, outcomes_for(work, lines))
-  } by {
-    if pools.get(work) is some(pool) {
-      shared_out_in_any_order(
-        records,
-        entries.counted,
-        work,
-        outcomes_for(work, lines),
-        pool.outcomes,
-      )
-    } else {
-      prove outcomes_for(work, lines).size == 0
-    }
-  }
-
-  prove every ticket in old tickets {
-    lines.count(line => is_same_paper(line.outcome.ticket, ticket))
-        + cancelled.count(each => is_same_paper(each, ticket))
-      == 1
-  } by {
-    split_count(counted, ticket)
-    same_count(records, entries.counted, lines, ticket)
-  }
-
-  prove every ticket: Ticket {
-    lines.count(line => line.outcome.ticket == ticket)
-      == entries.counted.count(each => each == ticket)
-  } by {
-    same_rows(records, entries.counted, lines, ticket)
-  }
-
-  prove every line in lines { entries.counted.has(line.outcome.ticket) } by {
-    is_counted(records, entries.counted, lines, line)
-  }
-
-  prove every line in lines { line.outcome.payable == 0 or line.rate is not none } by {
-    spec work = line.outcome.ticket.work()
-    prove outcomes_for(work, lines).has(line.outcome)
-    prove pools[work].outcomes.has(line.outcome)
-  }
-
-  prove every line in lines {
-    work = line.outcome.ticket.work()
-    paid = outcomes_for(work, lines).sum(outcome => outcome.ticket.paid_before)
-    line.is_overpaid == (paid > records.allowance(work).pieces())
-  } by {
-    spec own = line.outcome.ticket.work()
-    prove is_permutation(outcomes_for(own, lines), pools[own].outcomes)
-  }
-
+  proof lines_keep_tickets(counted, entries.counted, pools, lines)
+  proof lines_keep_pool_limits(records, pools, lines)
   Payday { records, pools, lines, repeats: entries.repeats, cancelled, debts }
 }

@@ -95,6 +95,19 @@ fn decided_pieces(ticket: Ticket) -> Pieces {
   if ticket.is_marked_uphold() { ticket.pieces } else { ticket.paid_before }
 }
 
+fn unpaid_by_claimant(tickets: [Ticket]) -> Map<Claimant, Int> {
+  claim is_tally_of(tickets, result)
+
+  var unpaid = Map<Claimant, Int>()
+  for at, ticket in tickets {
+    invariant is_tally_of(tickets[..at], unpaid)
+
+    unpaid.get_or_insert(Claimant.of(ticket), 0) += ticket.unpaid()
+  }
+
+  unpaid
+}
+
 // Pays each operator the pieces that are theirs even if everyone else's tickets are right, so no
 // ruling on a dispute can take back what was paid. An operator's later tickets are held first.
 // Upheld tickets are shared out in the same way, but only other upheld tickets and the pieces that
@@ -126,75 +139,22 @@ pub fn Pool.share_out(limit: Pieces, tickets: [Ticket]) -> Pool {
   excess = max(0, tickets.sum(ticket => ticket.pieces) - limit)
   upheld_excess = max(0, tickets.sum(ticket => decided_pieces(ticket)) - limit)
   prove upheld_excess == upheld_excess_of(limit, tickets)
-  prove upheld_excess <= excess
-  var remaining = Map<Claimant, Int>()
+
+  var remaining = unpaid_by_claimant(tickets), outcomes = List<Outcome>()
   for at, ticket in tickets {
-    invariant every claimant: Claimant {
-      (remaining.get(claimant) else 0) == claimed_by(claimant, tickets[..at])
-    }
-
-    remaining.get_or_insert(Claimant.of(ticket), 0) += ticket.unpaid()
-  }
-
-  var outcomes = List<Outcome>()
-  for at, ticket in tickets {
-    invariant outcomes.map(outcome => outcome.ticket) == tickets[..at]
-    invariant every claimant: Claimant {
-      (remaining.get(claimant) else 0) == claimed_by(claimant, tickets[at..])
-    }
-
-    invariant every claimant: Claimant {
-      contested = if claimant.is_upheld { upheld_excess } else { excess }
-      given_to(claimant, outcomes) + max(0, claimed_by(claimant, tickets[at..]) - contested)
-        == max(0, claimed_by(claimant, tickets) - contested)
-    }
-
-    invariant if excess == 0 {
-      every outcome in outcomes { outcome.held() == 0 }
-    }
-
-    invariant if upheld_excess == 0 {
-      every outcome in outcomes { outcome.ticket.mark != :uphold or outcome.held() == 0 }
-    }
-
-    invariant total_given(true, outcomes) <= min(
-      total_claimed(true, tickets[..at]),
-      max(0, total_claimed(true, tickets) - upheld_excess),
-    )
-    invariant total_given(false, outcomes)
-      <= min(total_claimed(false, tickets[..at]), max(0, total_claimed(false, tickets) - excess))
+    invariant is_tally_of(tickets[at..], remaining)
+    invariant is_shared_up_to(at, limit, tickets, outcomes)
 
     claimant = Claimant.of(ticket)
     contested = if claimant.is_upheld { upheld_excess } else { excess }
     own = remaining[claimant]
-    prove own <= total_claimed(claimant.is_upheld, tickets[at..])
-    prove every is_upheld: Bool {
-      total_claimed(is_upheld, tickets[..at]) + total_claimed(is_upheld, tickets[at..])
-        == total_claimed(is_upheld, tickets)
-    }
-
-    outcomes.push(Outcome { ticket, payable: min(ticket.unpaid(), max(0, own - contested)) })
+    outcome = Outcome { ticket, payable: min(ticket.unpaid(), max(0, own - contested)) }
+    proof one_more_shared(at, limit, tickets, outcomes, outcome)
+    outcomes.push(outcome)
     remaining[claimant] = own - ticket.unpaid()
   }
 
-  prove every claimant: Claimant {
-    contested = if claimant.is_upheld { upheld_excess } else { excess }
-    given_to(claimant, outcomes) == max(0, claimed_by(claimant, tickets) - contested)
-  }
-
-  proof totals_fit(limit, tickets, outcomes)
-  prove every operator: Text {
-    payable_to(operator, outcomes) == share_of(operator, limit, tickets)
-      and given_to(Claimant { operator, is_upheld: true }, outcomes)
-        == upheld_share(operator, limit, tickets)
-  } by {
-    spec upheld = Claimant { operator, is_upheld: true }
-    spec others = Claimant { operator, is_upheld: false }
-    prove given_to(upheld, outcomes) == max(0, claimed_by(upheld, tickets) - upheld_excess)
-    prove given_to(others, outcomes) == max(0, claimed_by(others, tickets) - excess)
-    parts_make_share(operator, limit, tickets, outcomes)
-  }
-
+  proof all_shared(limit, tickets, outcomes)
   Pool { limit, outcomes }
 }
 
