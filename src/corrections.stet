@@ -1,7 +1,7 @@
 // Suggests the one number to change on a ticket so that it fills unclaimed work. This runs after
 // pay is decided, and nothing here feeds back into it.
+import ./disputes { Dispute }
 import ./payday { Payday }
-import ./pools { Pool }
 import ./records { Repair }
 import ./repeats { paper }
 import ./tickets { Pieces, Ticket, Work }
@@ -47,14 +47,13 @@ pub fn suggest(payday: Payday, gaps: [Gap]) -> Suggestions {
   }
 
   var suggestions = Suggestions {}, filled = Set<Work>()
-  for work, pool in payday.pools {
-    if pool.held() == 0 { continue }
-    moves = likeliest_moves(payday, openings, pool)
+  for dispute in disputes.find(payday) {
+    moves = likeliest_moves(payday, openings, dispute)
     for (_, move) in moves {
       if move.target is not :repeat { filled.add(move.to) }
     }
 
-    suggestions.for_disputes[work] = merge_alternatives(moves, repeated_rows)
+    suggestions.for_disputes[dispute.work] = merge_alternatives(moves, repeated_rows)
   }
 
   for gap in gaps {
@@ -98,12 +97,13 @@ fn Openings.move(self, field: Field, value: Str, corrected: Ticket, target: Targ
 
 // Bundles are numbered in sequence, so many are one slip apart. Only the best-supported moves are
 // kept, or the clerk would be buried in coincidences.
-fn likeliest_moves(payday: Payday, openings: Openings, pool: Pool) -> List<(Ticket, Move)> {
+fn likeliest_moves(payday: Payday, openings: Openings, dispute: Dispute) -> List<(Ticket, Move)> {
+  pool = dispute.pool
   excess = pool.claimed() - pool.limit
   var best = List<(Ticket, Move)>(), best_support = 1
   for outcome in pool.outcomes {
     ticket = outcome.ticket
-    if payday.upholds(ticket) { continue }
+    if dispute.upholds(ticket) { continue }
 
     // This is a paid ticket of a removed bundle, say. Moving it would free none of the held pieces,
     // and would take the place of whoever sewed the other work.

@@ -32,11 +32,6 @@ pub fn Payday.of(files: Files) -> Payday {
   payday
 }
 
-// Whether a ticket in a dispute is upheld. The mark does nothing on one that has no rate.
-pub fn Payday.upholds(self, disputed: Ticket) -> Bool {
-  disputed.is_marked_uphold() and @records.allowance(disputed.work()).rate() is not none
-}
-
 // These claims join up the stages, from the rows as they were read to the lines that are paid.
 fn Payday.share_out(take records: Records, take tickets: List<Ticket>, debts: [Debt]) -> Payday {
   claim identical(result.records, old records) and result.debts == debts

@@ -2,13 +2,12 @@
 import unicode
 import ./checks
 import ./corrections { Suggestion, Suggestions }
+import ./disputes { Dispute }
 import ./earnings { Earnings }
 import ./money
 import ./payday { Payday }
 import ./payroll
 import ./pools { Pool }
-import ./records { Allowance }
-import ./tickets { Work }
 import ./unclaimed { Evidence, Gap }
 
 pub fn full(payday: Payday) -> Text {
@@ -17,7 +16,7 @@ pub fn full(payday: Payday) -> Text {
   short_counts = suggestions.for_gaps.map(each => suggestion_line("Suggestion", each)).join("")
   [
     earnings_and_accounts(payroll.rows(payday)),
-    section("DISPUTED TICKETS", disputes(payday, suggestions).join("\n")),
+    section("DISPUTED TICKETS", dispute_paragraphs(payday, suggestions).join("\n")),
     section("WORK DONE BUT NEVER CLAIMED", unclaimed_table(gaps) + short_counts),
     section("TICKETS ENTERED TWICE, COUNTED ONCE", repeated_tickets(payday)),
     section("SHARED BUNDLES AND REPAIRS, PAID IN FULL", shared_and_repaired(payday)),
@@ -63,18 +62,15 @@ fn earnings_row(label: Str, each: Earnings) -> List<Text> {
   ]
 }
 
-// Returns a paragraph for each dispute.
-fn disputes(payday: Payday, suggestions: Suggestions) -> List<Text> {
+fn dispute_paragraphs(payday: Payday, suggestions: Suggestions) -> List<Text> {
   var paragraphs = List<Text>()
-  for work, pool in payday.pools {
-    if pool.held() == 0 { continue }
-    reason = dispute_reason(work, pool, payday.records.allowance(work))
-    var details = tickets_table(pool) + upheld_lines(payday, pool)
-    for at, suggestion in suggestions.for_disputes[work] {
+  for dispute in disputes.find(payday) {
+    var details = tickets_table(dispute.pool) + upheld_lines(dispute)
+    for at, suggestion in suggestions.for_disputes[dispute.work] {
       details.add(suggestion_line(if at == 0 { "Suggestion" } else { "Or" }, suggestion))
     }
 
-    paragraphs.push("{work.describe()}: {reason}.\n{indented(details)}")
+    paragraphs.push("{dispute.work.describe()}: {dispute_reason(dispute)}.\n{indented(details)}")
   }
 
   paragraphs
@@ -82,9 +78,10 @@ fn disputes(payday: Payday, suggestions: Suggestions) -> List<Text> {
 
 fn pieces_text(count: Int) -> Text { count.with_noun("piece", "pieces") }
 
-fn dispute_reason(work: Work, pool: Pool, allowance: Allowance) -> Text {
-  match allowance {
-    :allowed(pieces, _) if work.repair is none =>
+fn dispute_reason(dispute: Dispute) -> Text {
+  pool = dispute.pool
+  match dispute.allowance() {
+    :allowed(pieces, _) if dispute.work.repair is none =>
       "{pieces_text(pool.claimed())} claimed, but {pieces} reached the step"
     :allowed(pieces, _) => "{pieces_text(pool.claimed())} claimed, but {pieces} authorized"
     :refused(:unknown_bundle) => "there's no such bundle"
@@ -115,11 +112,11 @@ fn tickets_table(pool: Pool) -> Text {
   unicode.format_table(rows, [:left, :left, :right, :right, :right, :right, :right])
 }
 
-fn upheld_lines(payday: Payday, pool: Pool) -> Text {
+fn upheld_lines(dispute: Dispute) -> Text {
   var text = ""
-  for outcome in pool.outcomes {
+  for outcome in dispute.pool.outcomes {
     ticket = outcome.ticket
-    if payday.upholds(ticket) {
+    if dispute.upholds(ticket) {
       text.add("Ticket {ticket.number} (row {ticket.row}) is upheld.\n")
     }
   }

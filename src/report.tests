@@ -2,7 +2,9 @@ import ./factory { Draw, Factory, Job }
 import ./model { Entry, Person }
 import ./samples { full_sheet, payday_of, short_header }
 
-fn disputes_of(payday: Payday) -> List<Text> { disputes(payday, corrections.suggest(payday, [])) }
+fn disputes_of(payday: Payday) -> List<Text> {
+  dispute_paragraphs(payday, corrections.suggest(payday, []))
+}
 
 test "each kind of dispute says why" {
   tickets = """
