@@ -1,13 +1,10 @@
 // The CSV files that come out of a payday.
 import csv
-import ./accounts
-import ./earnings { Line }
-import ./input { Files }
 import ./money
+import ./next_rows
 import ./payday { Payday }
 import ./payroll
 import ./sheets
-import ./tickets { Ticket }
 
 // A row for each operator, for the payroll.
 pub fn pay_sheet(payday: Payday) -> Text {
@@ -34,74 +31,10 @@ pub fn carried_debts(payday: Payday) -> Text {
   out.take_text()
 }
 
-// A ticket as the next payday should find it.
-fn carry(line: Line) -> Ticket {
-  // A row that's settled is carried as if paid_tk, paid_to and settle were blank.
-  spec before = if line.is_settling() {
-    Ticket { ..line.outcome.ticket, paid_tk: none, paid_to: none, mark: none }
-  } else {
-    line.outcome.ticket
-  }
-
-  spec paid = before.paid_before + line.outcome.payable
-
-  claim if succeeds { result.paid_before == paid and result.mark == before.mark }
-  claim if paid == 0 { succeeds and result == before }
-
-  // A recorded amount grows by just this payday's money, whatever the other cells now say.
-  claim if succeeds and before.paid_tk is some(recorded) {
-    result.paid_tk is some(next) and next.units == recorded.units + earnings.exact_units([line])
-  }
-
-  // A blank one becomes the worth of all the paid pieces, if they have a rate.
-  claim if succeeds and paid > 0 and before.paid_tk is none {
-    match line.rate {
-      some(rate) => result.paid_tk is some(next) and next.units == paid * rate.units
-      none => result.paid_tk is none
-    }
-  }
-
-  claim if succeeds and paid > 0 { result.paid_to == (before.paid_to else before.operator) }
-
-  // Nothing is settled twice. If it's marked again, each person's charge is just their credit.
-  claim if succeeds and line.is_settling() and line.rate is some(rate) {
-    result.mark is none and every operator: Text {
-      accounts.charge_to(operator, result)
-        == if operator == result.operator { result.paid_before * rate.units } else { 0 }
-    }
-  }
-
-  ticket = line.outcome.ticket
-  var carried = Ticket { ..ticket, paid_before: ticket.paid_before + line.outcome.payable }
-  if line.is_settling() {
-    carried = Ticket { ..carried, paid_tk: none, paid_to: none, mark: none }
-  }
-
-  if carried.paid_before == 0 { return carried }
-
-  carried.paid_to = carried.payee()
-  if line.rate is some(rate) {
-    earlier = carried.paid_tk else money.worth(ticket.paid_before, rate)
-    carried.paid_tk = money.add(earlier, money.worth(line.outcome.payable, rate))
-  }
-
-  carried
-}
-
-// If a payday pays me on a row, then settling or cancelling that row later charges nobody else.
-pub proof fn nobody_is_charged_my_pay(files: Files, line: Line, other: Text) {
-  require line.outcome.payable > 0 and other != line.outcome.ticket.operator
-
-  claim if Payday.of(files) returns payday and payday.lines.has(line) and carry(line) returns next {
-    accounts.charge_to(other, next) == 0
-  }
-}
-
 // The tickets file for the next payday to add to. `typed` is the text that this payday was read
-// from. What it shows as paid is brought up to date, its repeats and settled marks go, and
-// the rest stays as it was.
+// from, and stays as it was wherever `next_rows` gives no change.
 pub fn carried_tickets(payday: Payday, typed: Str) -> Text {
-  update_tickets(payday, with_payment_columns(payday, typed)) catch e {
+  edited_tickets(payday, typed) catch e {
     match e {
       money.TooMuchMoney(too_much) => fail too_much
       else => panic("the tickets were already read: {e}")
@@ -109,59 +42,60 @@ pub fn carried_tickets(payday: Payday, typed: Str) -> Text {
   }
 }
 
-// Adds a missing paid_tk or paid_to after the last column, with blank cells in the rows that are
-// carried.
-fn with_payment_columns(payday: Payday, typed: Str) -> Text {
-  var reader = csv.reader(typed, ',')
-  names = sheets.read_header(edit reader)
-  missing = ["paid_tk", "paid_to"].filter(name => not names.has(name))
-  if missing.is_empty() { return typed }
+fn edited_tickets(payday: Payday, typed: Str) -> Text {
+  header = Header.of(typed)
+  paid = header.column("paid")
+  paid_tk = header.column("paid_tk")
+  paid_to = header.column("paid_to")
+  settle = header.column("settle")
 
-  // csv.with_changes won't lengthen a row for a blank cell, so the last is filled and then cleared.
-  last = names.size + missing.size - 1
-  rows = payday.lines.map(line => line.outcome.ticket.row) + payday.cancelled.map(each => each.row)
-  var fills = rows.map(row => csv.Change.set(row, last, "-"))
-  for at, name in missing { fills.push(:set(reader.row_number, names.size + at, name)) }
-  filled = changed(typed, fills)
-  changed(filled, rows.map(row => csv.Change.set(row, last, "")))
+  var changes = List<csv.Change>(), kept_rows = List<Int>()
+  next_rows.for_each(payday, (row, next) => {
+    match take next {
+      :left_out => changes.push(:remove(row))
+      :kept(cells) => {
+        kept_rows.push(row)
+        set_cell(edit changes, row, paid, take cells.paid)
+        set_cell(edit changes, row, paid_tk, take cells.paid_tk)
+        set_cell(edit changes, row, paid_to, take cells.paid_to)
+        set_cell(edit changes, row, settle, take cells.settle)
+      }
+    }
+  })
+
+  if header.added.is_empty() { return changed(typed, changes) }
+  changed(with_added_columns(typed, header, kept_rows), changes)
 }
 
-fn update_tickets(payday: Payday, typed: Str) -> Text {
-  var reader = csv.reader(typed, ',')
-  names = sheets.read_header(edit reader)
-  (some(paid), some(paid_tk), some(paid_to)) = (
-    names.find("paid"),
-    names.find("paid_tk"),
-    names.find("paid_to"),
-  ) else panic("the tickets have all their columns")
+// A missing paid_tk or paid_to is added after the last column.
+data Header { row: Int, typed: List<Text>, added: List<Text> }
 
-  var changes = payday.repeats.map(repeat => csv.Change.remove(repeat.ticket.row))
-  for ticket in payday.cancelled {
-    // Its payment is now on the payee's account, and mustn't be charged again.
-    for column in [paid, paid_tk, paid_to] { changes.push(:set(ticket.row, column, "")) }
-  }
+fn Header.of(text: Str) -> Header {
+  var reader = csv.reader(text, ',')
+  typed = sheets.read_header(edit reader)
+  needed: List<Text> = ["paid_tk", "paid_to"]
+  Header { row: reader.row_number, typed, added: needed.filter(name => not typed.has(name)) }
+}
 
-  for line in payday.lines {
-    ticket = line.outcome.ticket
-    next = carry(line)
-    if next.paid_before != ticket.paid_before {
-      changes.push(:set(ticket.row, paid, "{next.paid_before}"))
-    }
+// `at` is none for a `settle` that the file doesn't have.
+data Column { at: Int?, has_filler: Bool }
 
-    if next.paid_tk != ticket.paid_tk {
-      changes.push(:set(ticket.row, paid_tk, next.paid_tk.map(tk => money.exact_cell(tk)) else ""))
-    }
+fn Header.column(self, name: Str) -> Column {
+  Column { at: (@typed + @added).find(name), has_filler: @added.last() == name }
+}
 
-    if next.paid_to != ticket.paid_to {
-      changes.push(:set(ticket.row, paid_to, next.paid_to else ""))
-    }
+// csv.with_changes won't lengthen a row for a blank cell. So this puts a filler in the last cell of
+// each row, and `set_cell` always replaces it.
+fn with_added_columns(typed: Str, header: Header, rows: [Int]) -> Text {
+  last = header.typed.size + header.added.size - 1
+  var fills = rows.map(row => csv.Change.set(row, last, "-"))
+  for at, name in header.added { fills.push(:set(header.row, header.typed.size + at, name)) }
+  changed(typed, fills)
+}
 
-    if next.mark != ticket.mark {
-      changes.push(:set(ticket.row, names.find("settle") else panic("a mark has a column"), ""))
-    }
-  }
-
-  changed(typed, changes)
+fn set_cell(edit changes: List<csv.Change>, row: Int, column: Column, take text: Text?) {
+  if text is none and not column.has_filler { return }
+  changes.push(:set(row, column.at else panic("a cell that changes has a column"), text else ""))
 }
 
 fn changed(typed: Str, changes: [csv.Change]) -> Text {
