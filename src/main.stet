@@ -10,6 +10,7 @@ import ./payday { Payday }
 import ./report
 import ./sheets { Sheet }
 import ./slips
+import ./spelling
 
 // Reconciles piecework tickets with bundles. FOLDER has rates.csv, bundles.csv, rejects.csv,
 // repairs.csv and tickets.csv, and may have debts.csv.
@@ -63,7 +64,7 @@ fn output_for(options: Options) -> Text {
   files = read_files(options.folder.path())
   payday = Payday.of(files)
   if options.operator is some(typed) {
-    operator = sheets.standard_spelling(typed)
+    operator = spelling.standard_spelling(typed)
     return slips.slip(payday, operator) else fail UnknownOperator { operator }
   }
 

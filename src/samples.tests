@@ -74,3 +74,18 @@ pub fn slips_of(number: Str, alphabet: [Text]) -> Set<Text> {
 
   slips
 }
+
+pub fn chars_where(is_wanted: fn(Char) -> Bool) -> List<Char> {
+  var found = List<Char>()
+  for code in 0..=0x10ffff {
+    if Char.of(u32(code)) is some(char) and is_wanted(char) { found.push(char) }
+  }
+
+  found
+}
+
+// Puts the character at each place in the text in turn.
+pub fn insertions(text: Str, char: Char) -> List<Text> {
+  parts: List<Text> = text.char_list().map(part => "{part}")
+  List.filled_by(parts.size + 1, at => "{parts[..at].join("")}{char}{parts[at..].join("")}")
+}

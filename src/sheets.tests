@@ -1,3 +1,5 @@
+import ./samples { chars_where, insertions }
+
 fn rates(text: Str) -> List<Text> {
   var rows = List<Text>()
   each_row(
@@ -59,58 +61,35 @@ test "pieces are whole numbers in range" {
   expect rejected(each("", "0", "-1", "1.5", "2O", "1000000000", "99999999999999999999")) is none
 }
 
-// Otherwise one operator would be taken for two, whose tickets could contest each other.
-test "a name has one spelling, however it was typed" {
-  expect standard_spelling("রহ\u{9c7}\u{9be}") == "রহ\u{9cb}"
-  expect standard_spelling("\u{a0}op-৭\u{a0}") == "OP-7"
-  expect standard_spelling("০০৭") == "007"
-}
-
 // Returns none if the cell is refused.
 fn name_in(cell: Str) -> Text? {
   var name: Text? = none
-  each_row(:rates, "step,rate,style\n10,1,\"{cell}\"", row => { name = row.id("style") }) catch _ {
+  quoted = "\"{cell.replace("\"", "\"\"")}\""
+  each_row(:rates, "step,rate,style\n10,1,{quoted}", row => { name = row.id("style") }) catch _ {
     return none
   }
 
   name
 }
 
-fn chars_where(is_wanted: fn(Char) -> Bool) -> List<Char> {
-  var found = List<Char>()
-  for code in 0..=0x10ffff {
-    if Char.of(u32(code)) is some(char) and is_wanted(char) { found.push(char) }
-  }
-
-  found
+// spelling.tests has the rules for that spelling.
+fn expect_read_as_spelled(cell: Str) {
+  spelled = standard_spelling(cell)
+  is_refused = spelled.is_empty() or spelled.chars.any(char => char.is_unsafe_to_print())
+  expect name_in(cell) == if is_refused { none } else { some(spelled) }
 }
 
-test "no invisible character makes another name, wherever it is" {
-  name = each("OP 7", "রহ\u{9c7}\u{9be}", "অ\u{9be}মেনা", "মাহ্মুদা", "")
-  for char in chars_where(char => unicode.is_default_ignorable(char)) {
-    for at in 0..=name.char_count() {
-      var chars = name.char_list()
-      chars.insert(at, char)
-      typed = chars.map(part => "{part}").join("")
-      expect name_in(typed) == if char.is_unsafe_to_print() { none } else { name_in(name) }
-    }
-  }
+test "a cell is read in its standard spelling, unless that's blank or has a control character" (
+  cell: Text,
+) {
+  expect_read_as_spelled(cell)
 }
 
-test "any spaces between two words are one space, and a tab or a line break there is refused" {
-  spaces = chars_where(char => char.is_space())
-  for first in spaces {
-    for rest in spaces.map(char => "{char}") + ["", "\u{200b} "] {
-      typed = "A{first}{rest}B"
-      is_refused = typed.chars.any(char => char.is_unsafe_to_print())
-      expect name_in(typed) == if is_refused { none } else { some("A B") }
-    }
+test "a cell is read that way with any space or invisible character in it" {
+  name = each("OP 7", "রহ\u{9c7}\u{9be}", "অ\u{981}\u{9be}খি", "উত্পল", "")
+  for char in chars_where(char => char.is_space() or unicode.is_default_ignorable(char)) {
+    for typed in insertions(name, char) { expect_read_as_spelled(typed) }
   }
-}
-
-test "names that look different stay apart" {
-  names = ["AB", "A B", "A-B", "অমেনা", "আমেনা", "উতপল", "উত্পল", "উৎপল", "7", "07"]
-  expect Set.of(names.filter_map(name => name_in(name))).size == names.size
 }
 
 test "a row with too few cells doesn't hide the bad rows below it" {
@@ -213,27 +192,4 @@ test "no invisible character hides a column, or lets it be there twice" {
     doubled = columns[Int(char) % columns.size]
     expect each_row(sheet, "{header},{doubled}", _ => {}) fails BadSheet { .. }
   }
-}
-
-test "a chandrabindu is printed after its vowel, wherever among the vowel's parts it was typed" {
-  signs = "\u{9be}\u{9bf}\u{9c0}\u{9c1}\u{9c2}\u{9c3}\u{9c4}\u{9c7}\u{9c8}\u{9cb}\u{9cc}\u{9d7}\u{9e2}\u{9e3}"
-  var syllables: List<(Text, Text)> = [
-    ("অ\u{9be}", "আ"),
-    ("ক\u{9c7}\u{9be}", "ক\u{9cb}"),
-    ("ক\u{9c7}\u{9d7}", "ক\u{9cc}"),
-  ]
-  for sign in signs.chars { syllables.push(("ক{sign}", "ক{sign}")) }
-
-  (typed, printed) = each(syllables)
-  parts: List<Text> = typed.char_list().map(char => "{char}")
-  at = each(1..=parts.size)
-  mark = each("\u{981}", "\u{200c}\u{981}\u{200d}")
-  syllable = "{parts[..at].join("")}{mark}{parts[at..].join("")}"
-  rest = each("", "দনী", " B", "ই")
-  expect name_in("{syllable}{syllable}{rest}") == "{printed}\u{981}{printed}\u{981}{rest}"
-}
-
-test "a chandrabindu stays on its own syllable" {
-  name = each("ক\u{981}দা", "কদা\u{981}", "ক\u{981}ই", "ক\u{981}ং", "ক\u{981}\u{9cd}রা", "\u{981}")
-  expect name_in(name) == name
 }
