@@ -1,6 +1,7 @@
 import ./exports
 import ./factory { Draw, Factory, Paper }
 import ./input { Files }
+import ./mixed_payments { expect_stops_as_modeled }
 import ./model
 import ./samples { payday_of, short_header }
 
@@ -208,7 +209,7 @@ test "no correction after payday hides or changes what was handed over" (draw: D
   }
 
   // If that stops the run, she marks the rows that it lists.
-  model.expect_stops_as_modeled(Files { ..second.files(), tickets: rows.join("\n") }, second)
+  expect_stops_as_modeled(Files { ..second.files(), tickets: rows.join("\n") }, second)
   for entry in model.to_settle_first(second) {
     second.papers[entry.row - 2].settle = "yes"
     rows[entry.row - 1].add("yes")

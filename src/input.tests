@@ -1,4 +1,8 @@
 import csv
+import ./exports
+import ./factory { Draw }
+import ./payday { Payday }
+import ./report
 import ./samples { full_header, short_header }
 import ./tickets { Work }
 
@@ -243,4 +247,38 @@ test "each heading that resembles an optional column is listed, even if that col
 test "worse slips, slips from a column that has to be there, and other files' headings are ignored" {
   expect ticket_mistakes("{short_header},setel,paid_by,paid_,steps,tickets,").is_empty()
   expect read_debts("operator,owed,setle,paid_t").is_empty()
+}
+
+test "a damaged file is refused or reported, and never crashes" (
+  draw: Draw,
+  which: Int,
+  position: u16,
+  typed: Char?,
+) {
+  given = draw.factory().files()
+  var texts: List<Text> = [
+    given.rates,
+    given.bundles,
+    given.rejects,
+    given.repairs,
+    given.tickets,
+    given.debts else "",
+  ]
+  edit text = texts[which.floor_mod(6)]
+  at = Int(position) % text.size
+  text = if typed is some(char) { "{text[..at]}{char}{text[at + 1..]}" } else { Text(text[..at]) }
+
+  damaged = Files {
+    rates: texts[0],
+    bundles: texts[1],
+    rejects: texts[2],
+    repairs: texts[3],
+    tickets: texts[4],
+    debts: texts[5],
+  }
+
+  payday = Payday.of(damaged) catch _ { return }
+  expect report.full(payday).starts_with("EARNINGS\n")
+  expect read_tickets(exports.carried_tickets(payday, damaged.tickets)).size
+    == payday.lines.size + payday.cancelled.size
 }

@@ -1,13 +1,5 @@
-// A slow model of the rules that shares no code with the program, and tests that compare whole
-// paydays with it, from the files to the pay sheet.
-import random
-import ./corrections { Field }
-import ./exports
-import ./factory { Cut, Draw, Factory, Job, Paper, amount_cell, people, rates }
-import ./input { Files }
-import ./payday { Payday }
-import ./pools { Pool }
-import ./report
+// A slow model of the rules that shares no code with the program. Other tests compare with it.
+import ./factory { Cut, Factory, Job, Paper, amount_cell, people, rates }
 import ./unclaimed { Evidence }
 
 // A ticket that counts, and what it's paid today.
@@ -291,239 +283,4 @@ pub fn openings(factory: Factory) -> List<Opening> {
   }
 
   found
-}
-
-// The lines of a printed table, with one space between their cells.
-pub fn squeezed(text: Str) -> List<Text> { text.lines().map(line => line.words().list().join(" ")) }
-
-fn model_pay_rows(factory: Factory) -> List<Text> {
-  by_operator(factory).map(person => {
-    held = person.own.sum(entry => entry.held)
-    "{person.name},{sewn_of(person.own)},{repaired_of(person.own)},{taka(person.pay())},{held}"
-  })
-}
-
-fn pay_rows(files: Files) -> List<Text> {
-  exports.pay_sheet(Payday.of(files)).lines()[1..].map(line => Text(line))
-}
-
-// The model's pay looks at paid_tk and paid_to only on a marked row, and the factories fill them at
-// random.
-test "the pay sheet matches the model" (draw: Draw) {
-  factory = draw.factory()
-  expect pay_rows(factory.files()) == model_pay_rows(factory)
-}
-
-// The run has to stop at just the model's rows, if there are any.
-pub fn expect_stops_as_modeled(files: Files, factory: Factory) {
-  var messages = List<Text>()
-  _ = Payday.of(files) catch e { messages = e.messages }
-  expect messages == to_settle_first(factory).map(entry => {
-    "row {entry.row}: it was paid to {entry.paper.paid_to else ""}, so settle has to be yes first"
-  })
-}
-
-test "a payday stops at just the rows that have to be settled first" (draw: Draw) {
-  factory = draw.unchecked_factory()
-  expect_stops_as_modeled(factory.files(), factory)
-}
-
-fn Factory.reversed(self) -> Factory { Factory { ..self, papers: @papers.reversed() }.runnable() }
-
-test "the order of the tickets changes nobody's pay" (draw: Draw) {
-  // This clears the marks that would be on a repeat in either order.
-  factory = draw.factory().reversed().reversed()
-  expect pay_rows(factory.reversed().files()) == pay_rows(factory.files())
-}
-
-fn unmarked(papers: [Paper]) -> List<Paper> { papers.map(paper => Paper { ..paper, settle: "" }) }
-
-fn pieces_paid(operator: Str, pool: Pool) -> Int {
-  pool.outcomes.sum(each => if each.ticket.operator == operator { Int(each.payable) } else { 0 })
-}
-
-// Whether two operators have upheld pieces to be paid, and there isn't room for them all.
-fn has_contradiction(pool: Pool) -> Bool {
-  upheld = pool.outcomes
-    .map(each => each.ticket)
-    .filter(ticket => ticket.mark == :uphold and ticket.unpaid() > 0)
-  upheld.any(ticket => ticket.operator != upheld[0].operator)
-    and upheld.sum(ticket => Int(ticket.unpaid())) > pool.limit - pool.paid_before()
-}
-
-test "as tickets are upheld one by one, pay matches the model, and only a contradiction lowers it" {
-  for seed in 0..300 {
-    var factory = Draw { seed: u32(seed), tickets: 5 + seed % 8 }.factory()
-    factory.papers = unmarked(factory.papers)
-    usual = Payday.of(factory.runnable().files())
-    var rng = random.new(u64(seed)), before = usual
-    for line in rng.sample(usual.lines, usual.lines.size) {
-      factory.papers[line.outcome.ticket.row - 2].settle = "uphold"
-      after = Payday.of(factory.runnable().files())
-      expect after.lines.map(each => Int(each.outcome.payable))
-        == entries(factory).map(entry => entry.paid_now)
-
-      for work, pool in after.pools {
-        least = if has_contradiction(pool) { usual.pools[work] } else { before.pools[work] }
-        expect people.all(name => pieces_paid(name, pool) >= pieces_paid(name, least))
-        expect (pool.held() > 0) == (usual.pools[work].held() > 0)
-      }
-
-      before = after
-    }
-  }
-}
-
-// The clerk adds all of `factory`'s tickets to those that were carried, even the early ones again.
-fn next_files(carried: Str, early: Factory, factory: Factory) -> Files {
-  next = Factory { ..factory, papers: next_papers(early) + unmarked(factory.papers) }.runnable()
-  rows = next.papers.last_items(factory.papers.size).map(paper => paper.typed())
-  Files { ..factory.files(), tickets: carried + rows.join("\n") }
-}
-
-type Split = Int where 1 <= it <= 10
-
-test "over two paydays, nothing is paid twice" (draw: Draw, split: Split) {
-  var factory = draw.factory()
-  for edit paper in factory.papers { paper.paid = 0 }
-
-  early = Factory { ..factory, papers: factory.papers.first_items(split) }.runnable()
-  files = early.files()
-  first = Payday.of(files)
-  carried = exports.carried_tickets(first, files.tickets)
-  expect Payday.of(Files { ..files, tickets: carried }).lines.all(line => line.outcome.payable == 0)
-
-  second = Payday.of(next_files(carried, early, factory))
-  for work, pool in second.pools {
-    paid_first = first.pools.get(work)?.outcomes.sum(outcome => Int(outcome.payable)) else 0
-    expect paid_first + pool.outcomes.sum(outcome => Int(outcome.payable)) <= pool.limit
-    expect paid_first == pool.outcomes.sum(outcome => Int(outcome.ticket.paid_before))
-  }
-}
-
-test "a second payday's money matches the model, after late records and tickets" (
-  draw: Draw,
-  split: Split,
-) {
-  factory = draw.factory()
-
-  // A cancelled ticket is entered again with nothing paid, or else its carried row is refused.
-  cancelled = factory.papers.filter(paper => paper.settle == "cancel")
-  var again = unmarked(factory.papers)
-  for edit paper in again {
-    if cancelled.any(other => is_same_paper(other, paper)) { paper.paid = 0 }
-  }
-
-  early = Factory {
-    cuts: factory.cuts.map(cut => Cut { ..cut, rejects: cut.rejects.first_items(1) }),
-    permits: factory.permits.first_items(1),
-    papers: factory.papers.first_items(split),
-  }.runnable()
-
-  files = early.files()
-  typed = exports.carried_tickets(Payday.of(files), files.tickets)
-  papers = next_papers(early)
-  expect typed == Factory { ..early, papers }.files().tickets
-
-  second = Factory { ..factory, papers: papers + again }
-  expect_stops_as_modeled(second.files(), second)
-  expect pay_rows(second.runnable().files()) == model_pay_rows(second)
-}
-
-fn corrected(paper: Paper, field: Field, value: Str) -> Paper {
-  var mended = paper
-  match field {
-    :bundle => mended.job.bundle = value
-    :step => mended.job.step = value
-    :repair => mended.job.repair = value
-    :pieces => mended.pieces = value.to_int() else panic("a count is a number")
-  }
-
-  mended
-}
-
-// A suggestion, as a clerk reads it in the report.
-data Advice { rows: List<Int>, field: Field, values: List<Text>, would_fill: Bool }
-
-fn read_advice(line: Str) -> Advice? {
-  (rows, rest) = (try line.cut_text(" (row").1).cut_text("), ")
-  (change, effect) = (try rest).cut_text(" would ")
-  (field, values) = change.cut(' ')
-  Advice {
-    rows: rows.replace(",", "").words().filter_map(word => word.to_int()),
-    field: Field.from_name(field) else panic("a suggestion names a field"),
-    values: (try values).split_text(" or ").map(value => Text(value)),
-    would_fill: (try effect).starts_with("fill "),
-  }
-}
-
-// Makes each suggested correction in just the rows that the report names.
-fn expect_sound_advice(factory: Factory) {
-  before = Payday.of(factory.files())
-  for advice in report.full(before).lines().filter_map(line => read_advice(line)) {
-    for value in advice.values {
-      var papers = copy factory.papers
-      for row in advice.rows {
-        papers[row - 2] = corrected(papers[row - 2], advice.field, value)
-      }
-
-      paper = papers[advice.rows[0] - 2]
-      if factory.papers.any(other => other.settle == "cancel" and is_same_paper(other, paper)) {
-        expect not advice.would_fill
-        continue
-      }
-
-      mended = Factory { ..factory, papers }.runnable().files()
-      after = Payday.of(mended)
-      work = input.read_tickets(mended.tickets)[advice.rows[0] - 2].work()
-      expect after.pools[work].held() == 0
-      expect after.lines.size == before.lines.size - if advice.would_fill { 0 } else { 1 }
-      expect advice.would_fill
-        == (after.pools[work].claimed() > (before.pools.get(work)?.claimed() else 0))
-    }
-  }
-}
-
-test "a suggestion that's followed does what it says, and makes no dispute or extra ticket" (
-  draw: Draw,
-) {
-  expect_sound_advice(draw.factory())
-}
-
-test "suggestions do what they say where tickets share their numbers" {
-  for seed in 0..1000 { expect_sound_advice(factory.with_shared_numbers(seed)) }
-}
-
-test "a damaged file is refused or reported, and never crashes" (
-  draw: Draw,
-  which: Int,
-  position: u16,
-  typed: Char?,
-) {
-  given = draw.factory().files()
-  var texts: List<Text> = [
-    given.rates,
-    given.bundles,
-    given.rejects,
-    given.repairs,
-    given.tickets,
-    given.debts else "",
-  ]
-  edit text = texts[which.floor_mod(6)]
-  at = Int(position) % text.size
-  text = if typed is some(char) { "{text[..at]}{char}{text[at + 1..]}" } else { Text(text[..at]) }
-
-  damaged = Files {
-    rates: texts[0],
-    bundles: texts[1],
-    rejects: texts[2],
-    repairs: texts[3],
-    tickets: texts[4],
-    debts: texts[5],
-  }
-
-  payday = Payday.of(damaged) catch _ { return }
-  expect report.full(payday).starts_with("EARNINGS\n")
-  expect input.read_tickets(exports.carried_tickets(payday, damaged.tickets)).size
-    == payday.lines.size + payday.cancelled.size
 }

@@ -45,7 +45,7 @@ test "a count that may be too small is shown with the unclaimed work" {
 
 // The lines under one of the report's titles, with one space between cells and no blank lines.
 fn printed_under(title: Str, factory: Factory) -> List<Text> {
-  lines = model.squeezed(full(Payday.of(factory.files())))
+  lines = samples.squeezed(full(Payday.of(factory.files())))
   below = lines[(lines.find(title) else panic("the section is printed")) + 1..]
   end = below.find_where(line => line != "" and not line.bytes.any(c => c is 'a'..='z' | '0'..='9'))
   below[..end else below.size].filter(line => line != "" and line != "None.")

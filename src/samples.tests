@@ -89,3 +89,6 @@ pub fn insertions(text: Str, char: Char) -> List<Text> {
   parts: List<Text> = text.char_list().map(part => "{part}")
   List.filled_by(parts.size + 1, at => "{parts[..at].join("")}{char}{parts[at..].join("")}")
 }
+
+// The lines of a printed table, with one space between their cells.
+pub fn squeezed(text: Str) -> List<Text> { text.lines().map(line => line.words().list().join(" ")) }

@@ -48,7 +48,7 @@ test "each slip matches the model" (draw: Draw) {
   factory = draw.factory()
   payday = Payday.of(factory.files())
   for person in model.by_operator(factory) {
-    printed = model.squeezed(slip(payday, person.name) else "")
+    printed = samples.squeezed(slip(payday, person.name) else "")
     expect printed[0] == "PAY SLIP FOR {person.name}"
     expect printed[2..]
       == person.own.filter(entry => entry.paid_now + entry.held > 0).map(entry => model_row(entry))
