@@ -2,29 +2,15 @@
 # Runs every output of the built program on a large factory's month: a million tickets, with 2,000
 # operators and 25,000 bundles of 40 steps. One ticket in 500 has a mistyped bundle number.
 set -eu
+. "$(dirname "$0")/month.inc"
 
-mkdir month next
-awk 'BEGIN {
-  print "style,step,rate" > "month/rates.csv"
-  for (step = 10; step < 50; step++) {
-    print "POLO," step ",0.5" > "month/rates.csv"
-    steps = steps " " step
-  }
-
-  print "bundle,after,pieces" > "month/rejects.csv"
-  print "repair,operator,bundle,step,pieces,rate" > "month/repairs.csv"
-  print "bundle,style,pieces,steps,final" > "month/bundles.csv"
-  print "ticket,operator,bundle,step,pieces,repair,paid" > "month/tickets.csv"
-  for (bundle = 10000; bundle < 35000; bundle++) {
-    print bundle ",POLO,20," steps ",19" > "month/bundles.csv"
-    print bundle ",49,1" > "month/rejects.csv"
-    for (step = 10; step < 50; step++) {
-      ticket++
-      typed = ticket % 500 == 0 ? bundle "7" : bundle
-      print ticket "," ticket % 2000 "," typed "," step ",20,," > "month/tickets.csv"
-    }
-  }
-}'
+make_month 25000 19
+awk '$2 == 49 { print $1 ",49,1" }' steps >> month/rejects.csv
+echo "$short_header" > month/tickets.csv
+awk '{
+  typed = NR % 500 == 0 ? $1 "7" : $1
+  print NR "," NR % 2000 "," typed "," $2 ",20,,"
+}' steps >> month/tickets.csv
 
 "$PROGRAM" month > report
 grep -Eq '^Total +19,960,000 +0 +9,980,000.00 +40,000 +0.00\+$' report
@@ -34,6 +20,7 @@ test "$(grep -c 'the final count$' report)" = 2000
 "$PROGRAM" month --csv pay | grep -qx '1,10000,0,5000.00,0'
 "$PROGRAM" month --operator 1 | grep -q 'Tk 5,000.00$'
 
+mkdir next
 cp month/*.csv next/
 "$PROGRAM" month --csv tickets > next/tickets.csv
 "$PROGRAM" next > report
@@ -62,16 +49,16 @@ test "$(tail -n +2 after/debts.csv)" = 1,5000.00
 grep -Eq '^Total +0 +0 +0.00 +40,000 ' report
 
 # Every ticket claims the same step.
-awk 'BEGIN {
-  print "ticket,operator,bundle,step,pieces,repair,paid"
+awk -v header="$short_header" 'BEGIN {
+  print header
   for (ticket = 1; ticket <= 20000; ticket++) print ticket "," ticket ",10000,10,20,,"
 }' > next/tickets.csv
 "$PROGRAM" next > report
 grep -Eq '^Total +0 +0 +0.00 +400,000 ' report
 
 # Every ticket was paid for the same step, so every correction waits.
-awk 'BEGIN {
-  print "ticket,operator,bundle,step,pieces,repair,paid,paid_tk,settle"
+awk -v header="$short_header,paid_tk,settle" 'BEGIN {
+  print header
   for (ticket = 1; ticket <= 200000; ticket++) print ticket "," ticket ",10000,10,20,,20,12,yes"
 }' > next/tickets.csv
 "$PROGRAM" next > report
