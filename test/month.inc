@@ -23,3 +23,15 @@ make_month() {
 }
 
 short_header=ticket,operator,bundle,step,pieces,repair,paid
+
+# A whole month: a million tickets, with 2,000 operators and 25,000 bundles. One ticket in 500 has a
+# mistyped bundle number.
+make_busy_month() {
+  make_month 25000 19
+  awk '$2 == 49 { print $1 ",49,1" }' steps >> month/rejects.csv
+  echo "$short_header" > month/tickets.csv
+  awk '{
+    typed = NR % 500 == 0 ? $1 "7" : $1
+    print NR "," NR % 2000 "," typed "," $2 ",20,,"
+  }' steps >> month/tickets.csv
+}
