@@ -120,8 +120,6 @@ Money:
 
 ### The files that are printed
 
-- The program keeps nothing between runs. If a bundle spans paydays, its earlier tickets stay in the
-  file with the pieces already paid, and count against their step.
 - `--csv tickets` keeps headings and blank rows as they were typed, even when it adds columns. It
   does the same for each cell whose value doesn't change, even on a settled row, apart from a
   cancelled row's payment.
