@@ -81,7 +81,7 @@ proof fn lines_keep_tickets(
     same_rows(live, lines, ticket)
   }
 
-  claim every line in lines { live.has(line.outcome.ticket) } by { is_counted(live, lines, line) }
+  claim every line in lines { live.has(line.outcome.ticket) }
 
   prove every work: Work { has_tickets_for(work, live, lines) } by {
     if pools.get(work) is some(pool) {
@@ -109,16 +109,6 @@ proof fn same_rows(live: [Ticket], lines: [Line], ticket: Ticket) {
 
   prove lines.count(line => line.outcome.ticket == ticket)
     == outcomes_for(ticket.work(), lines).map(each => each.ticket).count(each => each == ticket)
-}
-
-proof fn is_counted(live: [Ticket], lines: [Line], line: Line) {
-  spec work = line.outcome.ticket.work()
-
-  require lines.has(line), has_tickets_for(work, live, lines)
-
-  claim live.has(line.outcome.ticket)
-
-  prove outcomes_for(work, lines).map(each => each.ticket).has(line.outcome.ticket)
 }
 
 proof fn split_count(counted: [Ticket], ticket: Ticket) {
